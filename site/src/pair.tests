@@ -1,0 +1,42 @@
+import ./geometry { scatter }
+import ./glass { Hue, pixel_of }
+import ./picture { height, hem, width }
+import ./progress { finished }
+
+// Each column has runs of a different length, and no two parts of the picture are alike.
+fn patchwork() -> Picture {
+  var picture = Picture(0)
+  for column in 0..width {
+    for row in 0..height {
+      run = row / (1 + column % 70)
+      picture.set(column, row, u8((scatter(run, column) * 100.0).to_int_clamped(0, 99)))
+    }
+  }
+
+  picture
+}
+
+fn drawn_at(pair: Pair, progress: F64) -> Sheet {
+  pair.drawn(Pose(:left, progress, 1.0), Pose(:right, progress, 1.0), progress)
+}
+
+test "the settled strands make the picture, pixel for pixel" {
+  picture = patchwork()
+  sheet = drawn_at(Pair(picture), finished)
+  for column in 0..width {
+    for row in hem..height - hem {
+      expect sheet.at(column - width / 2, row) == pixel_of(picture.at(column, row))
+    }
+  }
+}
+
+test "nothing is faded in: a pixel is either clear or exactly the color of a fleck" {
+  (jade, rose) = (Hue.jade.toned(3), Hue.rose.toned(6))
+  var picture = Picture(jade)
+  for column in 300..700 {
+    for row in 200..500 { picture.set(column, row, rose) }
+  }
+
+  pixels = drawn_at(Pair(picture), each(0.0, 0.5, 4.3, 8.6, 9.0, 9.5, 9.95)).pixels
+  expect Set.of(pixels) == Set.of([0, pixel_of(jade), pixel_of(rose)])
+}
