@@ -1,0 +1,103 @@
+// Cuts panes of glass into a picture, and runs lead between them.
+import ./geometry { Point, jitter }
+import ./glass { Hue, palest_tone, pure_tone }
+import ./picture { Column, Picture, height, hem, width }
+
+pub const lead_radius = 2.2
+
+// A sheet of glass to cut panes from. Its tone deepens by one step for each `falloff` units from
+// `glow`, which is how a lantern seems lit from inside.
+pub data Tint {
+  hue: Hue,
+  tone: F64 = F64(pure_tone),
+  glow: Point = Point(0.0, 0.0),
+  falloff: F64 = 1e9,
+}
+
+pub fn Tint.new(hue: Hue, tone: F64 = F64(pure_tone)) -> Tint { Tint { hue, tone } }
+
+pub fn glowing(hue: Hue, glow: Point, radius: F64) -> Tint {
+  Tint { hue, tone: 7.0, glow, falloff: radius / 4.5 }
+}
+
+// Nothing in this file reaches the hem, so the turns are always amber.
+pub fn empty_window() -> Picture { Picture(Hue.amber.toned(pure_tone)) }
+
+// A pane with lead all round it.
+pub fn pane(edit picture: Picture, outline: [Point], tint: Tint) {
+  fill(edit picture, outline, tint)
+  lead(edit picture, outline + outline[..1])
+}
+
+pub fn lead(edit picture: Picture, line: [Point], radius: F64 = lead_radius) {
+  ribbon(edit picture, line, radius, Tint(:lead))
+}
+
+// Colors all that's within `radius` of a line. A line of one point makes a dot.
+pub fn ribbon(edit picture: Picture, line: [Point], radius: F64, tint: Tint) {
+  for index, to in line {
+    dot(edit picture, to, radius, tint)
+    from = line[max(0, index - 1)]
+    length = from.distance_to(to)
+    if length == 0.0 { continue }
+    (dx, dy) = ((to.y - from.y) * radius / length, (from.x - to.x) * radius / length)
+    corners = [
+      Point(from.x + dx, from.y + dy),
+      Point(to.x + dx, to.y + dy),
+      Point(to.x - dx, to.y - dy),
+      Point(from.x - dx, from.y - dy),
+    ]
+    fill(edit picture, corners, tint)
+  }
+}
+
+// A small round pane.
+pub fn bead(edit picture: Picture, center: Point, radius: F64, hue: Hue) {
+  dot(edit picture, center, radius + 1.5 * lead_radius, Tint(:lead))
+  dot(edit picture, center, radius, Tint(hue, 5.0))
+}
+
+fn dot(edit picture: Picture, center: Point, radius: F64, tint: Tint) {
+  for column in column_from(center.x - radius)..column_from(center.x + radius) {
+    dx = F64(column) + 0.5 - center.x
+    half = max(0.0, radius * radius - dx * dx).sqrt()
+    stain(edit picture, column, center.y - half, center.y + half, tint)
+  }
+}
+
+fn fill(edit picture: Picture, outline: [Point], tint: Tint) {
+  xs = outline.map(point => point.x)
+  (some(left), some(right)) = (xs.min(), xs.max()) else return
+  for column in column_from(left)..column_from(right) {
+    edges = crossings(outline, F64(column) + 0.5)
+    for i in 1..edges.size by 2 { stain(edit picture, column, edges[i - 1], edges[i], tint) }
+  }
+}
+
+// The heights at which an upright line crosses an outline, from the top down.
+fn crossings(outline: [Point], x: F64) -> List<F64> {
+  var heights = List<F64>()
+  for index, from in outline {
+    to = outline[(index + 1) % outline.size]
+    if (from.x <= x) != (to.x <= x) {
+      heights.push(from.y + (to.y - from.y) * (x - from.x) / (to.x - from.x))
+    }
+  }
+
+  heights.sort()
+  heights
+}
+
+// Each strand's tone is a little off, so that the strands still show in the finished window.
+fn stain(edit picture: Picture, column: Column, top: F64, bottom: F64, tint: Tint) {
+  streak = 0.62 * jitter(column, Int(tint.hue))
+  for row in row_from(top)..row_from(bottom) {
+    depth = tint.glow.distance_to(Point(F64(column), F64(row))) / tint.falloff
+    tone = (tint.tone + streak - depth + 0.5).to_int_clamped(0, palest_tone)
+    picture.set(column, row, tint.hue.toned(tone))
+  }
+}
+
+fn column_from(x: F64) -> Int { (x + 0.5).to_int_clamped(0, width) }
+
+fn row_from(y: F64) -> Int { (y + 0.5).to_int_clamped(hem, height - hem) }
