@@ -1,16 +1,19 @@
 // The designs that a window can have. A seed picks one of many variations.
 import random
+import ./designs/lanterns
 import ./designs/plain
 import ./glazing { empty_window }
 import ./picture { Picture }
 
 pub table Design | label: Str | title: Str {
+  lanterns       | "Lanterns" | "Lanterns under the moon"
   plain          | "Plain"    | "Plain glass"
 }
 
 pub fn Design.picture(self, seed: u16) -> Picture {
   var picture = empty_window(), rng = random.new(seed)
   match self {
+    :lanterns => lanterns.draw(edit picture, edit rng)
     :plain => plain.draw(edit picture, edit rng)
   }
 

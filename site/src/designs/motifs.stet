@@ -3,7 +3,7 @@ import math { pi, tau }
 import random { Rng }
 import ../geometry { Point, jitter, mix }
 import ../glass { Hue }
-import ../glazing { Tint, bead, lead, pane }
+import ../glazing { Tint, bead, glowing, lead, pane }
 import ../picture { Picture, height, hem, width }
 
 // The edges of the glass.
@@ -103,4 +103,33 @@ pub fn border(edit picture: Picture, hues: [Hue], bead_hue: Hue) {
 
   for corner in corners { lead(edit picture, [corner], radius: 1.5 * half) }
   for joint in joints { bead(edit picture, joint, 9.0, bead_hue) }
+}
+
+pub fn blossom(edit picture: Picture, middle: Point, radius: F64, petals: Int, hue: Hue) {
+  for number in 0..petals {
+    // Turning it by its radius keeps two blossoms from lining up.
+    angle = F64(number) / F64(petals) * tau + radius
+    outline = petal(middle, angle, radius, 2.1 * radius / F64(petals), lean: 1.4)
+    pane(edit picture, outline, glowing(hue, middle, 1.3 * radius))
+  }
+
+  bead(edit picture, middle, radius * 0.17, :gold)
+}
+
+// Overlapping scallops, the old pattern for waves, from `crest` to the foot of the window.
+pub fn waves(edit picture: Picture, edit rng: Rng, crest: F64, hues: [Hue]) {
+  radius = 64.0
+  var y = crest + radius, row = 0
+  while y < bottom + radius {
+    for column in row % 2..=16 by 2 {
+      for band, hue in hues {
+        size = radius - 17.0 * F64(band)
+        outline = ellipse(Point(F64(column) * radius, y), size, size)
+        pane(edit picture, outline, Tint(hue, between(edit rng, 2.8, 5.0)))
+      }
+    }
+
+    y += 36.0
+    row += 1
+  }
 }
