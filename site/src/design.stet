@@ -1,5 +1,6 @@
 // The designs that a window can have. A seed picks one of many variations.
 import random
+import ./designs/fish
 import ./designs/lanterns
 import ./designs/plain
 import ./glazing { empty_window }
@@ -7,6 +8,7 @@ import ./picture { Picture }
 
 pub table Design | label: Str | title: Str {
   lanterns       | "Lanterns" | "Lanterns under the moon"
+  fish           | "Fish"     | "Koi round a lotus"
   plain          | "Plain"    | "Plain glass"
 }
 
@@ -14,6 +16,7 @@ pub fn Design.picture(self, seed: u16) -> Picture {
   var picture = empty_window(), rng = random.new(seed)
   match self {
     :lanterns => lanterns.draw(edit picture, edit rng)
+    :fish => fish.draw(edit picture, edit rng)
     :plain => plain.draw(edit picture, edit rng)
   }
 
