@@ -10,7 +10,7 @@ pub fn move_to(to: F64) { @progress = to }
 
 fn animate(canvas: HTMLCanvasElement) {
   scene = Scene.of(canvas) else return
-  pair = Pair(Design.fish.picture(1))
+  pair = Pair(Design.fireworks.picture(1))
   var drawn: Frame? = none
   loop {
     _ = await Window.next_frame()
