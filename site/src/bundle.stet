@@ -23,7 +23,7 @@ pub data Shape {
 }
 
 pub table shape_after(folds: Folds) -> Shape {
-  0 => Shape { thickness: 112.0, belly: 112.0, neck: 112.0, stray: 14.0, sag: 0.0 }
+  0 => Shape { thickness: 112.0, belly: 112.0, neck: 112.0, stray: 0.0, sag: 0.0 }
   1 => Shape { thickness: 70.0, belly: 200.0, neck: 160.0, stray: 8.0, sag: 0.0 }
   2 => Shape { thickness: 42.0, belly: 260.0, neck: 192.0, stray: 10.0, sag: 10.0 }
   3 => Shape { thickness: 24.0, belly: 310.0, neck: 220.0, stray: 12.0, sag: 14.0 }
@@ -44,7 +44,7 @@ pub fn Shape.settled(self, share: F64) -> Shape {
     stray: mix(@stray, 0.0, share),
     sag: mix(@sag, 0.0, share),
     turn_share: mix(@turn_share, F64(hem) / F64(height), share),
-    turn_depth: mix(@turn_depth, 26.0, share),
+    turn_depth: mix(@turn_depth, 11.0, share),
   }
 }
 

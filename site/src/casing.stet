@@ -1,50 +1,92 @@
-// Draws the clear glass that the flecks are set in. It thins with each pull, until the strands are
-// all color.
+// Draws the clear glass that the flecks are set in, and the brass caps on its ends. The clear glass
+// thins with each pull, until the strands are all color.
 import browser
-import ./geometry { ease }
+import ./geometry { Point, ease }
 import ./pose { Pose }
 
-// Behind the flecks, the glass is bright at its rim and again at its core.
+fn casing_width(pose: Pose, progress: F64) -> F64 {
+  pose.thickness * (1.0 - ease(progress, 5.0, 7.0))
+}
+
+// Behind the flecks, the glass glows most where it's deepest.
 pub fn draw_body(pen: CanvasRenderingContext2D, pose: Pose, progress: F64) {
-  width = pose.thickness * (1.0 - ease(progress, 4.0, 6.0))
+  width = casing_width(pose, progress)
   if width == 0.0 { return }
-  line = line_of(pose)
-  layers = if width > 20.0 { 14 } else { 2 }
+  line = line_beside(pose, 0.0)
+  layers = (width / 6.0).to_int_clamped(1, 10)
+  opacity = 1.0 - 0.3.pow(1.0 / F64(layers))
   for layer in 0..layers {
     depth = F64(layer) / F64(layers)
-    lightness = 50.0 + 44.0 * ease(depth, -0.5, 0.8)
-    stroke(
-      pen,
-      line,
-      width * (1.0 - depth * depth.sqrt()),
-      "hsl({30.0 + 14.0 * depth} 80% {lightness}%)",
-    )
+    stroke(pen, line, width * (1.0 - depth), "rgb(255 222 170 / {opacity})")
   }
 }
 
-// In front of them, it has a streak of reflected light.
+// In front of them, it has a bright rim and a streak of reflected light.
 pub fn draw_shine(pen: CanvasRenderingContext2D, pose: Pose, progress: F64) {
-  width = pose.thickness * (1.0 - ease(progress, 3.0, 5.0))
-  if width == 0.0 { return }
-  line = line_of(pose)
+  (width, strength) = (pose.thickness, 1.0 - ease(progress, 3.0, 5.0))
+  if strength == 0.0 { return }
+  for side in [-0.5, 0.5] {
+    rim = line_beside(pose, side * width)
+    stroke(pen, rim, 1.2 + 0.02 * width, "rgb(255 236 205 / {0.85 * strength})")
+  }
+
+  line = line_beside(pose, 0.0)
   pen.save()
-  pen.translate(-0.24 * width, -0.14 * width)
-  stroke(pen, line, 0.24 * width, "rgb(255 255 255 / 0.2)")
-  stroke(pen, line, 0.07 * width, "rgb(255 255 255 / 0.75)")
-  pen.translate(0.62 * width, 0.26 * width)
-  stroke(pen, line, 0.04 * width, "rgb(255 255 255 / 0.4)")
+  pen.translate(-0.26 * width, -0.14 * width)
+  stroke(pen, line, 0.22 * width, "rgb(255 255 255 / {0.2 * strength})")
+  stroke(pen, line, 0.06 * width, "rgb(255 255 255 / {0.7 * strength})")
   pen.restore()
 }
 
-fn line_of(pose: Pose) -> Path2D {
-  line = Path2D()
-  for point in pose.points { line.line_to(point.x, point.y) }
+// Each end has a brass cap, on a cord from somewhere above. One cord holds, and the other pulls.
+pub fn draw_caps(pen: CanvasRenderingContext2D, pose: Pose, progress: F64) {
+  (points, last) = (pose.points, pose.points.size - 1)
+  size = (pose.thickness + 8.0) * (1.0 - ease(progress, 9.0, 9.8))
+  draw_cap(pen, points[0], points[1], size)
+  draw_cap(pen, points[last], points[last - 1], size)
+}
+
+pub fn draw_cords(pen: CanvasRenderingContext2D, pose: Pose) {
+  cords = Path2D()
+  for end in [pose.points[0], pose.points[pose.points.size - 1]] {
+    cords.move_to(pose.points[0].x, -1500)
+    cords.line_to(end.x, end.y)
+  }
+
+  stroke(pen, cords, 2.0, "rgb(214 160 84 / 0.55)")
+}
+
+fn draw_cap(pen: CanvasRenderingContext2D, end: Point, before: Point, size: F64) {
+  pen.save()
+  pen.translate(end.x, end.y)
+  pen.rotate((end.y - before.y).atan2(end.x - before.x))
+  brass = pen.create_linear_gradient(0, -size / 2.0, 0, size / 2.0)
+  for (at, color) in [(0.0, "#6b4114"), (0.28, "#ffe6a3"), (0.55, "#c48a2e"), (1.0, "#4d2c0e")] {
+    brass.add_color_stop(at, color)
+  }
+
+  pen.fill_style = brass
+  pen.begin_path()
+  pen.round_rect(0, -size * 0.47, size * 0.26, size * 0.94, [0.0, size, size, 0.0])
+  pen.round_rect(-size * 0.16, -size / 2.0, size * 0.15, size, [size * 0.04])
+  pen.fill()
+  pen.restore()
+}
+
+// A line that runs along the noodle, `offset` from its middle.
+fn line_beside(pose: Pose, offset: F64) -> Path2D {
+  (line, points) = (Path2D(), pose.points)
+  for index, point in points {
+    (from, to) = (points[max(0, index - 1)], points[min(index + 1, points.size - 1)])
+    scale = offset / max(from.distance_to(to), 0.000001)
+    line.line_to(point.x + (to.y - from.y) * scale, point.y - (to.x - from.x) * scale)
+  }
+
   line
 }
 
 fn stroke(pen: CanvasRenderingContext2D, line: Path2D, width: F64, color: Str) {
-  pen.line_cap = :round
-  pen.line_join = :round
+  pen.line_join = :bevel
   pen.line_width = width
   pen.stroke_style = color
   pen.stroke(line)

@@ -57,11 +57,11 @@ fn pulled(folds: Folds, share: F64, reach: F64) -> Pose {
   (lift, closing) = (ease(share, 0.0, 0.68), ease(share, 0.52, 1.0))
   (before, after) = (shape_after(folds), shape_after(folds + 1))
   steps = steps_in_leg(folds + 1)
-  taut = hanging(folds, before.tightened(ease(share, 0.0, 0.4) * 0.97), 2 * steps)
+  taut = hanging(folds, before.tightened(ease(share, 0.0, 0.4) * 0.72), 2 * steps)
   spine = swung_spine(lift, reach)
   slimming = mix(1.0, 0.6 * after.belly / before.belly, lift)
 
-  var pose = hanging(folds + 1, after.tightened(1.0 - ease(share, 0.75, 1.0)), steps)
+  var pose = hanging(folds + 1, after.tightened(0.72 * (1.0 - ease(share, 0.65, 1.0))), steps)
   for index, edit point in pose.points {
     straight = taut.points[index]
     point = bent(spine, straight.x * slimming, straight.y).toward(point, closing)

@@ -64,12 +64,12 @@ fn draw_frame(pen: CanvasRenderingContext2D) {
   }
 }
 
-// Until the strands fill it, the window is open to a moonlit haze.
+// Until the strands fill it, the window is open to a lamplit haze.
 fn draw_opening(pen: CanvasRenderingContext2D) {
   haze = pen.create_radial_gradient(0, 250, 0, 0, 300, 720)
-  haze.add_color_stop(0, "#56608f")
-  haze.add_color_stop(0.35, "#2c3263")
-  haze.add_color_stop(1, "#12122e")
+  haze.add_color_stop(0, "#6b4838")
+  haze.add_color_stop(0.35, "#38212a")
+  haze.add_color_stop(1, "#130c18")
   pen.fill_style = haze
   pen.fill_rect(-half_width, rail, 2.0 * half_width, drop)
 }
