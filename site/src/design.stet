@@ -25,3 +25,12 @@ pub fn Design.picture(self, seed: u16) -> Picture {
 
   picture
 }
+
+// The designs that the show goes through by itself.
+pub const festival: List<Design> = [:lanterns, :fish, :fireworks]
+
+pub table design_after(design: Design) -> Design {
+  :lanterns            => :fish
+  :fish                => :fireworks
+  :fireworks or :plain => :lanterns
+}

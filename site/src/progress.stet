@@ -9,3 +9,17 @@ pub fn folds_made(progress: F64) -> Folds { progress.floor().to_int_clamped(0, l
 
 // Rises from 0 to 1 as the strands settle into the window.
 pub fn settling(progress: F64) -> F64 { ease(progress, F64(last_fold), finished) }
+
+// Where the noodles rest after this many folds.
+pub fn rest_after(folds: Folds) -> F64 {
+  if folds == last_fold { finished } else { F64(folds) }
+}
+
+pub fn next_rest(progress: F64) -> F64 { rest_after(min(folds_made(progress) + 1, last_fold)) }
+
+pub fn previous_rest(progress: F64) -> F64 {
+  rest_after((progress.ceil() - 1.0).to_int_clamped(0, last_fold - 1))
+}
+
+expect [0.0, 2.5, 3.0, 8.0, 9.5, 10.0].map(next_rest) == [1.0, 3.0, 4.0, 10.0, 10.0, 10.0]
+expect [0.0, 2.5, 3.0, 8.0, 9.5, 10.0].map(previous_rest) == [0.0, 2.0, 2.0, 7.0, 8.0, 8.0]
