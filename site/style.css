@@ -5,14 +5,69 @@
 :root {
   --font-heading: "Iowan Old Style", "Palatino Linotype", Palatino, Georgia, serif;
   --night: #0e0a11;
+  --cream: #ffe9c4;
+  --beam: #3a2420;
 }
 
 body { background: var(--night) }
 
 main {
   display: grid;
-  grid-template: auto minmax(14rem, 1fr) auto / minmax(0, 1fr);
+  grid-template: auto minmax(12rem, 1fr) auto / minmax(0, 1fr);
   height: 100dvh;
 }
 
-canvas { width: 100%; height: 100%; min-height: 0 }
+main > header, main > footer {
+  display: flex;
+  flex-wrap: wrap;
+  align-items: center;
+  gap: 0.5rem 1.5rem;
+  padding: 0.55rem 1.25rem;
+}
+
+main > header { justify-content: space-between; border-bottom: 2px solid var(--beam) }
+main > footer { justify-content: center; min-height: 4.75rem; border-top: 1px solid var(--beam) }
+
+h1 { margin: 0; font-size: 1.45rem; font-weight: 500; letter-spacing: 0.01em; color: var(--cream) }
+
+.menu { display: flex; align-items: center; gap: 0.4rem }
+.menu span { margin-right: 0.3rem; font-size: 0.85rem }
+
+/* The stage */
+
+.stage { position: relative; margin: 0 }
+.stage canvas { position: absolute; width: 100%; height: 100% }
+
+.stage figcaption {
+  position: absolute;
+  inset: auto 1rem 0.5rem;
+  display: grid;
+  justify-items: center;
+  text-align: center;
+  color: var(--cream);
+  text-shadow: 0 0 0.3rem var(--night), 0 0 0.8rem var(--night), 0 1px 2px var(--night);
+  pointer-events: none;
+  user-select: none;
+}
+
+.stage strong { font: 500 1.3rem var(--font-heading) }
+
+/* The show's controls */
+
+.play { width: 2.9rem; height: 2.9rem; border-radius: 50% }
+.track { flex: 1 1 20rem; max-width: 42rem }
+.track input, .pace input { display: block; width: 100%; margin: 0 }
+.pace { width: 7rem; gap: 0; text-align: center }
+.pace span, .rests button { font-size: 0.8rem; line-height: 1.5rem; color: var(--muted-foreground) }
+
+/* The margin is half of the slider's thumb, so that each number is under its own stop. */
+.rests { position: relative; height: 1.5rem; margin: 0 0.6rem }
+.rests button { position: absolute; width: auto; min-width: 1.5rem; text-align: center; translate: -50% }
+.rests button:hover, .rests [aria-current] { color: var(--cream) }
+.rests [aria-current] { font-weight: 700 }
+
+@media (max-width: 44rem) {
+  main > header { justify-content: center }
+  main > footer { gap: 0.6rem 0.9rem; padding-bottom: 1rem }
+  .track { order: -1; flex-basis: 100% }
+}

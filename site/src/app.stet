@@ -1,20 +1,10 @@
-import ./progress { finished }
+import ./controls { Menu, ShowControls }
 import ./stage { Stage }
 
 view Page() {
   <main class="dark">
-    <header><h1>"The Noodle Window"</h1></header>
+    <header><h1>"The Noodle Window"</h1><Menu/></header>
     <Stage/>
-    <footer>
-      <input
-        type="range"
-        aria-label="Folds"
-        min="0"
-        max={finished}
-        step="0.01"
-        value={stage.progress}
-        on.input={stage.move_to(value)}
-      />
-    </footer>
+    <footer><ShowControls/></footer>
   </main>
 }

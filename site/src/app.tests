@@ -1,13 +1,67 @@
-import test_tabs { css, open_tab, wait }
+import test_tabs { css, open_blank_tab, wait }
+import ./helpers { caption_of, open_page, sample }
 
-test "the slider folds the noodles, and back again" with test_tabs {
-  tab = open_tab("/")
-  wait(100ms)
-  haze = tab.color_at(css("canvas"), 660.0, 300.0)
-  tab.type("Folds", "10")
-  wait(100ms)
-  expect tab.color_at(css("canvas"), 660.0, 300.0) != haze
-  tab.type("Folds", "0")
-  wait(100ms)
-  expect tab.color_at(css("canvas"), 660.0, 300.0) == haze
+with test_tabs
+
+test "left alone, it folds a window, gathers it up and folds a different one" {
+  set_time_limit(120s)
+  tab = open_page()
+  expect caption_of(tab) == "Two noodles of glass"
+  tab.type("Pace", "3")
+  expect tab.is_visible("Pace 3.00×")
+  wait(10s)
+  expect caption_of(tab) == "Lanterns under the moon, in 1,024 strands"
+  lanterns = sample(tab)
+  wait(7s)
+  expect caption_of(tab) == "Two noodles of glass"
+  wait(11s)
+  expect caption_of(tab) == "Koi round a lotus, in 1,024 strands"
+  expect sample(tab) != lanterns
+}
+
+test "Pause holds the folding, and Play goes on with it" {
+  set_time_limit(120s)
+  tab = open_page()
+  wait(5.5s)
+  tab.click("Pause")
+  wait(5s)
+  expect caption_of(tab) == "Fold 1 of 9: 4 strands"
+  tab.click("Play")
+  wait(5s)
+  expect caption_of(tab) == "Fold 3 of 9: 16 strands"
+  expect tab.texts(css("[aria-current]")) == ["16"]
+}
+
+test "undoing a fold restores exactly what was on the canvas" {
+  set_time_limit(120s)
+  tab = open_page()
+  tab.click("16 strands")
+  wait(10s)
+  before = sample(tab)
+  tab.click("32 strands")
+  wait(2s)
+  expect caption_of(tab) == "Fold 4 of 9: 32 strands" and sample(tab) != before
+  tab.type("Folds", "3")
+  wait(8s)
+  expect sample(tab) == before
+}
+
+test "the last window that was ordered is the one that's pulled" {
+  set_time_limit(120s)
+  tab = open_page()
+  tab.type("Pace", "3")
+  tab.click("Pause")
+  tab.click("Fish")
+  tab.click("Fireworks")
+  wait(12s)
+  expect caption_of(tab) == "Fireworks over the pagoda, in 1,024 strands"
+}
+
+test "for someone who prefers less motion, it waits to be started" {
+  tab = open_blank_tab()
+  tab.set_reduced_motion(true)
+  tab.set_frame_rate(2)
+  tab.visit("/")
+  wait(10s)
+  expect caption_of(tab) == "Two noodles of glass" and tab.is_visible("Play")
 }

@@ -8,11 +8,11 @@ import ./pair { Pair }
 import ./picture { Side }
 import ./pose { Pose }
 import ./progress { finished, settling }
-import ./room { draw_room }
+import ./room { draw_room, floor_line }
 import ./sheet { Sheet }
 
 // Apart from the noodles themselves, this is all that a frame depends on.
-pub data Frame { width: F64, height: F64, pixel_ratio: F64, progress: F64 }
+pub data Frame { width: F64, height: F64, pixel_ratio: F64, progress: F64, hoist: F64 }
 
 pub type Scene {
   pen: CanvasRenderingContext2D,
@@ -33,9 +33,10 @@ pub fn Scene.draw(self, pair: Pair, frame: Frame) {
   camera = Camera(frame.width, frame.height, progress)
   poses = Side.all.map(side => Pose(side, progress, camera.reach))
   sheet = pair.drawn(poses[0], poses[1], progress)
+  rise = frame.hoist.powi(3) * (camera.origin.y / camera.scale + floor_line)
   @load(sheet)
   @light.shine_through(pen => {
-    pen.transform(0, 1, 1, 0, sheet.left, sheet.top)
+    pen.transform(0, 1, 1, 0, sheet.left, F64(sheet.top) - rise)
     pen.draw_image(@flecks.canvas, 0, 0)
   })
 
@@ -45,13 +46,19 @@ pub fn Scene.draw(self, pair: Pair, frame: Frame) {
   // Thick noodles catch little of the light, so their patches need the most help.
   @light.draw_patches(@pen, mix(1.9, 0.55, progress / finished))
   @light.draw_glow(@pen, 0.7)
+  @pen.translate(0, -rise)
+  @draw_noodles(poses, sheet, progress)
+  @pen.translate(0, rise)
+  @light.draw_glow(@pen, mix(0.3, 0.14, settling(progress)))
+}
+
+fn Scene.draw_noodles(self, poses: [Pose], sheet: Sheet, progress: F64) {
   for pose in poses {
     draw_cords(@pen, pose)
     draw_body(@pen, pose, progress)
   }
 
   @draw_flecks(sheet)
-  @light.draw_glow(@pen, mix(0.3, 0.14, settling(progress)))
   for pose in poses {
     draw_shine(@pen, pose, progress)
     draw_caps(@pen, pose, progress)

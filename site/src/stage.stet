@@ -1,22 +1,25 @@
 // The canvas, and the loop that keeps it up to date.
 import browser
-import ./design { Design }
-import ./pair { Pair }
+import ./caption { caption }
 import ./scene { Frame, Scene }
+import ./workshop
 
-pub var progress = 0.0
-
-pub fn move_to(to: F64) { @progress = to }
+// A hidden tab gets no frames, and the show shouldn't leap ahead when it comes back.
+const longest_frame_ms = 500.0
 
 fn animate(canvas: HTMLCanvasElement) {
   scene = Scene.of(canvas) else return
-  pair = Pair(Design.fireworks.picture(1))
-  var drawn: Frame? = none
+  var drawn = (frame_for(canvas), workshop.recipe)
+  scene.draw(workshop.pair, drawn.0)
+  var last_time = await Window.next_frame()
   loop {
-    _ = await Window.next_frame()
-    frame = frame_for(canvas)
-    if drawn != frame { scene.draw(pair, frame) }
-    drawn = frame
+    time = await Window.next_frame()
+    workshop.advance(min(time - last_time, longest_frame_ms) / 1000.0)
+    last_time = time
+
+    wanted = (frame_for(canvas), workshop.recipe)
+    if wanted != drawn { scene.draw(workshop.pair, wanted.0) }
+    drawn = wanted
   }
 }
 
@@ -25,10 +28,16 @@ fn frame_for(canvas: HTMLCanvasElement) -> Frame {
     width: F64(max(1, canvas.client_width)),
     height: F64(max(1, canvas.client_height)),
     pixel_ratio: min(window.device_pixel_ratio, 2.0),
-    progress: @progress,
+    progress: workshop.show.progress,
+    hoist: workshop.show.hoist,
   }
 }
 
 pub view Stage() {
-  <canvas role="img" aria-label="Two noodles of glass" on.mount={await animate(element)}></canvas>
+  live words = caption(workshop.show.progress, workshop.recipe.design.title)
+
+  <figure class="stage">
+    <canvas role="img" aria-label={@words} on.mount={await animate(element)}></canvas>
+    <figcaption><strong>{@words}</strong></figcaption>
+  </figure>
 }

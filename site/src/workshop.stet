@@ -1,0 +1,31 @@
+// The page's state: which window is on show, and how far its folding has got.
+import ./design { Design, design_after }
+import ./pair { Pair }
+import ./recipe { Recipe }
+import ./show { Show }
+
+pub var recipe = fresh_recipe(:lanterns)
+pub var show = Show(not Window.matches_media("(prefers-reduced-motion: reduce)"))
+pub var pace = 1.0
+
+pub live pair = Pair(@recipe.picture())
+
+fn fresh_recipe(design: Design) -> Recipe { Recipe { design, seed: u16(Random.below(65536)) } }
+
+pub fn advance(seconds: F64) {
+  if @show.advance(seconds, @pace, design_after(@recipe.design)) is some(design) {
+    @recipe = fresh_recipe(design)
+  }
+}
+
+pub fn play_or_pause() {
+  if @show.is_playing { @show.pause() } else { @show.play() }
+}
+
+pub fn hold_at(progress: F64) { @show.hold_at(progress) }
+
+pub fn glide_to(progress: F64) { @show.glide_to(progress) }
+
+pub fn set_pace(to: F64) { @pace = to }
+
+pub fn order(design: Design) { @show.make_way_for(design) }
