@@ -1,5 +1,8 @@
+import site
 import ./controls { Menu, ShowControls }
 import ./stage { Stage }
+
+const config = site.Config { base: "./", wasm: ["site/src/pair"] }
 
 view Page() {
   <main class="dark">

@@ -1,19 +1,15 @@
 // Draws the clear glass that the flecks are set in, and the brass caps on its ends. The clear glass
 // thins with each pull, until the strands are all color.
 import browser
-import ./geometry { Point, ease }
-import ./pose { Pose }
-
-fn casing_width(pose: Pose, progress: F64) -> F64 {
-  pose.thickness * (1.0 - ease(progress, 5.0, 7.0))
-}
+import ./geometry { ease }
+import ./outline { Outline, Tip }
 
 // Behind the flecks, the glass glows most where it's deepest.
-pub fn draw_body(pen: CanvasRenderingContext2D, pose: Pose, progress: F64) {
-  width = casing_width(pose, progress)
+pub fn draw_body(pen: CanvasRenderingContext2D, outline: Outline) {
+  width = outline.casing
   if width == 0.0 { return }
-  line = line_beside(pose, 0.0)
-  layers = (width / 6.0).to_int_clamped(1, 10)
+  line = line_beside(outline, 0.0)
+  layers = (width / 12.0).to_int_clamped(1, 9)
   opacity = 1.0 - 0.3.pow(1.0 / F64(layers))
   for layer in 0..layers {
     depth = F64(layer) / F64(layers)
@@ -22,15 +18,15 @@ pub fn draw_body(pen: CanvasRenderingContext2D, pose: Pose, progress: F64) {
 }
 
 // In front of them, it has a bright rim and a streak of reflected light.
-pub fn draw_shine(pen: CanvasRenderingContext2D, pose: Pose, progress: F64) {
-  (width, strength) = (pose.thickness, 1.0 - ease(progress, 3.0, 5.0))
+pub fn draw_shine(pen: CanvasRenderingContext2D, outline: Outline, progress: F64) {
+  (width, strength) = (outline.thickness, 1.0 - ease(progress, 2.5, 4.3))
   if strength == 0.0 { return }
   for side in [-0.5, 0.5] {
-    rim = line_beside(pose, side * width)
+    rim = line_beside(outline, side * width)
     stroke(pen, rim, 1.2 + 0.02 * width, "rgb(255 236 205 / {0.85 * strength})")
   }
 
-  line = line_beside(pose, 0.0)
+  line = line_beside(outline, 0.0)
   pen.save()
   pen.translate(-0.26 * width, -0.14 * width)
   stroke(pen, line, 0.22 * width, "rgb(255 255 255 / {0.2 * strength})")
@@ -39,27 +35,25 @@ pub fn draw_shine(pen: CanvasRenderingContext2D, pose: Pose, progress: F64) {
 }
 
 // Each end has a brass cap, on a cord from somewhere above. One cord holds, and the other pulls.
-pub fn draw_caps(pen: CanvasRenderingContext2D, pose: Pose, progress: F64) {
-  (points, last) = (pose.points, pose.points.size - 1)
-  size = (pose.thickness + 8.0) * (1.0 - ease(progress, 9.0, 9.8))
-  draw_cap(pen, points[0], points[1], size)
-  draw_cap(pen, points[last], points[last - 1], size)
+pub fn draw_caps(pen: CanvasRenderingContext2D, outline: Outline, progress: F64) {
+  size = (outline.thickness + 8.0) * (1.0 - ease(progress, 9.0, 9.8))
+  for tip in outline.tips { draw_cap(pen, tip, size) }
 }
 
-pub fn draw_cords(pen: CanvasRenderingContext2D, pose: Pose) {
+pub fn draw_cords(pen: CanvasRenderingContext2D, outline: Outline) {
   cords = Path2D()
-  for end in [pose.points[0], pose.points[pose.points.size - 1]] {
-    cords.move_to(pose.points[0].x, -1500)
-    cords.line_to(end.x, end.y)
+  for tip in outline.tips {
+    cords.move_to(outline.tips[0].at.x, -1500)
+    cords.line_to(tip.at.x, tip.at.y)
   }
 
   stroke(pen, cords, 2.0, "rgb(214 160 84 / 0.55)")
 }
 
-fn draw_cap(pen: CanvasRenderingContext2D, end: Point, before: Point, size: F64) {
+fn draw_cap(pen: CanvasRenderingContext2D, tip: Tip, size: F64) {
   pen.save()
-  pen.translate(end.x, end.y)
-  pen.rotate((end.y - before.y).atan2(end.x - before.x))
+  pen.translate(tip.at.x, tip.at.y)
+  pen.rotate(tip.angle)
   brass = pen.create_linear_gradient(0, -size / 2.0, 0, size / 2.0)
   for (at, color) in [(0.0, "#6b4114"), (0.28, "#ffe6a3"), (0.55, "#c48a2e"), (1.0, "#4d2c0e")] {
     brass.add_color_stop(at, color)
@@ -74,8 +68,8 @@ fn draw_cap(pen: CanvasRenderingContext2D, end: Point, before: Point, size: F64)
 }
 
 // A line that runs along the noodle, `offset` from its middle.
-fn line_beside(pose: Pose, offset: F64) -> Path2D {
-  (line, points) = (Path2D(), pose.points)
+fn line_beside(outline: Outline, offset: F64) -> Path2D {
+  (line, points) = (Path2D(), outline.middle)
   for index, point in points {
     (from, to) = (points[max(0, index - 1)], points[min(index + 1, points.size - 1)])
     scale = offset / max(from.distance_to(to), 0.000001)

@@ -88,14 +88,15 @@ fn Cut.new(grade: Grade, progress: F64, thickness: F64) -> Cut {
   }
 }
 
-pub fn Confetti.draw(self, edit sheet: Sheet, pose: Pose, progress: F64) {
+// `detail` is how many of the sheet's pixels there are to one of the window's units.
+pub fn Confetti.draw(self, edit sheet: Sheet, pose: Pose, progress: F64, detail: F64) {
   for grade in Grade.all {
     cut = Cut(grade, progress, pose.thickness)
-    for piece in @grades[Int(grade)] { piece.draw(edit sheet, pose, cut) }
+    for piece in @grades[Int(grade)] { piece.draw(edit sheet, pose, cut, detail) }
   }
 }
 
-fn Piece.draw(self, edit sheet: Sheet, pose: Pose, cut: Cut) {
+fn Piece.draw(self, edit sheet: Sheet, pose: Pose, cut: Cut, detail: F64) {
   start = pose.point_at(@place - @length / 2.0)
   end = pose.point_at(@place + @length / 2.0)
   span = max(start.distance_to(end), 0.000000001)
@@ -108,5 +109,5 @@ fn Piece.draw(self, edit sheet: Sheet, pose: Pose, cut: Cut) {
   (half_width, tilt) = (cut.width / 2.0, @tilt * cut.tilt)
   along = Point((dx + dy * tilt) * half_length, (dy - dx * tilt) * half_length)
   across = Point((dy - dx * tilt * 0.5) * half_width, (-dx - dy * tilt * 0.5) * half_width)
-  sheet.fill(middle, along, across, @pixel)
+  sheet.fill(middle.scaled(detail), along.scaled(detail), across.scaled(detail), @pixel)
 }

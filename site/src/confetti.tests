@@ -3,7 +3,7 @@ import ./picture { Picture }
 fn middle_of_drawn(piece: Piece, progress: F64) -> Point {
   pose = Pose(:right, progress, 1.0)
   var sheet = Sheet(Point(0.0, -100.0), Point(1100.0, 900.0))
-  piece.draw(edit sheet, pose, Cut(:flake, progress, pose.thickness))
+  piece.draw(edit sheet, pose, Cut(:flake, progress, pose.thickness), 1.0)
 
   var x = 0, y = 0, count = 0
   for index, pixel in sheet.pixels {

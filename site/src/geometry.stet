@@ -13,6 +13,8 @@ pub fn Point.toward(self, other: Point, share: F64) -> Point {
   Point(mix(@x, other.x, share), mix(@y, other.y, share))
 }
 
+pub fn Point.scaled(self, by: F64) -> Point { Point(@x * by, @y * by) }
+
 // An angle is in radians, clockwise from the right.
 pub fn Point.moved(self, angle: F64, distance: F64) -> Point {
   Point(@x + angle.cos() * distance, @y + angle.sin() * distance)

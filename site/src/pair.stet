@@ -1,26 +1,34 @@
 // The two noodles of one window, ready to draw. They hold flecks and nothing else, so whatever
-// picture appears has to come from where the folding puts them.
+// picture appears has to come from where the folding puts them. This module runs as Wasm.
 import ./confetti { Confetti }
 import ./geometry { Point }
 import ./noodle { Noodle }
+import ./outline { Outline }
 import ./picture { Picture }
 import ./pose { Pose }
+import ./recipe { Recipe }
 import ./sheet { Sheet }
 
-pub type Pair { left: Confetti, right: Confetti }
+pub unique type Pair { left: Confetti, right: Confetti }
 
-pub fn Pair.new(picture: Picture) -> Pair {
+fn Pair.new(picture: Picture) -> Pair {
   Pair { left: Confetti(Noodle(picture, :left)), right: Confetti(Noodle(picture, :right)) }
 }
 
-pub fn Pair.drawn(self, left: Pose, right: Pose, progress: F64) -> Sheet {
-  var sheet = sheet_around(left, right)
-  @left.draw(edit sheet, left, progress)
-  @right.draw(edit sheet, right, progress)
-  sheet
+export fn make_pair(recipe: Recipe) -> Pair { Pair(recipe.picture()) }
+
+// One frame's flecks, and the outline of each noodle.
+pub data Drawing { sheet: Sheet, outlines: List<Outline> }
+
+export fn Pair.drawn(self, progress: F64, reach: F64, detail: F64) -> Drawing {
+  (left, right) = (Pose(:left, progress, reach), Pose(:right, progress, reach))
+  var sheet = sheet_around(left, right, detail)
+  @left.draw(edit sheet, left, progress, detail)
+  @right.draw(edit sheet, right, progress, detail)
+  Drawing { sheet, outlines: [Outline(left, progress), Outline(right, progress)] }
 }
 
-fn sheet_around(left: Pose, right: Pose) -> Sheet {
+fn sheet_around(left: Pose, right: Pose, detail: F64) -> Sheet {
   var reach = 0.0, top = 0.0, bottom = 0.0
   for points in [left.points[..], right.points[..]] {
     for point in points {
@@ -31,5 +39,8 @@ fn sheet_around(left: Pose, right: Pose) -> Sheet {
   }
 
   margin = left.thickness / 2.0 + 32.0
-  Sheet(Point(-reach - margin, top - margin), Point(reach + margin, bottom + margin))
+  Sheet(
+    Point(-reach - margin, top - margin).scaled(detail),
+    Point(reach + margin, bottom + margin).scaled(detail),
+  )
 }

@@ -16,9 +16,7 @@ fn patchwork() -> Picture {
   picture
 }
 
-fn drawn_at(pair: Pair, progress: F64) -> Sheet {
-  pair.drawn(Pose(:left, progress, 1.0), Pose(:right, progress, 1.0), progress)
-}
+fn drawn_at(pair: Pair, progress: F64) -> Sheet { pair.drawn(progress, 1.0, 1.0).sheet }
 
 test "the settled strands make the picture, pixel for pixel" {
   picture = patchwork()

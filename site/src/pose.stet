@@ -31,7 +31,7 @@ pub fn Pose.new(side: Side, progress: F64, reach: F64) -> Pose {
 // Where the noodle is after `place` grains, from 0 to its whole length.
 pub fn Pose.point_at(self, place: F64) -> Point {
   last = @points.size - 1
-  steps = place / F64(noodle_length) * F64(last)
+  steps = place * (F64(last) / F64(noodle_length))
   index = steps.to_int_clamped(0, last - 1)
   @points[index].toward(@points[index + 1], steps - F64(index))
 }

@@ -4,9 +4,7 @@ import ./camera { Camera }
 import ./casing { draw_body, draw_caps, draw_cords, draw_shine }
 import ./geometry { mix }
 import ./light { Light }
-import ./pair { Pair }
-import ./picture { Side }
-import ./pose { Pose }
+import ./pair { Drawing, Pair }
 import ./progress { finished, settling }
 import ./room { draw_room, floor_line }
 import ./sheet { Sheet }
@@ -23,7 +21,7 @@ pub type Scene {
 pub fn Scene.of(canvas: HTMLCanvasElement) -> Scene? {
   Scene {
     pen: try canvas.get_context("2d"),
-    flecks: try OffscreenCanvas(1200, 2400).get_context("2d"),
+    flecks: try OffscreenCanvas(1, 1).get_context("2d"),
     light: try Light.make(),
   }
 }
@@ -31,12 +29,15 @@ pub fn Scene.of(canvas: HTMLCanvasElement) -> Scene? {
 pub fn Scene.draw(self, pair: Pair, frame: Frame) {
   progress = frame.progress
   camera = Camera(frame.width, frame.height, progress)
-  poses = Side.all.map(side => Pose(side, progress, camera.reach))
-  sheet = pair.drawn(poses[0], poses[1], progress)
+
+  // Until the strands begin to settle, there's no need for finer detail than the screen has.
+  detail = if settling(progress) > 0.0 { 1.0 } else { min(1.0, camera.scale * frame.pixel_ratio) }
+  drawing = pair.drawn(progress, camera.reach, detail)
   rise = frame.hoist.powi(3) * (camera.origin.y / camera.scale + floor_line)
-  @load(sheet)
+  @load(drawing.sheet)
   @light.shine_through(pen => {
-    pen.transform(0, 1, 1, 0, sheet.left, F64(sheet.top) - rise)
+    pen.transform(1.0 / detail, 0, 0, 1.0 / detail, 0, -rise)
+    pen.transform(0, 1, 1, 0, drawing.sheet.left, drawing.sheet.top)
     pen.draw_image(@flecks.canvas, 0, 0)
   })
 
@@ -45,23 +46,22 @@ pub fn Scene.draw(self, pair: Pair, frame: Frame) {
 
   // Thick noodles catch little of the light, so their patches need the most help.
   @light.draw_patches(@pen, mix(1.9, 0.55, progress / finished))
-  @light.draw_glow(@pen, 0.7)
   @pen.translate(0, -rise)
-  @draw_noodles(poses, sheet, progress)
+  @draw_noodles(drawing, progress, detail)
   @pen.translate(0, rise)
-  @light.draw_glow(@pen, mix(0.3, 0.14, settling(progress)))
+  @light.draw_glow(@pen, mix(0.45, 0.2, settling(progress)))
 }
 
-fn Scene.draw_noodles(self, poses: [Pose], sheet: Sheet, progress: F64) {
-  for pose in poses {
-    draw_cords(@pen, pose)
-    draw_body(@pen, pose, progress)
+fn Scene.draw_noodles(self, drawing: Drawing, progress: F64, detail: F64) {
+  for outline in drawing.outlines {
+    draw_cords(@pen, outline)
+    draw_body(@pen, outline)
   }
 
-  @draw_flecks(sheet)
-  for pose in poses {
-    draw_shine(@pen, pose, progress)
-    draw_caps(@pen, pose, progress)
+  @draw_flecks(drawing.sheet, detail)
+  for outline in drawing.outlines {
+    draw_shine(@pen, outline, progress)
+    draw_caps(@pen, outline, progress)
   }
 }
 
@@ -79,12 +79,16 @@ fn Scene.aim(self, camera: Camera, frame: Frame) {
 // A sheet's columns become the image's rows, so the image has to be drawn with x and y swapped.
 fn Scene.load(self, sheet: Sheet) {
   bytes = Uint8ClampedArray(Uint32Array(sheet.pixels).buffer)
-  @flecks.reset()
+
+  // The size goes up in steps, so that the browser can usually reuse the canvas's memory.
+  @flecks.canvas.width = sheet.height.ceil_div(128) * 128
+  @flecks.canvas.height = sheet.width.ceil_div(128) * 128
   @flecks.put_image_data(ImageData(bytes, sheet.height, sheet.width), 0, 0)
 }
 
-fn Scene.draw_flecks(self, sheet: Sheet) {
+fn Scene.draw_flecks(self, sheet: Sheet, detail: F64) {
   @pen.save()
+  @pen.scale(1.0 / detail, 1.0 / detail)
   @pen.transform(0, 1, 1, 0, sheet.left, sheet.top)
   @pen.draw_image(@flecks.canvas, 0, 0)
   @pen.restore()

@@ -6,12 +6,12 @@ type Coordinate = Int where -4096 <= it <= 4096
 type Extent = Int where 1 <= it <= 4096
 
 // Strands are mostly upright, so the pixels are kept a column at a time.
-pub type Sheet {
-  pub readonly left: Coordinate,
-  pub readonly top: Coordinate,
-  pub readonly width: Extent,
-  pub readonly height: Extent,
-  pub readonly pixels: List<u32>,
+pub data Sheet {
+  left: Coordinate,
+  top: Coordinate,
+  width: Extent,
+  height: Extent,
+  pixels: List<u32>,
 } where pixels.size == width * height
 
 // A clear sheet that covers the box between two corners.
@@ -34,21 +34,32 @@ pub fn Sheet.at(self, x: Int, y: Int) -> u32 { @pixels[(x - @left) * @height + y
 pub fn Sheet.fill(edit self, middle: Point, along: Point, across: Point, pixel: u32) {
   (x, y) = (middle.x - F64(@left), middle.y - F64(@top))
   reach = along.x.abs() + across.x.abs()
+  (from, to) = (pixel_from(x - reach, @width), pixel_from(x + reach, @width))
+  if from == to { return }
+
   area = (along.x * across.y - along.y * across.x).abs()
   (first, second) = (Band(along, area), Band(across, area))
-  for column in pixel_from(x - reach, @width)..pixel_from(x + reach, @width) {
+  for column in from..to {
     dx = F64(column) + 0.5 - x
-    top = max(first.slope * dx - first.half_height, second.slope * dx - second.half_height)
-    bottom = min(first.slope * dx + first.half_height, second.slope * dx + second.half_height)
-    for row in pixel_from(y + top, @height)..pixel_from(y + bottom, @height) {
-      @pixels[column * @height + row] = pixel
-    }
+    (one, other) = (y + first.slope * dx, y + second.slope * dx)
+    top = pixel_from(larger(one - first.half_height, other - second.half_height), @height)
+    bottom = pixel_from(smaller(one + first.half_height, other + second.half_height), @height)
+    for row in top..bottom { @pixels[column * @height + row] = pixel }
   }
 }
 
+// These are quicker than `max` and `min`, which take care over NaN.
+inline fn larger(a: F64, b: F64) -> F64 {
+  if a > b { a } else { b }
+}
+
+inline fn smaller(a: F64, b: F64) -> F64 {
+  if a < b { a } else { b }
+}
+
 // The first of `count` pixels whose center is past `edge`.
-fn pixel_from(edge: F64, count: Extent) -> Coordinate {
-  (edge + 0.5).floor().to_int_clamped(0, count)
+inline fn pixel_from(edge: F64, count: Extent) -> Coordinate {
+  (edge + 0.5).to_int_clamped(0, count)
 }
 
 // The space between two opposite sides of a parallelogram.

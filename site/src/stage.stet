@@ -1,6 +1,7 @@
 // The canvas, and the loop that keeps it up to date.
 import browser
 import ./caption { caption }
+import ./pair { make_pair }
 import ./scene { Frame, Scene }
 import ./workshop
 
@@ -9,17 +10,24 @@ const longest_frame_ms = 500.0
 
 fn animate(canvas: HTMLCanvasElement) {
   scene = Scene.of(canvas) else return
-  var drawn = (frame_for(canvas), workshop.recipe)
-  scene.draw(workshop.pair, drawn.0)
+  var recipe = workshop.recipe
+  var pair = make_pair(recipe)
+  var drawn: Frame? = none
   var last_time = await Window.next_frame()
   loop {
+    if recipe != workshop.recipe {
+      recipe = workshop.recipe
+      pair = make_pair(recipe)
+      drawn = none
+    }
+
+    frame = frame_for(canvas)
+    if drawn != frame { scene.draw(pair, frame) }
+    drawn = frame
+
     time = await Window.next_frame()
     workshop.advance(min(time - last_time, longest_frame_ms) / 1000.0)
     last_time = time
-
-    wanted = (frame_for(canvas), workshop.recipe)
-    if wanted != drawn { scene.draw(workshop.pair, wanted.0) }
-    drawn = wanted
   }
 }
 

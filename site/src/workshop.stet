@@ -1,14 +1,11 @@
 // The page's state: which window is on show, and how far its folding has got.
 import ./design { Design, design_after }
-import ./pair { Pair }
 import ./recipe { Recipe }
 import ./show { Show }
 
 pub var recipe = fresh_recipe(:lanterns)
 pub var show = Show(not Window.matches_media("(prefers-reduced-motion: reduce)"))
 pub var pace = 1.0
-
-pub live pair = Pair(@recipe.picture())
 
 fn fresh_recipe(design: Design) -> Recipe { Recipe { design, seed: u16(Random.below(65536)) } }
 
