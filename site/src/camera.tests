@@ -1,3 +1,4 @@
+import ./dough { Sway }
 import ./pose { Pose }
 
 test "the noodles stay in view through the whole folding, on a screen of any shape" {
@@ -5,7 +6,7 @@ test "the noodles stay in view through the whole folding, on a screen of any sha
   progress = F64(each(0..=100)) / 10.0
   camera = Camera(width, height, progress)
   (first, last) = (camera.to_room(Point(0.0, 0.0)), camera.to_room(Point(width, height)))
-  pose = Pose(:right, progress, camera.reach)
+  pose = Pose(:right, progress, camera.reach, sway: Sway { swing: 50.0, bow: 40.0 })
   half = pose.thickness / 2.0
   expect pose.points.all(it => it.x + half < last.x and first.y + half < it.y < last.y - half)
 }

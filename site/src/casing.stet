@@ -62,7 +62,7 @@ fn draw_cap(pen: CanvasRenderingContext2D, tip: Tip, size: F64) {
   pen.fill_style = brass
   pen.begin_path()
   pen.round_rect(0, -size * 0.47, size * 0.26, size * 0.94, [0.0, size, size, 0.0])
-  pen.round_rect(-size * 0.16, -size / 2.0, size * 0.15, size, [size * 0.04])
+  pen.round_rect(-size * 0.16, -size / 2.0, size * 0.18, size, [size * 0.04])
   pen.fill()
   pen.restore()
 }

@@ -15,7 +15,7 @@ import ./sheet { Sheet }
 // How large a fleck starts out, as shares of its final length and of the noodle's thickness. Larger
 // grades are drawn over smaller ones.
 table Grade | length: F64 | width: F64 {
-  dust      | 0.07        | 0.008
+  dust      | 0.07        | 0.005
   speck     | 0.14        | 0.04
   chip      | 0.26        | 0.09
   flake     | 0.40        | 0.15

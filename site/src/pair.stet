@@ -1,6 +1,7 @@
 // The two noodles of one window, ready to draw. They hold flecks and nothing else, so whatever
 // picture appears has to come from where the folding puts them. This module runs as Wasm.
 import ./confetti { Confetti }
+import ./dough { Sway }
 import ./geometry { Point }
 import ./noodle { Noodle }
 import ./outline { Outline }
@@ -20,8 +21,9 @@ export fn make_pair(recipe: Recipe) -> Pair { Pair(recipe.picture()) }
 // One frame's flecks, and the outline of each noodle.
 pub data Drawing { sheet: Sheet, outlines: List<Outline> }
 
-export fn Pair.drawn(self, progress: F64, reach: F64, detail: F64) -> Drawing {
-  (left, right) = (Pose(:left, progress, reach), Pose(:right, progress, reach))
+export fn Pair.drawn(self, progress: F64, reach: F64, detail: F64, sways: (Sway, Sway)) -> Drawing {
+  left = Pose(:left, progress, reach, sway: sways.0)
+  right = Pose(:right, progress, reach, sway: sways.1)
   var sheet = sheet_around(left, right, detail)
   @left.draw(edit sheet, left, progress, detail)
   @right.draw(edit sheet, right, progress, detail)

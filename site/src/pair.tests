@@ -16,7 +16,9 @@ fn patchwork() -> Picture {
   picture
 }
 
-fn drawn_at(pair: Pair, progress: F64) -> Sheet { pair.drawn(progress, 1.0, 1.0).sheet }
+fn drawn_at(pair: Pair, progress: F64) -> Sheet {
+  pair.drawn(progress, 1.0, 1.0, (Sway {}, Sway {})).sheet
+}
 
 test "the settled strands make the picture, pixel for pixel" {
   picture = patchwork()

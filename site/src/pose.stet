@@ -1,6 +1,7 @@
 // The line that a noodle follows at any moment of its folding.
 import math { pi }
 import ./bundle { Leg, Shape, drop, rail, shape_after }
+import ./dough { Sway }
 import ./folding { Folds, last_fold, noodle_length, strand_count }
 import ./geometry { Point, ease, mix }
 import ./picture { Side, width }
@@ -15,7 +16,7 @@ const spine_steps = 192
 pub data Pose { points: List<Point>, thickness: F64 }
 
 // `reach` is 1 where there's room for a full swing, and less on a narrow screen.
-pub fn Pose.new(side: Side, progress: F64, reach: F64) -> Pose {
+pub fn Pose.new(side: Side, progress: F64, reach: F64, sway: Sway = Sway {}) -> Pose {
   folds = folds_made(progress)
   var pose = if folds == last_fold {
     hanging(folds, shape_after(folds).settled(settling(progress)), steps_in_leg(folds))
@@ -24,7 +25,7 @@ pub fn Pose.new(side: Side, progress: F64, reach: F64) -> Pose {
   }
 
   outward = if side == :left { -1.0 } else { 1.0 }
-  for edit point in pose.points { point.x = (home + point.x) * outward }
+  for edit point in pose.points { point.x = (home + sway.applied(point).x) * outward }
   pose
 }
 

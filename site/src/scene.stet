@@ -2,7 +2,8 @@
 import browser
 import ./camera { Camera }
 import ./casing { draw_body, draw_caps, draw_cords, draw_shine }
-import ./geometry { mix }
+import ./dough { Sway }
+import ./geometry { ease, mix }
 import ./light { Light }
 import ./pair { Drawing, Pair }
 import ./progress { finished, settling }
@@ -10,7 +11,14 @@ import ./room { draw_room, floor_line }
 import ./sheet { Sheet }
 
 // Apart from the noodles themselves, this is all that a frame depends on.
-pub data Frame { width: F64, height: F64, pixel_ratio: F64, progress: F64, hoist: F64 }
+pub data Frame {
+  width: F64,
+  height: F64,
+  pixel_ratio: F64,
+  progress: F64,
+  hoist: F64,
+  sways: (Sway, Sway),
+}
 
 pub type Scene {
   pen: CanvasRenderingContext2D,
@@ -29,10 +37,8 @@ pub fn Scene.of(canvas: HTMLCanvasElement) -> Scene? {
 pub fn Scene.draw(self, pair: Pair, frame: Frame) {
   progress = frame.progress
   camera = Camera(frame.width, frame.height, progress)
-
-  // Until the strands begin to settle, there's no need for finer detail than the screen has.
-  detail = if settling(progress) > 0.0 { 1.0 } else { min(1.0, camera.scale * frame.pixel_ratio) }
-  drawing = pair.drawn(progress, camera.reach, detail)
+  detail = detail_for(progress, camera.scale * frame.pixel_ratio)
+  drawing = pair.drawn(progress, camera.reach, detail, frame.sways)
   rise = frame.hoist.powi(3) * (camera.origin.y / camera.scale + floor_line)
   @load(drawing.sheet)
   @light.shine_through(pen => {
@@ -50,6 +56,13 @@ pub fn Scene.draw(self, pair: Pair, frame: Frame) {
   @draw_noodles(drawing, progress, detail)
   @pen.translate(0, rise)
   @light.draw_glow(@pen, mix(0.45, 0.2, settling(progress)))
+}
+
+// The thick noodles and the window get a pixel for each unit. The busy folds in between cost the
+// most to draw, and make do with no more pixels than the screen has.
+fn detail_for(progress: F64, screen_detail: F64) -> F64 {
+  busyness = ease(progress, 0.0, 3.0) - ease(progress, 9.0, 9.5)
+  mix(1.0, min(1.0, screen_detail), busyness)
 }
 
 fn Scene.draw_noodles(self, drawing: Drawing, progress: F64, detail: F64) {

@@ -38,6 +38,7 @@ fn frame_for(canvas: HTMLCanvasElement) -> Frame {
     pixel_ratio: min(window.device_pixel_ratio, 2.0),
     progress: workshop.show.progress,
     hoist: workshop.show.hoist,
+    sways: workshop.sways,
   }
 }
 

@@ -1,17 +1,26 @@
 // The page's state: which window is on show, and how far its folding has got.
 import ./design { Design, design_after }
+import ./dough { Dough }
 import ./recipe { Recipe }
 import ./show { Show }
 
 pub var recipe = fresh_recipe(:lanterns)
 pub var show = Show(not Window.matches_media("(prefers-reduced-motion: reduce)"))
 pub var pace = 1.0
+var doughs = [Dough(0.9), Dough(1.1)]
+
+pub live sways = (@doughs[0].sway(@show.progress), @doughs[1].sway(@show.progress))
 
 fn fresh_recipe(design: Design) -> Recipe { Recipe { design, seed: u16(Random.below(65536)) } }
 
 pub fn advance(seconds: F64) {
+  before = @show.progress
   if @show.advance(seconds, @pace, design_after(@recipe.design)) is some(design) {
     @recipe = fresh_recipe(design)
+  }
+
+  for edit dough in @doughs {
+    dough.advance(seconds, before, @show.progress, @show.is_playing)
   }
 }
 

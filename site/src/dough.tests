@@ -1,0 +1,21 @@
+import ./progress { finished }
+
+test "however it's shaken, the dough comes exactly to rest" (moves: List<(u8, u8, Bool)>) {
+  var dough = Dough(1.0), progress = 0.0
+  for (ms, to, has_breeze) in moves {
+    dough.advance(F64(ms) / 1000.0, progress, F64(to) / 25.5, has_breeze)
+    progress = F64(to) / 25.5
+    expect dough.sway(finished) == Sway {}
+  }
+
+  dough.advance(6.0, progress, progress, false)
+  expect dough.sway(0.0) == Sway {}
+}
+
+test "the lower end lags behind a pull, and then swings past" {
+  var dough = Dough(1.0)
+  dough.advance(0.3, 0.0, 0.4, false)
+  expect dough.sway(0.4).swing < -10.0
+  dough.advance(0.9, 0.4, 0.4, false)
+  expect dough.sway(0.4).swing > 2.0
+}
