@@ -36,7 +36,8 @@ h1 { margin: 0; font-size: 1.45rem; font-weight: 500; letter-spacing: 0.01em; co
 /* The stage */
 
 .stage { position: relative; margin: 0 }
-.stage canvas { position: absolute; width: 100%; height: 100% }
+.stage canvas { position: absolute; width: 100%; height: 100%; cursor: grab; touch-action: none }
+.stage canvas.gripped { cursor: grabbing }
 
 .stage figcaption {
   position: absolute;
@@ -51,6 +52,7 @@ h1 { margin: 0; font-size: 1.45rem; font-weight: 500; letter-spacing: 0.01em; co
 }
 
 .stage strong { font: 500 1.3rem var(--font-heading) }
+.stage span { font-size: 0.85rem }
 
 /* The show's controls */
 

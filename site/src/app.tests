@@ -25,10 +25,10 @@ test "Pause holds the folding, and Play goes on with it" {
   wait(5.5s)
   tab.click("Pause")
   wait(5s)
-  expect caption_of(tab) == "Fold 1 of 9: 4 strands"
+  expect caption_of(tab) == "1 fold, 4 strands"
   tab.click("Play")
   wait(5s)
-  expect caption_of(tab) == "Fold 3 of 9: 16 strands"
+  expect caption_of(tab) == "3 folds, 16 strands"
   expect tab.texts(css("[aria-current]")) == ["16"]
 }
 
@@ -40,7 +40,7 @@ test "undoing a fold restores exactly what was on the canvas" {
   before = sample(tab)
   tab.click("32 strands")
   wait(2s)
-  expect caption_of(tab) == "Fold 4 of 9: 32 strands" and sample(tab) != before
+  expect caption_of(tab) == "4 folds, 32 strands" and sample(tab) != before
   tab.type("Folds", "3")
   wait(8s)
   expect sample(tab) == before

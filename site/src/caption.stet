@@ -1,5 +1,5 @@
 // Says in words what the canvas shows.
-import ./folding { Folds, last_fold, strand_count }
+import ./folding { Folds, strand_count }
 import ./progress { finished, folds_made }
 
 pub fn strands_in_all(folds: Folds) -> Text { (2 * strand_count(folds)).with_commas() }
@@ -10,5 +10,5 @@ pub fn caption(progress: F64, title: Str) -> Text {
   strands = "{strands_in_all(folds)} strands"
   if folds == 0 { return "Two noodles of glass" }
   if progress == finished { return "{title}, in {strands}" }
-  "Fold {folds} of {last_fold}: {strands}"
+  "{folds.with_noun("fold", "folds")}, {strands}"
 }

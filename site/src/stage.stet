@@ -1,6 +1,7 @@
 // The canvas, and the loop that keeps it up to date.
 import browser
 import ./caption { caption }
+import ./hand
 import ./pair { make_pair }
 import ./scene { Frame, Scene }
 import ./workshop
@@ -46,7 +47,20 @@ pub view Stage() {
   live words = caption(workshop.show.progress, workshop.recipe.design.title)
 
   <figure class="stage">
-    <canvas role="img" aria-label={@words} on.mount={await animate(element)}></canvas>
-    <figcaption><strong>{@words}</strong></figcaption>
+    <canvas
+      role="img"
+      aria-label={@words}
+      class.gripped={hand.is_gripping}
+      on.mount={await animate(element)}
+      on.pointerdown={hand.press(event)}
+      on.pointermove={hand.drag(event)}
+      on.pointerup={hand.release(event)}
+      on.pointercancel={hand.release(event)}
+      on.lostpointercapture={hand.release(event)}
+    ></canvas>
+    <figcaption>
+      <strong>{@words}</strong>
+      <span>"Drag right to fold, and left to unfold."</span>
+    </figcaption>
   </figure>
 }
