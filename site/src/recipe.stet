@@ -1,7 +1,70 @@
-// All that's needed to make a window again.
+// All that's needed to make a window again: its design, and whatever has been painted on it.
 import ./design { Design }
 import ./picture { Picture }
+import ./stroke { Brush, Dab, Stroke }
 
-pub data Recipe { design: Design, seed: u16 }
+// A drawing has to fit in a link.
+pub const max_dabs = 4000
+const dab_spacing = 8.0
 
-pub fn Recipe.picture(self) -> Picture { @design.picture(@seed) }
+pub data Recipe {
+  design: Design,
+  seed: u16,
+  // Plain glass takes the design's place, under the strokes.
+  is_plain: Bool = false,
+  strokes: List<Stroke> = [],
+}
+
+pub fn Recipe.is_painted(self) -> Bool { not @strokes.is_empty() }
+
+fn Recipe.background(self) -> Design {
+  if @is_plain { :plain } else { @design }
+}
+
+pub fn Recipe.title(self) -> Text {
+  if @is_painted() { "A hand-painted window" } else { @background().title }
+}
+
+pub fn Recipe.dab_count(self) -> Int { @strokes.sum(stroke => stroke.dabs.size) }
+
+pub fn Recipe.is_full(self) -> Bool { @dab_count() >= max_dabs }
+
+pub fn Recipe.begin_stroke(edit self, brush: Brush, dab: Dab) {
+  claim @dab_count() <= max(max_dabs, old @dab_count())
+  claim (old @strokes).is_prefix_of(@strokes)
+
+  if not @is_full() { @strokes.push(Stroke { brush, dabs: [dab] }) }
+}
+
+pub fn Recipe.extend_stroke(edit self, dab: Dab) {
+  claim @dab_count() <= max(max_dabs, old @dab_count())
+
+  latest = @strokes.last()?.dabs.last() else return
+  if @is_full() or latest.point().distance_to(dab.point()) < dab_spacing { return }
+  @strokes[@strokes.size - 1].dabs.push(dab)
+}
+
+pub fn Recipe.picture(self) -> Picture {
+  var picture = @background().picture(@seed)
+  for stroke in @strokes { stroke.paint(edit picture) }
+  picture
+}
+
+// Makes the same pictures as `Recipe.picture`, but remembers what's under the last stroke, so that
+// it can keep up with a brush.
+pub type Easel { underneath: (Recipe, Picture)? = none }
+
+pub fn Easel.new() -> Easel { Easel {} }
+
+pub fn Easel.picture_of(edit self, recipe: Recipe) -> Picture {
+  var earlier = copy recipe
+  last = earlier.strokes.pop() else return recipe.picture()
+  var picture = match @underneath {
+    some((known, kept)) if known == earlier => copy kept
+    else => earlier.picture()
+  }
+
+  @underneath = (earlier, picture)
+  last.paint(edit picture)
+  picture
+}

@@ -1,0 +1,40 @@
+// A stroke of someone's brush, which becomes a ribbon of glass with its own leading.
+import ./geometry { Point }
+import ./glass { Hue }
+import ./glazing { Tint, lead, lead_radius, ribbon }
+import ./picture { Picture, width }
+
+pub table Breadth | label: Str     | radius: F64 {
+  fine            | "Fine brush"   | 6.0
+  medium          | "Medium brush" | 15.0
+  broad           | "Broad brush"  | 34.0
+}
+
+pub data Brush { hue: Hue, breadth: Breadth, is_mirrored: Bool }
+
+// A stroke may run off the window and come back. This far out, even the broad brush leaves no mark.
+pub const overshoot = 64
+
+pub type Coordinate = Int where -overshoot <= it <= width + overshoot
+
+// A point that the brush passed through, measured from the picture's top left corner.
+pub data Dab { x: Coordinate, y: Coordinate }
+
+pub fn Dab.near(point: Point) -> Dab { Dab { x: nearest(point.x), y: nearest(point.y) } }
+
+fn nearest(value: F64) -> Coordinate { value.round().to_int_clamped(-overshoot, width + overshoot) }
+
+pub fn Dab.point(self) -> Point { Point(F64(@x), F64(@y)) }
+
+pub data Stroke { brush: Brush, dabs: List<Dab> }
+
+pub fn Stroke.paint(self, edit picture: Picture) {
+  var lines: List<List<Point>> = [@dabs.map(dab => dab.point())]
+  if @brush.is_mirrored {
+    lines.push(lines[0].map(point => Point(F64(width) - point.x, point.y)))
+  }
+
+  radius = @brush.breadth.radius
+  for line in lines { lead(edit picture, line, radius: radius + 2.0 * lead_radius) }
+  for line in lines { ribbon(edit picture, line, radius, Tint(@brush.hue)) }
+}
