@@ -38,6 +38,7 @@ h1 { margin: 0; font-size: 1.45rem; font-weight: 500; letter-spacing: 0.01em; co
 .stage { position: relative; margin: 0 }
 .stage canvas { position: absolute; width: 100%; height: 100%; cursor: grab; touch-action: none }
 .stage canvas.gripped { cursor: grabbing }
+.stage canvas.painting { cursor: crosshair }
 
 .stage figcaption {
   position: absolute;
@@ -68,8 +69,26 @@ h1 { margin: 0; font-size: 1.45rem; font-weight: 500; letter-spacing: 0.01em; co
 .rests button:hover, .rests [aria-current] { color: var(--cream) }
 .rests [aria-current] { font-weight: 700 }
 
+/* The paintbox */
+
+.swatches { display: grid; grid-template-columns: repeat(7, auto); gap: 0.35rem }
+
+.swatches button {
+  width: var(--swatch, 1.55rem);
+  height: var(--swatch, 1.55rem);
+  border: 1px solid rgb(255 255 255 / 0.3);
+  border-radius: 50%;
+  background-image: radial-gradient(circle at 32% 28%, rgb(255 255 255 / 0.55), transparent 45%);
+}
+
+.swatches [aria-pressed="true"] { box-shadow: 0 0 0 2px var(--night), 0 0 0 4px var(--cream) }
+.tools { display: flex; gap: 0.15rem }
+.tools [aria-pressed="true"] { box-shadow: inset 0 0 0 1px var(--primary) }
+.nib { flex: none; aspect-ratio: 1; border-radius: 50%; background: var(--cream) }
+
 @media (max-width: 44rem) {
   main > header { justify-content: center }
   main > footer { gap: 0.6rem 0.9rem; padding-bottom: 1rem }
   .track { order: -1; flex-basis: 100% }
+  .swatches { --swatch: 2.2rem; flex-basis: 100%; justify-content: center; gap: 0.5rem }
 }

@@ -1,6 +1,10 @@
 import site
+import widgets/dialog
+import widgets/tooltips
 import ./controls { Menu, ShowControls }
+import ./paintbox { Paintbox }
 import ./stage { Stage }
+import ./studio
 
 const config = site.Config { base: "./", wasm: ["site/src/pair"] }
 
@@ -8,6 +12,10 @@ view Page() {
   <main class="dark">
     <header><h1>"The Noodle Window"</h1><Menu/></header>
     <Stage/>
-    <footer><ShowControls/></footer>
+    <footer>
+      if studio.is_open { <Paintbox/> } else { <ShowControls/> }
+    </footer>
+    <dialog.ConfirmDialog/>
+    <tooltips.Tooltips/>
   </main>
 }

@@ -4,13 +4,16 @@ import ./caption { caption, strands_in_all }
 import ./design { festival }
 import ./folding { last_fold }
 import ./progress { finished, folds_made, rest_after }
+import ./studio
 import ./workshop
 
 pub view Menu() {
   <div class="menu" role="group" aria-label="New window">
     <span class="muted">"New window"</span>
     for design in festival {
-      <button class="small" on.click={workshop.order(design)}>{design.label}</button>
+      <button class="small" disabled={studio.is_open} on.click={workshop.order(design)}>
+        {design.label}
+      </button>
     }
   </div>
 }
@@ -36,6 +39,7 @@ pub view ShowControls() {
     />
     <span>"Pace {workshop.pace.to_fixed(2)}×"</span>
   </label>
+  <button class="primary" on.click={studio.open()}><Icon name={icons.paintbrush}/>"Paint"</button>
 }
 
 // A slider through the folds, with a button under it for each place where the noodles rest.

@@ -1,4 +1,9 @@
 // What a mouse, a pen or a finger does on the canvas. Only the first one down counts.
+import ./camera { Camera }
+import ./geometry { Point }
+import ./picture { width }
+import ./progress { finished }
+import ./studio
 import ./workshop
 
 // A drag right across the canvas makes this many folds.
@@ -7,7 +12,7 @@ const folds_per_width = 5.0
 // A click that wobbles by fewer pixels than this doesn't stop the show.
 const slop = 4.0
 
-data Grip { pointer: Int, x: F64, has_moved: Bool = false }
+data Grip { pointer: Int, x: F64, has_brush: Bool, has_moved: Bool = false }
 
 var grip: Grip? = none
 
@@ -15,18 +20,30 @@ pub live is_gripping = @grip is not none
 
 pub fn press(event: PointerEvent) {
   if @is_gripping or event.button != 0 { return }
-  @grip = Grip { pointer: event.id, x: event.x }
+  @grip = Grip { pointer: event.id, x: event.x, has_brush: studio.is_open }
+  drag(event)
 }
 
 pub fn drag(event: PointerEvent) {
   held = @grip else return
   if held.pointer != event.id { return }
-  distance = event.x - held.x
-  if not held.has_moved and distance.abs() < slop { return }
-  workshop.hold_at(workshop.show.progress + folds_per_width * distance / event.width)
-  @grip = Grip { pointer: event.id, x: event.x, has_moved: true }
+  if held.has_brush { studio.brush_over(on_picture(event)) } else { pull(held, event) }
 }
 
 pub fn release(event: PointerEvent) {
-  if @grip?.pointer == event.id { @grip = none }
+  if @grip?.pointer != event.id { return }
+  @grip = none
+  studio.end_stroke()
+}
+
+fn pull(held: Grip, event: PointerEvent) {
+  distance = event.x - held.x
+  if studio.is_open or (not held.has_moved and distance.abs() < slop) { return }
+  workshop.hold_at(workshop.show.progress + folds_per_width * distance / event.width)
+  @grip = Grip { ..held, x: event.x, has_moved: true }
+}
+
+fn on_picture(event: PointerEvent) -> Point {
+  point = Camera(event.width, event.height, finished).to_room(Point(event.x, event.y))
+  Point(point.x + F64(width / 2), point.y)
 }

@@ -16,3 +16,37 @@ pub fn caption_of(tab: BrowserTab) -> Text { tab.texts(css("figcaption strong"))
 pub fn sample(tab: BrowserTab) -> List<TestColor> {
   List.filled_by(40, i => tab.color_at(css("canvas"), 300.0 + 10.0 * F64(i), 100.0 + 9.0 * F64(i)))
 }
+
+pub fn start_painting(tab: BrowserTab) {
+  tab.click("Paint")
+  wait(3s)
+}
+
+// Where a point of the picture is on the canvas, once the window is finished. The picture is 1,024
+// wide, and the canvas then shows a height of 1,040, centered on row 480.
+pub fn on_canvas(tab: BrowserTab, x: F64, y: F64) -> (F64, F64) {
+  box = tab.bounding_box(css("canvas"))
+  scale = box.height / 1040.0
+  (box.width / 2.0 + (x - 512.0) * scale, box.height / 2.0 + (y - 480.0) * scale)
+}
+
+pub fn move_brush(tab: BrowserTab, x: F64, y: F64) {
+  (left, top) = on_canvas(tab, x, y)
+  tab.point_at(css("canvas"), left, top)
+}
+
+// Paints a level stroke from column 150 to column 400.
+pub fn paint_row(tab: BrowserTab, y: F64) {
+  move_brush(tab, 150.0, y)
+  tab.pointer_down()
+  move_brush(tab, 400.0, y)
+  tab.pointer_up()
+}
+
+// Whether the finished window is jade at this point, in the next frame.
+pub fn is_green_at(tab: BrowserTab, x: F64, y: F64) -> Bool {
+  wait(500ms)
+  (left, top) = on_canvas(tab, x, y)
+  color = tab.color_at(css("canvas"), left, top)
+  color.g > 140 and color.g > color.r + 60 and color.g > color.b + 25
+}

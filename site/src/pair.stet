@@ -7,7 +7,7 @@ import ./noodle { Noodle }
 import ./outline { Outline }
 import ./picture { Picture }
 import ./pose { Pose }
-import ./recipe { Recipe }
+import ./recipe { Easel, Recipe }
 import ./sheet { Sheet }
 
 pub unique type Pair { left: Confetti, right: Confetti }
@@ -16,7 +16,12 @@ fn Pair.new(picture: Picture) -> Pair {
   Pair { left: Confetti(Noodle(picture, :left)), right: Confetti(Noodle(picture, :right)) }
 }
 
-export fn make_pair(recipe: Recipe) -> Pair { Pair(recipe.picture()) }
+// Makes pairs. It keeps its easel inside the Wasm, so that no picture has to be copied out.
+pub unique type Kiln { easel: Easel }
+
+export fn light_kiln() -> Kiln { Kiln { easel: Easel() } }
+
+export fn Kiln.fire(edit self, recipe: Recipe) -> Pair { Pair(@easel.picture_of(recipe)) }
 
 // One frame's flecks, and the outline of each noodle.
 pub data Drawing { sheet: Sheet, outlines: List<Outline> }

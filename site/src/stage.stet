@@ -1,9 +1,10 @@
 // The canvas, and the loop that keeps it up to date.
 import browser
-import ./caption { caption }
+import ./caption { caption, hint }
 import ./hand
-import ./pair { make_pair }
+import ./pair { light_kiln }
 import ./scene { Frame, Scene }
+import ./studio
 import ./workshop
 
 // A hidden tab gets no frames, and the show shouldn't leap ahead when it comes back.
@@ -11,14 +12,15 @@ const longest_frame_ms = 500.0
 
 fn animate(canvas: HTMLCanvasElement) {
   scene = Scene.of(canvas) else return
+  var kiln = light_kiln()
   var recipe = workshop.recipe
-  var pair = make_pair(recipe)
+  var pair = kiln.fire(recipe)
   var drawn: Frame? = none
   var last_time = await Window.next_frame()
   loop {
     if recipe != workshop.recipe {
       recipe = workshop.recipe
-      pair = make_pair(recipe)
+      pair = kiln.fire(recipe)
       drawn = none
     }
 
@@ -44,12 +46,13 @@ fn frame_for(canvas: HTMLCanvasElement) -> Frame {
 }
 
 pub view Stage() {
-  live words = caption(workshop.show.progress, workshop.recipe.design.title)
+  live words = caption(workshop.show.progress, workshop.recipe.title())
 
   <figure class="stage">
     <canvas
       role="img"
       aria-label={@words}
+      class.painting={studio.is_open}
       class.gripped={hand.is_gripping}
       on.mount={await animate(element)}
       on.pointerdown={hand.press(event)}
@@ -60,7 +63,7 @@ pub view Stage() {
     ></canvas>
     <figcaption>
       <strong>{@words}</strong>
-      <span>"Drag right to fold, and left to unfold."</span>
+      <span>{hint(workshop.recipe, workshop.show.progress, studio.is_open)}</span>
     </figcaption>
   </figure>
 }

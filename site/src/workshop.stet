@@ -1,4 +1,5 @@
 // The page's state: which window is on show, and how far its folding has got.
+import widgets/dialog
 import ./design { Design, design_after }
 import ./dough { Dough }
 import ./recipe { Recipe }
@@ -15,9 +16,10 @@ fn fresh_recipe(design: Design) -> Recipe { Recipe { design, seed: u16(Random.be
 
 pub fn advance(seconds: F64) {
   before = @show.progress
-  if @show.advance(seconds, @pace, design_after(@recipe.design)) is some(design) {
-    @recipe = fresh_recipe(design)
-  }
+
+  // The show never moves on from someone's drawing by itself.
+  successor = if @recipe.is_painted() { none } else { some(design_after(@recipe.design)) }
+  if @show.advance(seconds, @pace, successor) is some(design) { @recipe = fresh_recipe(design) }
 
   for edit dough in @doughs {
     dough.advance(seconds, before, @show.progress, @show.is_playing)
@@ -34,4 +36,22 @@ pub fn glide_to(progress: F64) { @show.glide_to(progress) }
 
 pub fn set_pace(to: F64) { @pace = to }
 
-pub fn order(design: Design) { @show.make_way_for(design) }
+pub fn gather() { @show.gather() }
+
+pub fn repaint(painted: Recipe) { @recipe = painted }
+
+pub action order(design: Design) {
+  skip if running
+
+  if not @recipe.is_painted() or await may_melt_drawing() { @show.make_way_for(design) }
+}
+
+fn may_melt_drawing() -> Bool {
+  await dialog.confirm(
+    "Melt this drawing down?",
+    detail: "The new window will take its place.",
+    accept: "Melt it down",
+    decline: "Keep it",
+    is_destructive: true,
+  )
+}

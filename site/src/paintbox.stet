@@ -1,0 +1,64 @@
+// The controls for painting.
+import icons { Icon }
+import ./glass { Hue }
+import ./stroke { Breadth, Brush }
+import ./studio
+import ./workshop
+
+pub view Paintbox() {
+  <Swatches/>
+  <Brushes/>
+  <div class="tools">
+    <button class="ghost" aria-pressed={workshop.recipe.is_plain} on.click={studio.toggle_plain()}>
+      "Plain glass"
+    </button>
+    <button class="ghost" disabled={not studio.can_undo} on.click={studio.take_back()}>
+      "Undo"
+    </button>
+    <button class="ghost" disabled={not workshop.recipe.is_painted()} on.click={studio.wipe()}>
+      "Wipe"
+    </button>
+  </div>
+  <button class="primary" autofocus on.click={studio.fold_away()}>
+    <Icon name={icons.fold_horizontal}/>
+    "Fold it away"
+  </button>
+}
+
+view Swatches() {
+  <div class="swatches" role="group" aria-label="Color">
+    for hue in Hue.all {
+      <button
+        class="plain"
+        aria-label={hue.label}
+        aria-pressed={hue == studio.brush.hue}
+        data-tip={hue.label}
+        style.background-color="rgb({hue.red} {hue.green} {hue.blue})"
+        on.click={studio.pick(Brush { ..studio.brush, hue })}
+      ></button>
+    }
+  </div>
+}
+
+view Brushes() {
+  <div class="tools" role="group" aria-label="Brush">
+    for breadth in Breadth.all {
+      <button
+        class="ghost icon"
+        aria-label={breadth.label}
+        aria-pressed={breadth == studio.brush.breadth}
+        data-tip={breadth.label}
+        on.click={studio.pick(Brush { ..studio.brush, breadth })}
+      >
+        <span class="nib" style.width="{3.0 + breadth.radius / 2.0}px"></span>
+      </button>
+    }
+    <button
+      class="ghost"
+      aria-pressed={studio.brush.is_mirrored}
+      on.click={studio.pick(Brush { ..studio.brush, is_mirrored: not studio.brush.is_mirrored })}
+    >
+      "Mirror"
+    </button>
+  </div>
+}

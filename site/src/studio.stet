@@ -1,0 +1,75 @@
+// The state of painting: the brush, the stroke that's under way, and what can be undone.
+import extra/undo { History }
+import ./bundle { drop, rail }
+import ./geometry { Point }
+import ./picture { width }
+import ./progress { finished }
+import ./recipe { Recipe }
+import ./stroke { Brush, Dab }
+import ./workshop
+
+pub var is_open = false
+pub var brush = Brush { hue: :gold, breadth: :medium, is_mirrored: false }
+var is_stroking = false
+var history = History<Recipe>.new(max_steps: 100)
+
+// The history is only good for the window that it led up to.
+var last_painted: Recipe? = none
+
+pub live can_undo = @history.can_undo()
+
+pub fn open() {
+  if @last_painted != workshop.recipe { @history.clear() }
+  @is_open = true
+  workshop.glide_to(finished)
+}
+
+pub fn close() {
+  end_stroke()
+  @is_open = false
+}
+
+pub fn fold_away() {
+  close()
+  workshop.gather()
+}
+
+pub fn pick(chosen: Brush) { @brush = chosen }
+
+// `point` is measured from the picture's top left corner. A stroke begins once the brush is on the
+// finished glass, and may then wander off it.
+pub fn brush_over(point: Point) {
+  if not @is_open or workshop.show.progress != finished { return }
+  if @is_stroking {
+    revise(it => it.extend_stroke(Dab.near(point)))
+  } else if 0.0 <= point.x <= F64(width) and rail <= point.y <= rail + drop {
+    take_step(it => it.begin_stroke(@brush, Dab.near(point)))
+    @is_stroking = true
+  }
+}
+
+pub fn end_stroke() { @is_stroking = false }
+
+pub fn toggle_plain() { take_step(it => it.is_plain = not it.is_plain) }
+
+pub fn wipe() { take_step(it => it.strokes.clear()) }
+
+pub fn take_back() {
+  end_stroke()
+  revise(it => _ = @history.undo(edit it))
+}
+
+// Makes a change that can be undone.
+fn take_step(change: fn(edit Recipe)) {
+  end_stroke()
+  before = workshop.recipe
+  revise(change)
+  if workshop.recipe != before { @history.record(before) }
+}
+
+fn revise(change: fn(edit Recipe)) {
+  var recipe = workshop.recipe
+  change(edit recipe)
+  workshop.repaint(recipe)
+  @last_painted = recipe
+}

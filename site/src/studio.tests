@@ -1,0 +1,70 @@
+import test_tabs { wait }
+import ./helpers { caption_of, is_green_at, move_brush, open_page, paint_row, start_painting }
+
+with test_tabs
+
+test "a drawing folds away into two noodles, waits there, and comes back when they're pulled" {
+  set_time_limit(120s)
+  tab = open_page()
+  tab.type("Pace", "3")
+  start_painting(tab)
+  expect not is_green_at(tab, 300.0, 260.0)
+  tab.click("Jade")
+  paint_row(tab, 260.0)
+  expect is_green_at(tab, 300.0, 260.0) and not is_green_at(tab, 724.0, 260.0)
+
+  tab.click("Fold it away")
+  wait(60s)
+  expect caption_of(tab) == "Two noodles of glass" and tab.is_visible("Play")
+  tab.click("Play")
+  wait(60s)
+  expect caption_of(tab) == "A hand-painted window, in 1,024 strands"
+  expect is_green_at(tab, 300.0, 260.0)
+}
+
+test "Mirror and the broad brush do what they say, and Undo takes back a step at a time" {
+  set_time_limit(120s)
+  tab = open_page()
+  start_painting(tab)
+  expect tab.is_disabled("Undo") and tab.is_disabled("Wipe")
+  for tool in ["Plain glass", "Jade"] { tab.click(tool) }
+  expect caption_of(tab) == "Plain glass, in 1,024 strands"
+  paint_row(tab, 200.0)
+  for tool in ["Mirror", "Broad brush"] { tab.click(tool) }
+  paint_row(tab, 500.0)
+  expect is_green_at(tab, 724.0, 526.0) and not is_green_at(tab, 300.0, 226.0)
+
+  tab.click("Wipe")
+  expect not is_green_at(tab, 300.0, 200.0)
+  tab.click("Undo")
+  expect is_green_at(tab, 300.0, 500.0)
+  tab.click("Undo")
+  expect is_green_at(tab, 300.0, 200.0) and not is_green_at(tab, 300.0, 500.0)
+}
+
+test "nothing is painted before the strands have settled, or on the wall" {
+  set_time_limit(120s)
+  tab = open_page()
+  tab.click("Paint")
+  paint_row(tab, 300.0)
+  wait(3s)
+  paint_row(tab, 800.0)
+  expect caption_of(tab) == "Lanterns under the moon, in 1,024 strands"
+  expect tab.is_disabled("Undo")
+}
+
+test "a new window asks before it replaces a drawing, and starts a new history" {
+  set_time_limit(120s)
+  tab = open_page()
+  start_painting(tab)
+  paint_row(tab, 300.0)
+  for control in ["Fold it away", "Fish", "Keep it"] { tab.click(control) }
+  wait(4s)
+  start_painting(tab)
+  expect caption_of(tab) == "A hand-painted window, in 1,024 strands" and tab.is_enabled("Undo")
+
+  for control in ["Fold it away", "Fish", "Melt it down"] { tab.click(control) }
+  wait(4s)
+  start_painting(tab)
+  expect caption_of(tab) == "Koi round a lotus, in 1,024 strands" and tab.is_disabled("Undo")
+}
