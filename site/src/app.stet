@@ -1,5 +1,6 @@
 import site
 import widgets/dialog
+import widgets/toasts
 import widgets/tooltips
 import ./controls { Menu, ShowControls }
 import ./paintbox { Paintbox }
@@ -16,6 +17,7 @@ view Page() {
       if studio.is_open { <Paintbox/> } else { <ShowControls/> }
     </footer>
     <dialog.ConfirmDialog/>
+    <toasts.ToastList/>
     <tooltips.Tooltips/>
   </main>
 }

@@ -4,6 +4,7 @@ import ./caption { caption, strands_in_all }
 import ./design { festival }
 import ./folding { last_fold }
 import ./progress { finished, folds_made, rest_after }
+import ./sharing { ShareButton }
 import ./studio
 import ./workshop
 
@@ -40,6 +41,7 @@ pub view ShowControls() {
     <span>"Pace {workshop.pace.to_fixed(2)}×"</span>
   </label>
   <button class="primary" on.click={studio.open()}><Icon name={icons.paintbrush}/>"Paint"</button>
+  <ShareButton/>
 }
 
 // A slider through the folds, with a button under it for each place where the noodles rest.

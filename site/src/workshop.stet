@@ -40,6 +40,12 @@ pub fn gather() { @show.gather() }
 
 pub fn repaint(painted: Recipe) { @recipe = painted }
 
+// A friend's drawing arrives as two noodles, and waits to be pulled.
+pub fn receive(sent: Recipe) {
+  @recipe = sent
+  @show = Show(false)
+}
+
 pub action order(design: Design) {
   skip if running
 

@@ -1,0 +1,65 @@
+// Keeps a drawing in the page's address, so that it outlasts a reload and can be sent to a friend.
+import browser
+import icons { Icon }
+import router
+import widgets/toasts
+import ./link { from_code, to_code }
+import ./studio
+import ./workshop
+
+live code = if workshop.recipe.is_painted() { to_code(workshop.recipe) } else { "" }
+
+// The code that was last read from the address or written to it.
+var known_code = ""
+
+task read_address {
+  restart on router.fragment()
+
+  arrived = router.fragment()
+  if arrived == @known_code { return }
+  if from_code(arrived) is some(recipe) {
+    studio.close()
+    workshop.receive(recipe)
+    @known_code = arrived
+    return
+  }
+
+  if not arrived.is_empty() {
+    toasts.show("That link's noodles can't be read. It may have been cut short.", kind: :error)
+  }
+
+  write_code()
+}
+
+task write_address {
+  restart on @code
+
+  // A stroke changes the code in every frame, and browsers limit how often the address may change.
+  await sleep(300ms)
+  if @code != @known_code { write_code() }
+}
+
+fn write_code() {
+  @known_code = @code
+  router.replace("#{@code}")
+}
+
+action copy_link() {
+  skip if running
+
+  write_code()
+  if await Clipboard.write("{window.location.href.cut('#').0}#{@code}") {
+    toasts.show("Link copied. Your friend will get two noodles to pull.", kind: :success)
+  } else {
+    toasts.show(
+      "This browser wouldn't copy the link. Send this page's address instead.",
+      kind: :warning,
+    )
+  }
+}
+
+pub view ShareButton() {
+  if workshop.recipe.is_painted() {
+    <button on.click={copy_link()}><Icon name={icons.link}/>"Copy link for a friend"</button>
+  }
+}

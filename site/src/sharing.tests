@@ -1,0 +1,46 @@
+import test_tabs { wait }
+import ./helpers { caption_of, is_green_at, open_page, paint_row, sample, start_painting }
+
+with test_tabs
+
+test "a friend gets two noodles, which pull into the very same window" {
+  set_time_limit(120s)
+  tab = open_page()
+  expect not tab.is_visible("Copy link for a friend")
+  start_painting(tab)
+  tab.click("Jade")
+  paint_row(tab, 260.0)
+  wait(1s)
+  painted = sample(tab)
+  tab.click("Fold it away")
+  tab.click("Copy link for a friend")
+  link = tab.copied() else panic("nothing was copied")
+  tab.close()
+
+  friend = open_page("/#{link.cut('#').1 else ""}", browser: "friend")
+  wait(10s)
+  expect caption_of(friend) == "Two noodles of glass"
+  friend.click("1,024 strands")
+  wait(3s)
+  expect is_green_at(friend, 300.0, 260.0) and sample(friend) == painted
+}
+
+test "a drawing outlasts a reload, until it's melted down" {
+  set_time_limit(120s)
+  tab = open_page()
+  start_painting(tab)
+  paint_row(tab, 260.0)
+  wait(1s)
+  tab.reload()
+  expect tab.is_visible("Copy link for a friend")
+  for control in ["Fish", "Melt it down"] { tab.click(control) }
+  wait(3s)
+  tab.reload()
+  expect not tab.is_visible("Copy link for a friend")
+}
+
+test "a broken link says so, and the show goes on" {
+  tab = open_page("/#AQIBAQIAAQYC")
+  expect tab.is_visible("That link's noodles can't be read. It may have been cut short.")
+  expect tab.is_visible("Pause")
+}
