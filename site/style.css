@@ -25,12 +25,12 @@ main > header, main > footer {
   padding: 0.55rem 1.25rem;
 }
 
-main > header { justify-content: space-between; border-bottom: 2px solid var(--beam) }
+main > header { column-gap: 0.5rem; border-bottom: 2px solid var(--beam) }
 main > footer { justify-content: center; min-height: 4.75rem; border-top: 1px solid var(--beam) }
 
 h1 { margin: 0; font-size: 1.45rem; font-weight: 500; letter-spacing: 0.01em; color: var(--cream) }
 
-.menu { display: flex; align-items: center; gap: 0.4rem }
+.menu { display: flex; align-items: center; gap: 0.4rem; margin-left: auto }
 .menu span { margin-right: 0.3rem; font-size: 0.85rem }
 
 .toasts { --toasts-inset: 4rem 1rem auto auto }
@@ -91,6 +91,7 @@ h1 { margin: 0; font-size: 1.45rem; font-weight: 500; letter-spacing: 0.01em; co
 @media (max-width: 44rem) {
   main > header { justify-content: center }
   main > footer { gap: 0.6rem 0.9rem; padding-bottom: 1rem }
+  .menu { flex-basis: 100%; justify-content: center }
   .track { order: -1; flex-basis: 100% }
   .swatches { --swatch: 2.2rem; flex-basis: 100%; justify-content: center; gap: 0.5rem }
 }

@@ -3,6 +3,8 @@ import widgets/dialog
 import widgets/toasts
 import widgets/tooltips
 import ./controls { Menu, ShowControls }
+import ./help { Help }
+import ./keys
 import ./paintbox { Paintbox }
 import ./stage { Stage }
 import ./studio
@@ -10,8 +12,8 @@ import ./studio
 const config = site.Config { base: "./", wasm: ["site/src/pair"] }
 
 view Page() {
-  <main class="dark">
-    <header><h1>"The Noodle Window"</h1><Menu/></header>
+  <main class="dark" on.keydown={keys.press(event)}>
+    <header><h1>"The Noodle Window"</h1><Help/><Menu/></header>
     <Stage/>
     <footer>
       if studio.is_open { <Paintbox/> } else { <ShowControls/> }

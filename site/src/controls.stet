@@ -37,12 +37,15 @@ pub view ShowControls() {
       step="0.25"
       value={workshop.pace}
       on.input={workshop.set_pace(value)}
+      on.keydown={if moves_a_slider(event.key) { event.stop_propagation() }}
     />
     <span>"Pace {workshop.pace.to_fixed(2)}×"</span>
   </label>
   <button class="primary" on.click={studio.open()}><Icon name={icons.paintbrush}/>"Paint"</button>
   <ShareButton/>
 }
+
+fn moves_a_slider(key: Str) -> Bool { key.starts_with("Arrow") or key == "Home" or key == "End" }
 
 // A slider through the folds, with a button under it for each place where the noodles rest.
 view Track() {

@@ -34,6 +34,10 @@ pub fn hold_at(progress: F64) { @show.hold_at(progress) }
 
 pub fn glide_to(progress: F64) { @show.glide_to(progress) }
 
+pub fn step_forward() { @show.step_forward() }
+
+pub fn step_back() { @show.step_back() }
+
 pub fn set_pace(to: F64) { @pace = to }
 
 pub fn gather() { @show.gather() }

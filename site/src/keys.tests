@@ -1,0 +1,52 @@
+import test_tabs { css, wait }
+import ./helpers { caption_of, is_green_at, move_brush, open_page, paint_row, start_painting }
+
+with test_tabs
+
+test "the arrows make and undo whole folds, except on the pace slider" {
+  set_time_limit(120s)
+  tab = open_page()
+  for key in ["right", "right", "right", "left"] { tab.press(key) }
+  tab.press_in("Folds", "right")
+  tab.press_in("Pace", "right")
+  wait(3s)
+  expect tab.value("Folds") == "3" and tab.value("Pace") == "1.25"
+  tab.press("p")
+  expect tab.is_visible("Pause")
+  tab.press_in("Folds", "end")
+  wait(3s)
+  expect tab.value("Folds") == "10"
+  tab.press("home")
+  wait(3s)
+  expect tab.value("Folds") == "0"
+}
+
+test "keys that interrupt a stroke leave the earlier strokes alone" {
+  set_time_limit(120s)
+  tab = open_page()
+  start_painting(tab)
+  for tool in ["Plain glass", "Jade"] { tab.click(tool) }
+  paint_row(tab, 200.0)
+  move_brush(tab, 700.0, 600.0)
+  tab.pointer_down()
+  for key in ["ctrl+z", "left"] { tab.press(key) }
+  move_brush(tab, 400.0, 600.0)
+  tab.press("escape")
+  move_brush(tab, 100.0, 600.0)
+  tab.pointer_up()
+
+  expect is_green_at(tab, 300.0, 200.0)
+  for (x, y) in [(700.0, 600.0), (400.0, 400.0), (200.0, 600.0)] {
+    expect not is_green_at(tab, x, y)
+  }
+
+  expect caption_of(tab) == "A hand-painted window, in 1,024 strands" and tab.is_visible("Paint")
+}
+
+test "the help lists the keys" {
+  tab = open_page()
+  tab.click("How it works")
+  expect tab.has_text(css("dialog"), "Undo a fold")
+  tab.click("Close")
+  expect tab.count(css("dialog")) == 0
+}
