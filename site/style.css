@@ -95,3 +95,15 @@ h1 { margin: 0; font-size: 1.45rem; font-weight: 500; letter-spacing: 0.01em; co
   .track { order: -1; flex-basis: 100% }
   .swatches { --swatch: 2.2rem; flex-basis: 100%; justify-content: center; gap: 0.5rem }
 }
+
+/* A phone on its side has the controls beside the stage. */
+@media (max-height: 30rem) and (min-width: 36rem) {
+  main { grid-template: auto minmax(0, 1fr) / minmax(0, 1fr) 19rem }
+  main > header { grid-column: 1 / -1; flex-wrap: nowrap; padding-block: 0.3rem }
+  main > footer { align-content: safe center; gap: 0.5rem; overflow-y: auto; border-top: 0 }
+  .menu { flex-basis: auto }
+  .track { order: -1 }
+  .stage figcaption { bottom: 0.1rem }
+  .stage strong { font-size: 1rem }
+  .stage span { font-size: 0.75rem }
+}

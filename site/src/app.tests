@@ -65,3 +65,22 @@ test "for someone who prefers less motion, it waits to be started" {
   wait(10s)
   expect caption_of(tab) == "Two noodles of glass" and tab.is_visible("Play")
 }
+
+test "the controls fit a phone, either way up" {
+  set_time_limit(120s)
+  tab = open_page()
+  for (width, height) in [(360, 700), (700, 360)] {
+    tab.resize(width, height)
+    for control in ["Paint", "Fold it away"] {
+      box = tab.bounding_box(control)
+      expect box.y + box.height <= F64(height) and not tab.overflows_horizontally(css("html"))
+      expect tab.bounding_box(css("canvas")).height > 280.0
+      tab.click(control)
+    }
+  }
+}
+
+test "random use breaks nothing" {
+  set_time_limit(120s)
+  open_page().run_random_steps(40)
+}

@@ -20,8 +20,12 @@ pub view Menu() {
 }
 
 pub view ShowControls() {
+  // Once there's a drawing, the thing to do is to pull it.
+  live is_painted = workshop.recipe.is_painted()
+
   <button
     class="icon play"
+    class.primary={@is_painted}
     aria-label={if workshop.show.is_playing { "Pause" } else { "Play" }}
     on.click={workshop.play_or_pause()}
   >
@@ -41,7 +45,9 @@ pub view ShowControls() {
     />
     <span>"Pace {workshop.pace.to_fixed(2)}×"</span>
   </label>
-  <button class="primary" on.click={studio.open()}><Icon name={icons.paintbrush}/>"Paint"</button>
+  <button class.primary={not @is_painted} on.click={studio.open()}>
+    <Icon name={icons.paintbrush}/>"Paint"
+  </button>
   <ShareButton/>
 }
 

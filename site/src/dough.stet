@@ -55,7 +55,7 @@ pub fn Dough.advance(edit self, seconds: F64, before: F64, after: F64, has_breez
   for _ in 0..steps.to_int_clamped() {
     @clock += seconds / steps
     @swing.advance(seconds / steps, lag + breeze * (2.1 * @clock).sin())
-    @bow.advance(seconds / steps, lag + breeze * (2.1 * @clock + 1.7).sin())
+    @bow.advance(seconds / steps, 0.7 * lag + 0.6 * breeze * (2.1 * @clock + 1.7).sin())
   }
 }
 

@@ -24,8 +24,10 @@ pub fn Pose.new(side: Side, progress: F64, reach: F64, sway: Sway = Sway {}) -> 
     pulled(folds, progress - F64(folds), reach)
   }
 
+  // A thick noodle never hangs quite straight.
+  curl = Sway { ..sway, bow: sway.bow + 24.0 * (1.0 - ease(progress, 0.0, 4.0)) }
   outward = if side == :left { -1.0 } else { 1.0 }
-  for edit point in pose.points { point.x = (home + sway.applied(point).x) * outward }
+  for edit point in pose.points { point.x = (home + curl.applied(point).x) * outward }
   pose
 }
 

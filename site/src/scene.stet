@@ -55,7 +55,7 @@ pub fn Scene.draw(self, pair: Pair, frame: Frame) {
   @pen.translate(0, -rise)
   @draw_noodles(drawing, progress, detail)
   @pen.translate(0, rise)
-  @light.draw_glow(@pen, mix(0.45, 0.2, settling(progress)))
+  @light.draw_glow(@pen, mix(0.45, 0.15, settling(progress)))
 }
 
 // The thick noodles and the window get a pixel for each unit. The busy folds in between cost the
