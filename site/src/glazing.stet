@@ -1,23 +1,25 @@
 // Cuts panes of glass into a picture, and runs lead between them.
 import ./geometry { Point, jitter }
-import ./glass { Hue, palest_tone, pure_tone }
+import ./glass { Glass, Hue, palest_tone, pure_tone }
 import ./picture { Column, Picture, height, hem, width }
 
 pub const lead_radius = 2.2
 
-// A sheet of glass to cut panes from. Its tone deepens by one step for each `falloff` units from
-// `glow`, which is how a lantern seems lit from inside.
-pub data Tint {
-  hue: Hue,
-  tone: F64 = F64(pure_tone),
-  glow: Point = Point(0.0, 0.0),
-  falloff: F64 = 1e9,
-}
+// A tone that deepens by one step for each `falloff` units from `center`, which is how a lantern
+// seems lit from inside.
+data Glow { center: Point, falloff: F64 }
+
+// A sheet of glass to cut panes from.
+pub type Tint { hue: Hue, tone: F64, glow: Glow? = none }
 
 pub fn Tint.new(hue: Hue, tone: F64 = F64(pure_tone)) -> Tint { Tint { hue, tone } }
 
-pub fn glowing(hue: Hue, glow: Point, radius: F64) -> Tint {
-  Tint { hue, tone: 7.0, glow, falloff: radius / 4.5 }
+pub fn glowing(hue: Hue, center: Point, radius: F64) -> Tint {
+  Tint { hue, tone: F64(palest_tone), glow: Glow { center, falloff: radius / 4.5 } }
+}
+
+fn Tint.paler_by(self, steps: F64) -> Glass {
+  @hue.toned((@tone + steps + 0.5).to_int_clamped(0, palest_tone))
 }
 
 // Nothing in this file reaches the hem, so the turns are always amber.
@@ -91,10 +93,15 @@ fn crossings(outline: [Point], x: F64) -> List<F64> {
 // Each strand's tone is a little off, so that the strands still show in the finished window.
 fn stain(edit picture: Picture, column: Column, top: F64, bottom: F64, tint: Tint) {
   streak = 0.62 * jitter(column, Int(tint.hue))
+  glow = tint.glow else {
+    even = tint.paler_by(streak)
+    for row in row_from(top)..row_from(bottom) { picture.set(column, row, even) }
+    return
+  }
+
   for row in row_from(top)..row_from(bottom) {
-    depth = tint.glow.distance_to(Point(F64(column), F64(row))) / tint.falloff
-    tone = (tint.tone + streak - depth + 0.5).to_int_clamped(0, palest_tone)
-    picture.set(column, row, tint.hue.toned(tone))
+    depth = glow.center.distance_to(Point(F64(column), F64(row))) / glow.falloff
+    picture.set(column, row, tint.paler_by(streak - depth))
   }
 }
 
