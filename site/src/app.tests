@@ -46,6 +46,21 @@ test "undoing a fold restores exactly what was on the canvas" {
   expect sample(tab) == before
 }
 
+test "the noodles throw light on the floor, which moves with them" {
+  set_time_limit(120s)
+  tab = open_page()
+  y = tab.bounding_box(css("canvas")).height * 0.85
+  var brightest = List<Int>()
+  for progress in ["0", "0.5"] {
+    tab.type("Folds", progress)
+    wait(6s)
+    colors = List.filled_by(12, i => tab.color_at(css("canvas"), 605.0 + 3.0 * F64(i), y))
+    brightest.push(colors.map(it => it.r + it.g + it.b).max() else 0)
+  }
+
+  expect brightest[0] > 250 and brightest[1] < 100
+}
+
 test "the last window that was ordered is the one that's pulled" {
   set_time_limit(120s)
   tab = open_page()

@@ -39,6 +39,22 @@ test "a drawing outlasts a reload, until it's melted down" {
   expect not tab.is_visible("Copy link for a friend")
 }
 
+test "a link that's opened in the middle of painting puts the brush down" {
+  set_time_limit(120s)
+  tab = open_page()
+  start_painting(tab)
+  paint_row(tab, 260.0)
+  wait(1s)
+  earlier = tab.address()
+  paint_row(tab, 400.0)
+  wait(1s)
+  expect tab.address() != earlier
+  tab.visit(earlier)
+  wait(1s)
+  expect caption_of(tab) == "Two noodles of glass" and tab.is_visible("Play")
+  expect tab.address() == earlier
+}
+
 test "a broken link says so, and the show goes on" {
   tab = open_page("/#AQIBAQIAAQYC")
   expect tab.is_visible("That link's noodles can't be read. It may have been cut short.")
