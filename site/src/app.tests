@@ -61,6 +61,24 @@ test "the noodles throw light on the floor, which moves with them" {
   expect brightest[0] > 250 and brightest[1] < 100
 }
 
+test "after eight folds, two bundles hang from the rail to the sill, with a gap between them" {
+  set_time_limit(120s)
+  tab = open_page()
+  tab.type("Folds", "8")
+  wait(6s)
+
+  // The canvas shows a height of 1,160, centered on row 480.
+  height = tab.bounding_box(css("canvas")).height
+  scale = height / 1160.0
+  for (x, y, is_glass) in [(-256.0, 90.0, true), (256.0, 680.0, true), (0.0, 680.0, false)] {
+    colors = List.filled_by(9, i => {
+      tab.color_at(css("canvas"), 496.0 + x * scale + F64(i), height / 2.0 + (y - 480.0) * scale)
+    })
+
+    expect colors.any(it => it.r + it.g + it.b > 250) == is_glass
+  }
+}
+
 test "the last window that was ordered is the one that's pulled" {
   set_time_limit(120s)
   tab = open_page()

@@ -30,6 +30,16 @@ test "the settled strands make the picture, pixel for pixel" {
   }
 }
 
+test "with less detail, it's the same picture but smaller" {
+  picture = patchwork()
+  sheet = Pair(picture).drawn(finished, 1.0, 1.0 / 3.0, (Sway {}, Sway {})).sheet
+  for x in -170..170 {
+    for y in 11..245 {
+      expect sheet.at(x, y) == pixel_of(picture.at(512 + 3 * x + 1, 3 * y + 1))
+    }
+  }
+}
+
 test "nothing is faded in: a pixel is either clear or exactly the color of a fleck" {
   (jade, rose) = (Hue.jade.toned(3), Hue.rose.toned(6))
   var picture = Picture(jade)
