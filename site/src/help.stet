@@ -4,6 +4,8 @@ import widgets/dialog { Dialog }
 import widgets/shortcuts
 import ./keys { paint_commands, show_commands }
 
+const all_commands = show_commands + paint_commands
+
 pub view Help() {
   var is_open = false
 
@@ -24,7 +26,7 @@ pub view Help() {
           "After nine folds, flecks that began far apart lie side by side. "
           "These noodles were made by unfolding a window, so folding them brings it back."
         </p>
-        <shortcuts.Sheet commands={show_commands + paint_commands}/>
+        <shortcuts.Sheet commands={all_commands}/>
         <button on.click={@is_open = false}>"Close"</button>
       </div>
     </Dialog>
