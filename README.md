@@ -36,12 +36,12 @@ The proofs are about grains and flecks. The curves and the pixels are only teste
 
 | Rule | Proved | Only tested |
 |-|-|-|
-| The picture comes from the folding. | A noodle starts as one strand, and each step moves its grains just as folding in half does. Nine folds take every grain of every fleck to a spot where the plan has its color. No two grains of a noodle share a spot. | The settled flecks match the plan, pixel for pixel, before the glow is added. |
+| The picture comes from the folding. | A noodle starts as one strand, and each step moves its grains just as folding in half does, until the pair has 1,024 strands. Nine folds take every grain of every fleck to a spot where the plan has its color. No two grains of a noodle share a spot. | The settled flecks match the plan, pixel for pixel, before the glow is added. |
 | Every fleck keeps its place. | A noodle's flecks are in order, and cover it with no gap or overlap. Their type is read-only. | Each fleck is handed to the drawing once, and a sample fleck is drawn at its place throughout. |
 | Nothing is faded in. | | Before lighting, each pixel is either clear or exactly a fleck's color. |
 | The noodles never break. | After any number of folds, neighboring grains are next to each other in a strand, or at the same end of the bundle, where the noodle turns. | The drawn turns join up, and nothing jumps from one fold to the next. |
 | Undoing a fold restores what was there. | Unfolding returns every grain to the spot that it had. | Sampled pixels of the canvas are exactly as they were, once the dough stops swinging. |
-| A drawing isn't replaced by itself. | The show swaps noodles only when they're gathered and hoisted away. Given no next design, it doesn't send them off unasked. | The page gives it no next design while there's a drawing. |
+| A drawing isn't replaced by itself. | The show swaps noodles only when they're gathered and hoisted away. Given no next design, it doesn't send them off unasked. | The page gives it no next design while there's a drawing, and otherwise the show does go on. |
 | A friend gets the same window. | Neither the brush nor a link can put more than 4,000 points in a drawing. | A link gives back its drawing, and one that's cut short is refused. |
 
 Page tests also cover the controls, the captions, interrupted drags and strokes, reloading and a phone's screen. The designs' looks were judged by eye. Speed was measured only with no GPU, where the busiest folds ran at about 20 frames a second.

@@ -27,6 +27,9 @@ pub table strand_count(folds: Folds) -> Int {
   9 => 512
 }
 
+claim every folds in 0..last_fold { strand_count(folds + 1) == 2 * strand_count(folds) }
+claim 2 * strand_count(last_fold) == 1024
+
 pub fn strand_length(folds: Folds) -> Int { noodle_length / strand_count(folds) }
 
 // The noodle runs down one strand, up another, and so on, and each of those runs is a *leg*.
