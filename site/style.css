@@ -103,6 +103,7 @@ h1 { margin: 0; font-size: 1.45rem; font-weight: 500; letter-spacing: 0.01em; co
   main > footer { align-content: safe center; gap: 0.5rem; overflow-y: auto; border-top: 0 }
   .menu { flex-basis: auto }
   .track { order: -1 }
+  .rests button { font-size: 0.68rem }
   .stage figcaption { bottom: 0.1rem }
   .stage strong { font-size: 1rem }
   .stage span { font-size: 0.75rem }
