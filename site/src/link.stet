@@ -39,7 +39,7 @@ fn put(edit bytes: List<u8>, number: Int, size: Int) {
 // Returns none for a code that's cut short or makes no sense.
 pub fn from_code(code: Str) -> Recipe? {
   // A link can't bring more paint than a person could put on.
-  claim if result is some(recipe) { recipe.dab_count() <= max_dabs }
+  claim if result is some(recipe) { recipe.strokes.size <= recipe.dab_count() <= max_dabs }
 
   var reader = Reader { bytes: try codec.from_base64_exact(code, codec.base64_url_safe) }
   if reader.number(1) != version { return none }
@@ -89,5 +89,6 @@ fn Reader.stroke(edit self) -> Stroke? {
     dabs.push(Dab { x, y })
   }
 
+  if dabs.is_empty() { return none }
   Stroke { brush, dabs }
 }

@@ -31,3 +31,19 @@ test "a full window fits in a link, and one dab more doesn't" {
   code = to_code(Recipe { design: :fish, seed: 0, strokes: [stroke] })
   expect (from_code(code) is none) == (count == 4001)
 }
+
+test "a stroke with no dabs is refused, alone or among real ones" {
+  (empty, real): (List<u8>, List<u8>) = ([6, 2, 0, 0, 0], [6, 2, 0, 0, 1, 13, 97, 68])
+  expect from_code(code_with([real, real]))?.dab_count() == 2
+  expect from_code(code_with([empty])) is none
+  expect from_code(code_with([real, empty, real])) is none
+  expect from_code(code_with(List.filled(6000, empty))) is none
+}
+
+// Puts a code together from its strokes' bytes, as someone with no brush might.
+fn code_with(strokes: [List<u8>]) -> Text {
+  var bytes: List<u8> = [1, 0, 0, 0, 0]
+  bytes.put_be16(u16(strokes.size))
+  for stroke in strokes { bytes.extend(stroke) }
+  codec.base64_url(bytes)
+}

@@ -56,7 +56,8 @@ test "a link that's opened in the middle of painting puts the brush down" {
 }
 
 test "a broken link says so, and the show goes on" {
-  tab = open_page("/#AQIBAQIAAQYC")
+  // The first is cut short, and the second has a stroke with no dabs.
+  tab = open_page(each("/#AQIBAQIAAQYC", "/#AQIBAQIAAQYCAAAA"))
   expect tab.is_visible("That link's noodles can't be read. It may have been cut short.")
   expect tab.is_visible("Pause")
 }

@@ -26,7 +26,8 @@ fn nearest(value: F64) -> Coordinate { value.round().to_int_clamped(-overshoot, 
 
 pub fn Dab.point(self) -> Point { Point(F64(@x), F64(@y)) }
 
-pub data Stroke { brush: Brush, dabs: List<Dab> }
+// A stroke begins where the brush touches the glass, so the limit on dabs limits strokes too.
+pub data Stroke { brush: Brush, dabs: List<Dab> } where dabs.size > 0
 
 pub fn Stroke.paint(self, edit picture: Picture) {
   var lines: List<List<Point>> = [@dabs.map(dab => dab.point())]
