@@ -1,3 +1,7 @@
+import sha256
+import ./glass { pixel_of }
+import ./picture { height, width }
+
 const jade_brush = Brush { hue: :jade, breadth: :broad, is_mirrored: false }
 
 test "a recipe comes back from its code, but not from a part of it" (recipe: Recipe, cut: u16) {
@@ -46,4 +50,54 @@ fn code_with(strokes: [List<u8>]) -> Text {
   bytes.put_be16(u16(strokes.size))
   for stroke in strokes { bytes.extend(stroke) }
   codec.base64_url(bytes)
+}
+
+// A short hash of every pixel in the plan that a code gives.
+fn fingerprint(code: Str) -> Text {
+  picture = (from_code(code) else panic("the code was refused")).picture()
+  var bytes = List<u8>()
+  for column in 0..width {
+    for row in 0..height { bytes.put_le32(pixel_of(picture.at(column, row))) }
+  }
+
+  codec.hex(sha256.sha256(bytes)[..6])
+}
+
+fn background_fingerprint(design: u8, is_plain: u8, seed: u16) -> Text {
+  fingerprint(codec.base64_url([1, design, is_plain, u8(seed / 256), u8(seed % 256), 0, 0]))
+}
+
+// A link only names its background, so these pin the windows in links that have been sent. Don't
+// update a hash. To change how a design looks, add a new design or a new version of the code.
+test background_fingerprint {
+  // The lanterns and the fireworks face one way with seed 2, and the other way with the rest.
+  0, 0, 0     => "a5a5c93de807"
+  0, 0, 2     => "9ecc25504472"
+  0, 0, 65535 => "f2b308d40750"
+  1, 0, 0     => "22bf575eb9fa"
+  1, 0, 2     => "8af898276b5b"
+  1, 0, 65535 => "055d98b4e5e9"
+  2, 0, 0     => "df78992aa31d"
+  2, 0, 2     => "b8ca875231f7"
+  2, 0, 65535 => "44afa0a7821a"
+  3, 0, 258   => "1fd8c7a77fb5"
+  1, 1, 258   => "1fd8c7a77fb5"
+  0, 1, 65535 => "3b4402fd17d4"
+}
+
+test "every brush paints what it painted when links were first sent" {
+  var strokes = List<List<u8>>()
+  for hue in 0..14 {
+    for breadth in 0..3 {
+      var stroke: List<u8> = [u8(hue), u8(breadth), u8(hue % 2), 0, u8(1 + hue % 3)]
+      for dab in 0..=hue % 3 {
+        (x, y) = (70 + 71 * hue + 23 * dab, 90 + 230 * breadth + 110 * (hue % 2) + 40 * dab * dab)
+        stroke.extend([u8(x / 16), u8(x % 16 * 16 + y / 256), u8(y % 256)])
+      }
+
+      strokes.push(stroke)
+    }
+  }
+
+  expect fingerprint(code_with(strokes)) == "a021fe9617c1"
 }
