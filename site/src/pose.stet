@@ -60,7 +60,9 @@ fn pulled(folds: Folds, share: F64, reach: F64) -> Pose {
   (lift, closing) = (ease(share, 0.0, 0.68), ease(share, 0.52, 1.0))
   (before, after) = (shape_after(folds), shape_after(folds + 1))
   steps = steps_in_leg(folds + 1)
-  taut = hanging(folds, before.tightened(ease(share, 0.0, 0.4) * 0.72), 2 * steps)
+  tension = ease(share, 0.0, 0.4)
+  var taut = hanging(folds, before.tightened(tension * 0.72), 2 * steps)
+  if 2 * steps > steps_in_leg(folds) { ease_in_new_points(edit taut.points, tension) }
   spine = swung_spine(lift, reach)
   slimming = mix(1.0, 0.6 * after.belly / before.belly, lift)
 
@@ -72,6 +74,14 @@ fn pulled(folds: Folds, share: F64, reach: F64) -> Pose {
 
   pose.thickness = mix(before.thickness, after.thickness, lift)
   pose
+}
+
+// Most pulls need twice the points that the last one ended with. Each new point starts midway
+// between its neighbors, or the turns would jump to a rounder shape.
+fn ease_in_new_points(edit points: [Point], share: F64) {
+  for i in 1..points.size by 2 {
+    points[i] = points[i - 1].toward(points[i + 1], 0.5).toward(points[i], share)
+  }
 }
 
 // A point on the line down the middle of a bundle, and the unit step that leads on from it.

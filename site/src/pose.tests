@@ -62,11 +62,80 @@ fn middle_of(points: [Point]) -> Point {
   total.scaled(1.0 / F64(points.size))
 }
 
+// Each noodle on a wide screen and on the narrowest, from no sway to the most that dough can have.
+table Setting  | side: Side | reach: F64 | sway: Sway {
+  still        | :right     | 1.0        | Sway {}
+  swung_out    | :left      | 1.0        | Sway { swing: 70.0, bow: -70.0 }
+  narrow_right | :right     | 0.45       | Sway { swing: -70.0, bow: 70.0 }
+  narrow_left  | :left      | 0.45       | Sway { swing: 30.0, bow: 50.0 }
+}
+
+fn any_setting() -> Setting { Setting.all[each(0..Setting.all.size)] }
+
+fn Setting.pose_at(self, progress: F64) -> Pose { Pose(@side, progress, @reach, sway: @sway) }
+
 test "no grain jumps as one fold gives way to the next" {
-  fold = F64(each(1..=10))
-  (before, after) = (Pose(:right, fold - 0.0001, 1.0), Pose(:right, fold, 1.0))
-  for place in 0..=noodle_length by 96 {
-    expect before.point_at(F64(place)).distance_to(after.point_at(F64(place))) < 3.0
+  (setting, fold) = (any_setting(), F64(each(1..=10)))
+  (before, after) = (setting.pose_at(fold - 0.0001), setting.pose_at(fold))
+  expect before.thickness.is_near(after.thickness, 0.01)
+
+  // The curve of the hardest sway is 0.3 units rounder once a pull has added points.
+  limit = if setting == :still { 0.01 } else { 0.35 }
+  for place in 0..=noodle_length by 16 {
+    expect before.point_at(F64(place)).distance_to(after.point_at(F64(place))) < limit
+  }
+}
+
+// A grain may move 15 units in one of these steps, so it's compared with where it was heading.
+test "no grain jumps in the middle of a pull, or while the strands settle" {
+  set_time_limit(120s)
+  (setting, fold) = (any_setting(), F64(each(0..=last_fold)))
+  var earlier = setting.pose_at(fold), latest = setting.pose_at(fold)
+  for step in 1..=200 {
+    pose = setting.pose_at(fold + F64(step) / 200.0)
+    expect pose.thickness.is_near(mix(earlier.thickness, latest.thickness, 2.0), 0.02)
+    for sample in 0..=noodle_length by 112 {
+      place = F64(sample)
+      heading_for = earlier.point_at(place).toward(latest.point_at(place), 2.0)
+      expect pose.point_at(place).distance_to(heading_for) < 1.5
+    }
+
+    earlier = latest
+    latest = pose
+  }
+}
+
+// A pose is one line, so a break would show as one step of it that's stretched or out of line.
+test "no part of the line is torn from the next in the middle of a pull" {
+  set_time_limit(120s)
+  (setting, folds) = (any_setting(), each(0..=last_fold))
+  rests = [setting.pose_at(F64(folds)), setting.pose_at(F64(folds + 1))]
+  leg = strand_length(min(folds + 1, last_fold))
+  for moment in 0..20 {
+    points = setting.pose_at(F64(folds) + F64(moment) / 20.0).points
+    grains = noodle_length / (points.size - 1)
+    for i in 1..points.size {
+      (from, to) = (F64(grains * (i - 1)), F64(grains * i))
+      at_rest = rests.map(rest => rest.point_at(from).distance_to(rest.point_at(to)))
+
+      // On the outside of the widest U, a step is 17 units longer than at rest.
+      expect points[i - 1].distance_to(points[i]) < max(at_rest[0], at_rest[1]) + 19.0
+
+      is_clear_of_turns = leg / 6 < grains * i % leg < leg - leg / 6
+      if is_clear_of_turns {
+        expect points[i - 1].toward(points[i], 2.0).distance_to(points[i + 1]) < 3.0
+      }
+    }
+  }
+}
+
+test "a leg has no gap where it curves into a turn" {
+  folds = each(0..=last_fold)
+  shape = shape_after(folds).settled(each(0.0, 0.5, 1.0))
+  for number in 0..strand_count(folds) by 17 {
+    leg = Leg(number, folds)
+    points = List.filled_by(10_001, step => leg.point_at(F64(step) / 10_000.0, shape))
+    for i in 1..points.size { expect points[i - 1].distance_to(points[i]) < 1.0 }
   }
 }
 
