@@ -36,6 +36,7 @@ pub fn strand_length(folds: Folds) -> Int { noodle_length / strand_count(folds) 
 // Returns the strand that a leg lies in.
 pub fn strand_of(leg: Int, folds: Folds) -> Int {
   require 0 <= leg < strand_count(folds)
+  decreases folds
   claim 0 <= result < strand_count(folds)
 
   if folds == 0 { return 0 }
@@ -48,6 +49,8 @@ pub fn runs_down(leg: Int) -> Bool { leg % 2 == 0 }
 
 pub fn spot_of(place: Place, folds: Folds) -> Spot {
   claim is_in_bundle(result, folds)
+  claim terminates
+  claim never panics except ["deep recursion"]
 
   length = strand_length(folds)
   (leg, along) = (place / length, place % length)
@@ -116,5 +119,22 @@ pub proof fn no_grain_hides_another(a: Place, b: Place, folds: Folds) {
     no_grain_hides_another(a, b, folds - 1)
     unfolding_restores(a, folds - 1)
     unfolding_restores(b, folds - 1)
+  }
+}
+
+// The grain that lies at a spot, found by undoing every fold.
+pub spec fn place_at(spot: Spot, folds: Folds) -> Place {
+  require is_in_bundle(spot, folds)
+
+  if folds == 0 { spot.row } else { place_at(unfolded(spot, folds), folds - 1) }
+}
+
+pub proof fn leaves_no_spot_empty(spot: Spot, folds: Folds) {
+  require is_in_bundle(spot, folds)
+  claim spot_of(place_at(spot, folds), folds) == spot
+
+  if folds > 0 {
+    leaves_no_spot_empty(unfolded(spot, folds), folds - 1)
+    moves_only_by_folding(place_at(spot, folds), folds - 1)
   }
 }

@@ -39,6 +39,8 @@ claim every hue: Hue {
 
 // Returns an opaque pixel, with red in the lowest byte.
 pub fn pixel_of(glass: Glass) -> u32 {
+  claim result >> 24 == 0xff
+
   (hue, tone) = (hue_of(glass), Int(glass) % tone_count)
   0xff000000
     | (channel(hue.blue, tone) << 16)

@@ -29,6 +29,9 @@ pub fn Noodle.new(picture: Picture, side: Side) -> Noodle {
     every place in fleck.start..fleck.end { fleck.glass == picture.wanted_at(side, place) }
   }
 
+  claim terminates
+  claim never panics except ["deep recursion"]
+
   grains = picture.unwind(side)
   var flecks = List<Fleck>(), start = 0
   while start < noodle_length {

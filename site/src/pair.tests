@@ -1,6 +1,6 @@
 import ./geometry { scatter }
 import ./glass { Hue, pixel_of }
-import ./picture { height, hem, width }
+import ./picture { Side, height, hem, width }
 import ./progress { finished }
 
 // Each column has runs of a different length, and no two parts of the picture are alike.
@@ -20,13 +20,37 @@ fn drawn_at(pair: Pair, progress: F64) -> Sheet {
   pair.drawn(progress, 1.0, 1.0, (Sway {}, Sway {})).sheet
 }
 
-test "the settled strands make the picture, pixel for pixel" {
+test "between the hems, the settled strands make the picture, pixel for pixel" {
   picture = patchwork()
   sheet = drawn_at(Pair(picture), finished)
   for column in 0..width {
     for row in hem..height - hem {
       expect sheet.at(column - width / 2, row) == pixel_of(picture.at(column, row))
     }
+  }
+}
+
+test "each hem makes the turns at its own end of the window, and nothing else is drawn there" {
+  (above, below) = (Hue.jade.toned(3), Hue.rose.toned(6))
+  var picture = patchwork()
+  for column in 0..width {
+    for row in 0..32 {
+      picture.set(column, row, above)
+      picture.set(column, 736 + row, below)
+    }
+  }
+
+  sheet = drawn_at(Pair(picture), finished)
+  for x in sheet.left..sheet.left + sheet.width {
+    for y in sheet.top..sheet.top + sheet.height {
+      if 32 <= y < 736 { continue }
+      expect sheet.at(x, y) == 0 or sheet.at(x, y) == pixel_of(if y < 32 { above } else { below })
+    }
+  }
+
+  for x in -500..500 by 50 {
+    expect List.filled_by(12, i => sheet.at(x, 31 - i)).has(pixel_of(above))
+    expect List.filled_by(12, i => sheet.at(x, 736 + i)).has(pixel_of(below))
   }
 }
 
@@ -49,4 +73,40 @@ test "nothing is faded in: a pixel is either clear or exactly the color of a fle
 
   pixels = drawn_at(Pair(picture), each(0.0, 0.5, 4.3, 8.6, 9.0, 9.5, 9.95)).pixels
   expect Set.of(pixels) == Set.of([0, pixel_of(jade), pixel_of(rose)])
+}
+
+// This looks two pixels each way. A fleck may lie anywhere across its strand, and in the eighth
+// pull it's just under a pixel wide, so it can slip between the pixels' centers for a few rows.
+fn has_fleck_near(sheet: Sheet, point: Point) -> Bool {
+  (x, y) = (point.x.floor().to_int_clamped(), point.y.floor().to_int_clamped())
+  steps = [0, -1, 1, -2, 2]
+  steps.any(dx => steps.any(dy => sheet.at(x + dx, y + dy) != 0))
+}
+
+test "there's glass all along each noodle: its casing at first, and then flecks that join up" {
+  set_time_limit(120s)
+  picture = Recipe { design: :lanterns, seed: 2 }.picture()
+  (pair, reach) = (Pair(picture), each(0.45, 1.0))
+  sways = (Sway { swing: 70.0, bow: -70.0 }, Sway { swing: -30.0, bow: 50.0 })
+  (side, sway) = each((Side.left, sways.0), (Side.right, sways.1))
+  noodle = Noodle(picture, side)
+  for quarter_folds in 0..=40 {
+    progress = F64(quarter_folds) / 4.0
+    (pose, drawing) =
+      (Pose(side, progress, reach, sway: sway), pair.drawn(progress, reach, 1.0, sways))
+    outline = drawing.outlines[Int(side)]
+    if outline.casing >= 1.0 {
+      expect outline.middle == pose.points
+        or outline.middle == pose.points.chunks(2).map(it => it[0])
+      continue
+    }
+
+    // A fleck is straight, so it cuts the corner of a tight turn.
+    for fleck in noodle.flecks {
+      (start, end) = (pose.point_at(F64(fleck.start)), pose.point_at(F64(fleck.end)))
+      for share in [0.0, 0.5, 1.0] {
+        expect has_fleck_near(drawing.sheet, start.toward(end, share))
+      }
+    }
+  }
 }

@@ -1,5 +1,8 @@
 // The plan of a window, from which its two noodles are made. A picture is never drawn on screen.
-import ./folding { Place, last_fold, noodle_length, runs_down, spot_of, strand_of }
+import ./folding {
+  Place, Spot, last_fold, leaves_no_spot_empty, noodle_length, place_at, runs_down, spot_of,
+  strand_of,
+}
 import ./glass { Glass }
 
 pub const width = 1024
@@ -56,4 +59,17 @@ pub fn Picture.unwind(self, side: Side) -> List<Glass> {
   }
 
   noodle
+}
+
+// No part of the picture is left out of the noodles, and each half is in its own side's noodle.
+pub proof fn every_grain_is_in_a_noodle(column: Column, row: Row) {
+  spec side = if column < 512 { Side.left } else { Side.right }
+  claim any place: Place {
+    column_of(side, spot_of(place, last_fold).strand) == column
+      and spot_of(place, last_fold).row == row
+  }
+
+  spec spot = Spot { strand: if column < 512 { 511 - column } else { column - 512 }, row }
+  leaves_no_spot_empty(spot, last_fold)
+  prove column_of(side, spot_of(place_at(spot, last_fold), last_fold).strand) == column
 }
