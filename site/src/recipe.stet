@@ -32,12 +32,21 @@ pub fn Recipe.is_full(self) -> Bool { @dab_count() >= max_dabs }
 pub fn Recipe.begin_stroke(edit self, brush: Brush, dab: Dab) {
   claim @dab_count() <= max(max_dabs, old @dab_count())
   claim (old @strokes).is_prefix_of(@strokes)
+  claim if old @dab_count() < 4000 {
+    @strokes.size == old @strokes.size + 1 and @dab_count() == old @dab_count() + 1
+  }
 
   if not @is_full() { @strokes.push(Stroke { brush, dabs: [dab] }) }
 }
 
 pub fn Recipe.extend_stroke(edit self, dab: Dab) {
   claim @dab_count() <= max(max_dabs, old @dab_count())
+
+  // No paint is lost.
+  claim @strokes.size == old @strokes.size
+  claim every i, stroke in old @strokes {
+    @strokes[i].brush == stroke.brush and stroke.dabs.is_prefix_of(@strokes[i].dabs)
+  }
 
   latest = @strokes.last()?.dabs.last() else return
   if @is_full() or latest.point().distance_to(dab.point()) < dab_spacing { return }
@@ -53,6 +62,8 @@ pub fn Recipe.picture(self) -> Picture {
 // Makes the same pictures as `Recipe.picture`, but remembers what's under the last stroke, so that
 // it can keep up with a brush.
 pub type Easel { underneath: (Recipe, Picture)? = none }
+  // What it remembers is never stale.
+  claim if @underneath is some((known, kept)) { kept == known.picture() }
 
 pub fn Easel.new() -> Easel { Easel {} }
 
