@@ -3,6 +3,9 @@
 // A code is base64. It has a version, the design, whether it's plain, the seed and a count of
 // strokes. Each stroke has its brush, a count of dabs, and three bytes for each dab. Designs, hues
 // and breadths are written as their positions, so a new one has to go at the end of its table.
+//
+// For the proof, a spec function gives each part's bytes. The part's writer adds just those, and a
+// reader that finds them next gives back what was sent.
 import codec
 import ./design { Design }
 import ./glass { Hue }
@@ -12,83 +15,262 @@ import ./stroke { Breadth, Brush, Coordinate, Dab, Stroke, overshoot }
 const version = 1
 const coordinate_range = 4096
 
-pub fn to_code(recipe: Recipe) -> Text {
-  var bytes = List<u8>()
-  for byte in [version, Int(recipe.design), Int(recipe.is_plain)] { put(edit bytes, byte, 1) }
-  put(edit bytes, recipe.seed, 2)
-  put(edit bytes, recipe.strokes.size, 2)
-  for stroke in recipe.strokes {
-    brush = stroke.brush
-    for byte in [Int(brush.hue), Int(brush.breadth), Int(brush.is_mirrored)] {
-      put(edit bytes, byte, 1)
-    }
-
-    put(edit bytes, stroke.dabs.size, 2)
-    for dab in stroke.dabs {
-      put(edit bytes, (dab.x + overshoot) * coordinate_range + dab.y + overshoot, 3)
-    }
-  }
-
-  codec.base64_url(bytes)
+// Every drawing that the brush can make comes back from its code.
+pub proof fn reads_back(recipe: Recipe) {
+  require recipe.dab_count() <= 4000
+  claim from_code(to_code(recipe)) == recipe
 }
 
-fn put(edit bytes: List<u8>, number: Int, size: Int) {
-  for index in reverse 0..size { bytes.push(u8.wrap(number >> (8 * index))) }
+pub fn to_code(recipe: Recipe) -> Text {
+  claim spells(result, recipe)
+
+  var bytes = List<u8>()
+  put(edit bytes, version, 1)
+  put_background(edit bytes, recipe)
+  put_strokes(edit bytes, recipe.strokes)
+  proof codec.base64_round_trip(bytes, codec.base64_url_safe)
+  codec.base64_url(bytes)
 }
 
 // Returns none for a code that's cut short or makes no sense.
 pub fn from_code(code: Str) -> Recipe? {
   // A link can't bring more paint than a person could put on.
-  claim if result is some(recipe) { recipe.strokes.size <= recipe.dab_count() <= max_dabs }
-
-  var reader = Reader { bytes: try codec.from_base64_exact(code, codec.base64_url_safe) }
-  if reader.number(1) != version { return none }
-  found = try reader.recipe()
-  if reader.at == reader.bytes.size and found.dab_count() <= max_dabs { found } else { none }
-}
-
-type Reader { bytes: List<u8>, at: Int = 0 }
-
-fn Reader.number(edit self, size: Int) -> Int? {
-  var number = 0
-  for _ in 0..size {
-    number = number * 256 + Int(try @bytes.get(@at))
-    @at += 1
+  claim if result is some(recipe) { recipe.strokes.size <= recipe.dab_count() <= 4000 }
+  claim every sent: Recipe {
+    if sent.dab_count() <= 4000 and can_be_counted(sent.strokes) and spells(code, sent) {
+      result == sent
+    }
   }
 
+  bytes = try codec.from_base64_exact(code, codec.base64_url_safe)
+  var reader = Reader { rest: bytes }
+  found = try reader.recipe()
+  if reader.rest.is_empty() and found.dab_count() <= max_dabs { found } else { none }
+}
+
+spec fn spells(code: Str, recipe: Recipe) -> Bool {
+  codec.base64_decoded_strict(code, codec.base64_url_safe) == some(recipe_bytes(recipe))
+}
+
+spec fn recipe_bytes(recipe: Recipe) -> List<u8> {
+  [u8(1)] + background_bytes(recipe) + strokes_bytes(recipe.strokes)
+}
+
+type Reader { rest: [u8] }
+
+fn Reader.recipe(edit self) -> Recipe? {
+  claim every sent: Recipe {
+    if can_be_counted(sent.strokes) and old @rest == recipe_bytes(sent) {
+      result == sent and @rest.is_empty()
+    }
+  }
+
+  if @number(1) != version { return none }
+  background = try @background()
+  Recipe { ..background, strokes: try @strokes() }
+}
+
+// ## Numbers
+
+type Width = Int where 1 <= it <= 3
+
+fn put(edit bytes: List<u8>, number: Int, size: Width) {
+  require number >= 0
+  claim bytes == old bytes + big_endian_bytes(number, size)
+
+  for index in reverse 0..size { bytes.push(u8.wrap(number >> (8 * index))) }
+}
+
+fn Reader.number(edit self, size: Width) -> Int? {
+  claim if size <= old @rest.size {
+    result == big_endian((old @rest)[..size]) and @rest == (old @rest)[size..]
+  } else {
+    result is none
+  }
+
+  if @rest.size < size { return none }
+  var number = 0
+  for byte in @rest[..size] { number = number * 256 + Int(byte) }
+  @rest = @rest[size..]
   number
 }
 
 fn Reader.one_of<T: Copy>(edit self, choices: [T]) -> T? { choices.get(try @number(1)) }
 
-fn Reader.recipe(edit self) -> Recipe? {
-  var recipe = Recipe {
+// ## The background
+
+spec fn background_bytes(recipe: Recipe) -> List<u8> {
+  [u8(Int(recipe.design)), u8(Int(recipe.is_plain))] + big_endian_bytes(recipe.seed, 2)
+}
+
+fn put_background(edit bytes: List<u8>, recipe: Recipe) {
+  claim bytes == old bytes + background_bytes(recipe)
+
+  put(edit bytes, Int(recipe.design), 1)
+  put(edit bytes, Int(recipe.is_plain), 1)
+  put(edit bytes, recipe.seed, 2)
+}
+
+// Returns a recipe with no strokes.
+fn Reader.background(edit self) -> Recipe? {
+  claim every sent: Recipe {
+    if (old @rest).starts_with(background_bytes(sent)) {
+      result == Recipe { ..sent, strokes: [] } and old @rest == background_bytes(sent) + @rest
+    }
+  }
+
+  Recipe {
     design: try @one_of(Design.all),
     is_plain: try @one_of([false, true]),
     seed: u16(try @number(2)),
   }
+}
 
+// ## The strokes
+
+spec fn strokes_bytes(strokes: [Stroke]) -> List<u8> {
+  big_endian_bytes(strokes.size, 2) + strokes.flat_map(stroke_bytes)
+}
+
+// Each count has to fit in its two bytes.
+spec fn can_be_counted(strokes: [Stroke]) -> Bool {
+  strokes.size < 65536 and every stroke in strokes { stroke.dabs.size < 65536 }
+}
+
+fn put_strokes(edit bytes: List<u8>, strokes: [Stroke]) {
+  claim bytes == old bytes + strokes_bytes(strokes)
+
+  put(edit bytes, strokes.size, 2)
+  for i, stroke in strokes {
+    invariant bytes
+      == old bytes + big_endian_bytes(strokes.size, 2) + strokes[..i].flat_map(stroke_bytes)
+
+    put_brush(edit bytes, stroke.brush)
+    put_dabs(edit bytes, stroke.dabs)
+  }
+}
+
+fn Reader.strokes(edit self) -> List<Stroke>? {
+  claim every sent: List<Stroke> {
+    if can_be_counted(sent) and (old @rest).starts_with(strokes_bytes(sent)) {
+      result == sent and old @rest == strokes_bytes(sent) + @rest
+    }
+  }
+
+  var strokes = List<Stroke>()
   count = try @number(2)
-  for _ in 0..count { recipe.strokes.push(try @stroke()) }
-  recipe
+  for i in 0..count {
+    invariant every sent: List<Stroke> {
+      if can_be_counted(sent) and (old @rest).starts_with(strokes_bytes(sent)) {
+        count == sent.size
+          and strokes == sent[..i]
+          and old @rest == big_endian_bytes(count, 2) + sent[..i].flat_map(stroke_bytes) + @rest
+      }
+    }
+
+    strokes.push(try @stroke())
+  }
+
+  strokes
+}
+
+spec fn stroke_bytes(stroke: Stroke) -> List<u8> {
+  brush_bytes(stroke.brush) + dabs_bytes(stroke.dabs)
 }
 
 fn Reader.stroke(edit self) -> Stroke? {
-  brush = Brush {
+  claim every sent: Stroke {
+    if sent.dabs.size < 65536 and (old @rest).starts_with(stroke_bytes(sent)) {
+      result == sent and old @rest == stroke_bytes(sent) + @rest
+    }
+  }
+
+  brush = try @brush()
+  dabs = try @dabs()
+  if dabs.is_empty() { return none }
+  Stroke { brush, dabs }
+}
+
+// ## A stroke's brush
+
+spec fn brush_bytes(brush: Brush) -> List<u8> {
+  [u8(Int(brush.hue)), u8(Int(brush.breadth)), u8(Int(brush.is_mirrored))]
+}
+
+fn put_brush(edit bytes: List<u8>, brush: Brush) {
+  claim bytes == old bytes + brush_bytes(brush)
+
+  put(edit bytes, Int(brush.hue), 1)
+  put(edit bytes, Int(brush.breadth), 1)
+  put(edit bytes, Int(brush.is_mirrored), 1)
+}
+
+fn Reader.brush(edit self) -> Brush? {
+  claim every sent: Brush {
+    if (old @rest).starts_with(brush_bytes(sent)) {
+      result == sent and old @rest == brush_bytes(sent) + @rest
+    }
+  }
+
+  Brush {
     hue: try @one_of(Hue.all),
     breadth: try @one_of(Breadth.all),
     is_mirrored: try @one_of([false, true]),
   }
+}
+
+// ## A stroke's dabs
+
+spec fn dabs_bytes(dabs: [Dab]) -> List<u8> {
+  big_endian_bytes(dabs.size, 2) + dabs.flat_map(dab_bytes)
+}
+
+fn put_dabs(edit bytes: List<u8>, dabs: [Dab]) {
+  claim bytes == old bytes + dabs_bytes(dabs)
+
+  put(edit bytes, dabs.size, 2)
+  for i, dab in dabs {
+    invariant bytes == old bytes + big_endian_bytes(dabs.size, 2) + dabs[..i].flat_map(dab_bytes)
+
+    put(edit bytes, (dab.x + overshoot) * coordinate_range + dab.y + overshoot, 3)
+  }
+}
+
+fn Reader.dabs(edit self) -> List<Dab>? {
+  claim every sent: List<Dab> {
+    if sent.size < 65536 and (old @rest).starts_with(dabs_bytes(sent)) {
+      result == sent and old @rest == dabs_bytes(sent) + @rest
+    }
+  }
 
   var dabs = List<Dab>()
   count = try @number(2)
-  for _ in 0..count {
-    packed = try @number(3)
-    x = try Coordinate.of(packed / coordinate_range - overshoot)
-    y = try Coordinate.of(packed % coordinate_range - overshoot)
-    dabs.push(Dab { x, y })
+  for i in 0..count {
+    invariant every sent: List<Dab> {
+      if sent.size < 65536 and (old @rest).starts_with(dabs_bytes(sent)) {
+        count == sent.size
+          and dabs == sent[..i]
+          and old @rest == big_endian_bytes(count, 2) + sent[..i].flat_map(dab_bytes) + @rest
+      }
+    }
+
+    dabs.push(try @dab())
   }
 
-  if dabs.is_empty() { return none }
-  Stroke { brush, dabs }
+  dabs
+}
+
+spec fn dab_bytes(dab: Dab) -> List<u8> { big_endian_bytes((dab.x + 64) * 4096 + dab.y + 64, 3) }
+
+fn Reader.dab(edit self) -> Dab? {
+  claim every sent: Dab {
+    if (old @rest).starts_with(dab_bytes(sent)) {
+      result == sent and old @rest == dab_bytes(sent) + @rest
+    }
+  }
+
+  packed = try @number(3)
+  x = try Coordinate.of(packed / coordinate_range - overshoot)
+  y = try Coordinate.of(packed % coordinate_range - overshoot)
+  Dab { x, y }
 }
