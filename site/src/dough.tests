@@ -19,3 +19,12 @@ test "the lower end lags behind a pull, and then swings past" {
   dough.advance(0.9, 0.4, 0.4, false)
   expect dough.sway(0.4).swing > 2.0
 }
+
+test "a sway dies away smoothly as the strands settle" {
+  var dough = Dough(1.0)
+  dough.advance(0.3, 0.0, 0.4, false)
+  for step in 0..1000 {
+    (before, after) = (dough.sway(F64(step) / 100.0), dough.sway(F64(step + 1) / 100.0))
+    expect before.swing.is_near(after.swing, 1.1) and before.bow.is_near(after.bow, 1.1)
+  }
+}

@@ -21,5 +21,11 @@ pub fn previous_rest(progress: F64) -> F64 {
   rest_after((progress.ceil() - 1.0).to_int_clamped(0, last_fold - 1))
 }
 
+// A step forward makes one fold, and a step back returns to exactly where it began.
+claim every folds in 0..last_fold {
+  next_rest(rest_after(folds)) == rest_after(folds + 1)
+    and previous_rest(rest_after(folds + 1)) == rest_after(folds)
+}
+
 expect [0.0, 2.5, 3.0, 8.0, 9.5, 10.0].map(next_rest) == [1.0, 3.0, 4.0, 10.0, 10.0, 10.0]
 expect [0.0, 2.5, 3.0, 8.0, 9.5, 10.0].map(previous_rest) == [0.0, 2.0, 2.0, 7.0, 8.0, 8.0]

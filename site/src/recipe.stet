@@ -15,7 +15,11 @@ pub data Recipe {
   strokes: List<Stroke> = [],
 }
 
-pub fn Recipe.is_painted(self) -> Bool { not @strokes.is_empty() }
+pub fn Recipe.is_painted(self) -> Bool {
+  claim result == (@dab_count() > 0)
+
+  not @strokes.is_empty()
+}
 
 fn Recipe.background(self) -> Design {
   if @is_plain { :plain } else { @design }

@@ -61,3 +61,13 @@ test "a broken link says so, and the show goes on" {
   expect tab.is_visible("That link's noodles can't be read. It may have been cut short.")
   expect tab.is_visible("Pause")
 }
+
+test "a broken link leaves the drawing that's there alone" {
+  set_time_limit(120s)
+  address = "/#AQIBAQIAAQYCAAACDWFEAASA"
+  tab = open_page(address)
+  tab.visit("/#AQIBAQIAAQYCAAAA")
+  wait(1s)
+  expect tab.is_visible("That link's noodles can't be read. It may have been cut short.")
+  expect tab.address() == address and tab.is_visible("Copy link for a friend")
+}

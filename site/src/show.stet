@@ -36,9 +36,15 @@ pub fn Show.upcoming(self) -> Design? {
   if @phase is :leaving(next) { next } else { none }
 }
 
-pub fn Show.pause(edit self) { @is_playing = false }
+pub fn Show.pause(edit self) {
+  claim @upcoming() == old @upcoming()
+
+  @is_playing = false
+}
 
 pub fn Show.play(edit self) {
+  claim @upcoming() == old @upcoming()
+
   @is_playing = true
   if @phase is :gathering | :leaving(_) { return }
   @phase = if @progress == finished { :gathering } else { :pulling }
@@ -51,6 +57,9 @@ pub fn Show.hold_at(edit self, progress: F64) {
 }
 
 pub fn Show.glide_to(edit self, progress: F64) {
+  // Painting begins with a glide, which has to call off a swap that's under way.
+  claim @upcoming() is none
+
   @is_playing = false
   @phase = :gliding(progress)
 }
@@ -65,6 +74,8 @@ fn Show.destination(self) -> F64 {
 }
 
 pub fn Show.gather(edit self) {
+  claim @upcoming() is none
+
   @is_playing = true
   @phase = :gathering
 }

@@ -1,3 +1,5 @@
+import ./dough { Dough }
+
 // Returns the designs that the show asked for meanwhile.
 fn run(
   edit show: Show,
@@ -66,4 +68,40 @@ test "noodles that are caught on their way out come back down" {
   expect show.advance(0.4, 1.0, none) is none and show.hoist == 0.5
   show.hold_at(-3.0)
   expect run(edit show, 5).is_empty() and show.hoist == 0.0 and show.progress == 0.0
+}
+
+type Press = play | pause | forward | back | gather | order | paint
+
+test "whatever is pressed, the noodles move smoothly from frame to frame" (
+  presses: List<(Press, u8)>,
+) {
+  var show = Show(true), dough = Dough(1.1)
+  for (press, frames) in presses {
+    var before = copy show
+    match press {
+      :play => show.play()
+      :pause => show.pause()
+      :forward => show.step_forward()
+      :back => show.step_back()
+      :gather => show.gather()
+      :order => show.make_way_for(:fish)
+      :paint => show.glide_to(finished)
+    }
+
+    for _ in 0..=Int(frames) {
+      swayed = dough.sway(0.0)
+      _ = show.advance(1.0 / 60.0, 3.0, :fish)
+      dough.advance(1.0 / 60.0, before.progress, show.progress, show.is_playing)
+      sway = dough.sway(0.0)
+
+      // The quickest move is the start of the rush from the window to make way for another.
+      expect 0.0 <= show.progress <= 10.0 and show.progress.is_near(before.progress, 0.41)
+      expect show.hoist.is_near(before.hoist, 0.021)
+      expect sway.swing.is_near(swayed.swing, 12.0) and sway.bow.is_near(swayed.bow, 12.0)
+
+      // The tests of the noodles' line go up to this much sway.
+      expect sway.swing.abs() <= 70.0 and sway.bow.abs() <= 70.0
+      before = show
+    }
+  }
 }

@@ -68,3 +68,16 @@ test "a new window asks before it replaces a drawing, and starts a new history" 
   start_painting(tab)
   expect caption_of(tab) == "Koi round a lotus, in 1,024 strands" and tab.is_disabled("Undo")
 }
+
+test "taking up the brush calls off a window that was ordered before there was a drawing" {
+  set_time_limit(120s)
+  tab = open_page()
+  tab.type("Pace", "3")
+  tab.click("Fish")
+  start_painting(tab)
+  paint_row(tab, 300.0)
+  tab.press("escape")
+  tab.click("Play")
+  wait(20s)
+  expect caption_of(tab) == "Two noodles of glass" and tab.is_visible("Copy link for a friend")
+}

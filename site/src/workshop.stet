@@ -15,9 +15,10 @@ pub live sways = (@doughs[0].sway(@show.progress), @doughs[1].sway(@show.progres
 fn fresh_recipe(design: Design) -> Recipe { Recipe { design, seed: u16(Random.below(65536)) } }
 
 pub fn advance(seconds: F64) {
-  before = @show.progress
-
   // The show never moves on from someone's drawing by itself.
+  claim before Show.advance(_, _, _, next) { next is none or Recipe.is_painted returned false }
+
+  before = @show.progress
   successor = if @recipe.is_painted() { none } else { some(design_after(@recipe.design)) }
   if @show.advance(seconds, @pace, successor) is some(design) { @recipe = fresh_recipe(design) }
 
