@@ -1,6 +1,7 @@
+import ./folding { spot_of }
 import ./geometry { scatter }
 import ./glass { Hue, pixel_of }
-import ./picture { Side, height, hem, width }
+import ./picture { Side, column_of, height, hem, width }
 import ./progress { finished }
 
 // Each column has runs of a different length, and no two parts of the picture are alike.
@@ -108,5 +109,47 @@ test "there's glass all along each noodle: its casing at first, and then flecks 
         expect has_fleck_near(drawing.sheet, start.toward(end, share))
       }
     }
+  }
+}
+
+// Twelve flecks, each with a hue of its own, spread along both noodles.
+data Mark { side: Side, start: Int, hue: Hue }
+
+const marks = List.filled_by(12, i => Mark {
+  side: Side.all[i % 2],
+  start: 768 * (5 + 43 * i) + 60 + 50 * i,
+  hue: Hue.all[i + 1],
+})
+
+test "a fleck's color shows only at its own place, on its own noodle, all the way through" {
+  set_time_limit(120s)
+  var picture = Picture(0)
+  for mark in marks {
+    for place in mark.start..mark.start + 24 {
+      spot = spot_of(place, 9)
+      picture.set(column_of(mark.side, spot.strand), spot.row, mark.hue.toned(4))
+    }
+  }
+
+  (pair, by_pixel) = (Pair(picture), Map.of(marks, it => (pixel_of(it.hue.toned(4)), it)))
+  (reach, detail) = each((1.0, 1.0), (0.45, 0.75))
+  sways = [Sway { swing: 70.0, bow: -70.0 }, Sway { swing: -30.0, bow: 50.0 }]
+  for step in 0..=25 {
+    progress = F64(step) * 0.4
+    sheet = pair.drawn(progress, reach, detail, (sways[0], sways[1])).sheet
+    poses = Side.all.map(side => Pose(side, progress, reach, sway: sways[Int(side)]))
+    var seen = Set<u32>()
+    for index, pixel in sheet.pixels {
+      if pixel == 0 { continue }
+      mark = by_pixel.get(pixel) else continue
+      (x, y) = (sheet.left + index / sheet.height, sheet.top + index % sheet.height)
+      (drawn, pose) =
+        (Point(F64(x) + 0.5, F64(y) + 0.5).scaled(1.0 / detail), poses[Int(mark.side)])
+      expect drawn.distance_to(pose.point_at(F64(mark.start + 12))) < pose.thickness / 2.0 + 24.0
+      seen.add(pixel)
+    }
+
+    // The rest may be hidden behind other flecks.
+    expect seen.size >= 4
   }
 }
