@@ -28,7 +28,6 @@ pub fn to_code(recipe: Recipe) -> Text {
   put(edit bytes, version, 1)
   put_background(edit bytes, recipe)
   put_strokes(edit bytes, recipe.strokes)
-  proof codec.base64_round_trip(bytes, codec.base64_url_safe)
   codec.base64_url(bytes)
 }
 

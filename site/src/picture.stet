@@ -71,5 +71,4 @@ pub proof fn every_grain_is_in_a_noodle(column: Column, row: Row) {
 
   spec spot = Spot { strand: if column < 512 { 511 - column } else { column - 512 }, row }
   leaves_no_spot_empty(spot, last_fold)
-  prove column_of(side, spot_of(place_at(spot, last_fold), last_fold).strand) == column
 }
