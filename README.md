@@ -16,7 +16,7 @@ It's written in Stet, whose pages are experimental, and has been tried only in C
 
 ## How it works
 
-A design is drawn on a plan of 1,024 by 768 grains, which is never shown. Each half is unwound into one noodle, and cut into *flecks*, which are short runs of one color. A frame lays each noodle out as a single line, and draws every fleck at its own place along that line.
+A design is drawn on a plan of 1,024 by 768 grains, which is never shown. Each half is unwound into one noodle, and cut into *flecks*, which are short runs of one color. A frame lays each noodle out as a single line, and draws every fleck at its own place along that line. The plan's top 32 rows and bottom 32 are its *hems*, which are plain amber and make the turns from one strand to the next.
 
 There's one liberty. In a thick noodle a fleck's true length is far less than a pixel, so it's drawn as a chip or a speck that overhangs its place, and large ones hide small ones. The overhang is gone by the ninth fold. The clear casing, the glow and the floor's patches are lighting: the last two are blurred copies of that frame's flecks.
 
@@ -32,17 +32,47 @@ There's one liberty. In a thick noodle a fleck's true length is far less than a 
 
 ## The rules
 
-The proofs are about grains and flecks. The curves and the pixels are only tested.
+The proofs are about grains, flecks, links and the order of the show. The curves and the pixels are only tested. A *unit* is the width of a finished strand.
 
-| Rule | Proved | Only tested |
-|-|-|-|
-| The picture comes from the folding. | A noodle starts as one strand, and each step moves its grains just as folding in half does, until the pair has 1,024 strands. Nine folds take every grain of every fleck to a spot where the plan has its color. No two grains of a noodle share a spot. | The settled flecks match the plan, pixel for pixel, before the glow is added. |
-| Every fleck keeps its place. | A noodle's flecks are in order, and cover it with no gap or overlap. Their type is read-only. | Each fleck is handed to the drawing once, and a sample fleck is drawn at its place throughout. |
-| Nothing is faded in. | | Before lighting, each pixel is either clear or exactly a fleck's color. |
-| The noodles never break. | After any number of folds, neighboring grains are next to each other in a strand, or at the same end of the bundle, where the noodle turns. | The drawn turns join up, and nothing jumps from one fold to the next. |
-| Undoing a fold restores what was there. | Unfolding returns every grain to the spot that it had. | Sampled pixels of the canvas are exactly as they were, once the dough stops swinging. |
-| A drawing isn't replaced by itself. | The show swaps noodles only when they're gathered and hoisted away. Given no next design, it doesn't send them off unasked. | The page gives it no next design while there's a drawing, and otherwise the show does go on. |
-| A friend gets the same window. | Neither the brush nor a link can put more than 4,000 points in a drawing. | A link gives back its drawing, and one that's cut short is refused. |
+### The picture comes from the folding
+
+- **Proved:** A noodle starts as one strand, and each step moves its grains just as folding in half does, until the pair has 1,024 strands. Nine folds take every grain of every fleck to a spot where the plan has its color. No two grains of a noodle share a spot, and no spot of the plan is left out. This stops at `spot_of`, which gives a grain's strand and row.
+- **Only tested:** After each fold, sampled grains of the drawn line hang where `spot_of` says, exactly at the rail and the sill, and within the strands' slack between them. A pull swings the lower half outward. In rows 32 to 735, the settled flecks match the plan pixel for pixel, before the glow is added. The hems don't match it, since they curl into the turns, but they stay out of those rows, and the designs leave them plain.
+
+### Every fleck keeps its place
+
+- **Proved:** A noodle's flecks are in order, and cover it with no gap or overlap. No other module can change them. This stops before they're drawn.
+- **Only tested:** Each fleck is handed to the drawing once. Twelve marked flecks show only at their own places, on their own noodles, at 26 moments of the folding.
+
+### Nothing is faded in
+
+- **Proved:** Every color of glass is opaque.
+- **Only tested:** Before lighting, each pixel is either clear or exactly a fleck's color. On the canvas, sampled edges between flecks have their full contrast at every half fold, and while the noodles are hoisted. Until just past the fourth fold, that's asked of only 16 edges in 40, since the casing's shine covers some. At ten moments, a row across the canvas shows no second picture over the strands or between them. A faint, blurred one would pass for glow.
+
+### The noodles never break
+
+- **Proved:** After any number of folds, neighboring grains are next to each other in a strand, or at the same end of the bundle, where the noodle turns. That says nothing about the middle of a pull.
+- **Only tested:** No sampled grain jumps in 200 steps through each pull, or from one fold to the next, and the line isn't torn at 20 of those steps. That's for both noodles, at the least and the most reach, with up to the most sway. The casing follows the line, and once it thins the flecks join up to within two pixels. That's at full detail, and on a small screen a thin strand can look dotted. Whatever is pressed, the show and the dough move only a little in a frame.
+
+### Undoing a fold restores what was there
+
+- **Proved:** Unfolding returns every grain to the spot that it had, and a step back aims for exactly where the step forward began.
+- **Only tested:** For each of the nine folds, 1,250 pixels from all over the canvas are exactly as they were, once the dough stops swinging.
+
+### A drawing isn't replaced by itself
+
+- **Proved:** The show swaps noodles only when they're gathered and hoisted away. Given no next design, it doesn't send them off unasked, and a frame gives it one only after finding that the recipe has no drawing. Playing and pausing don't start a swap, and gliding and gathering call one off. The claim about a frame rests on Stet's experimental model of a page.
+- **Only tested:** A new window asks before it replaces a drawing, and a broken link leaves one alone. With no drawing, the show does go on.
+
+### A friend gets the same window
+
+- **Proved:** Every drawing of up to 4,000 points comes back from its link's code. Neither the brush nor a link can put more than 4,000 points in a drawing, and the brush loses none that are there. The picture that's remembered under the latest stroke is never stale. This stops at the recipe, and doesn't cover the address or the clipboard.
+- **In a type, and checked at run time where it isn't proved:** Every stroke has a point, so the limit holds for strokes too.
+- **Only tested:** A link that's cut short, or has a stroke with no points, is refused. Hashes in link.tests pin each design's picture for two or three seeds, and the marks of every brush. To change a design's look, add a new design or a new version of the link, and leave those hashes alone. A copied link pulls into the same window in another browser profile.
+
+### The rest
+
+Making a noodle from a plan is proved to end without a panic, unless the stack runs out. The other claims about functions are for calls that return. Indexes, sums and ranges that the compiler can't prove are checked at run time.
 
 Page tests also cover the controls, the captions, interrupted drags and strokes, reloading and a phone's screen. The designs' looks were judged by eye. Speed was measured only with no GPU, where the busiest folds ran at about 20 frames a second.
 
