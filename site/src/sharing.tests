@@ -39,6 +39,22 @@ test "a drawing outlasts a reload, until it's melted down" {
   expect not tab.is_visible("Copy link for a friend")
 }
 
+test "a drawing of quick strokes outlasts a reload that comes straight after them" {
+  set_time_limit(120s)
+  tab = open_page()
+  start_painting(tab)
+  tab.click("Jade")
+  for row in 0..10 {
+    wait(200ms)
+    paint_row(tab, 100.0 + 50.0 * F64(row))
+  }
+
+  tab.reload()
+  expect tab.is_visible("Copy link for a friend")
+  start_painting(tab)
+  expect is_green_at(tab, 300.0, 100.0) and is_green_at(tab, 300.0, 550.0)
+}
+
 test "a link that's opened in the middle of painting puts the brush down" {
   set_time_limit(120s)
   tab = open_page()
