@@ -1,5 +1,7 @@
-import test_tabs { wait }
-import ./helpers { caption_of, is_green_at, open_page, paint_row, sample, start_painting }
+import test_tabs { BrowserTab, wait }
+import ./helpers {
+  caption_of, is_green_at, move_brush, open_page, paint_row, sample, start_painting,
+}
 
 with test_tabs
 
@@ -53,6 +55,56 @@ test "a drawing of quick strokes outlasts a reload that comes straight after the
   expect tab.is_visible("Copy link for a friend")
   start_painting(tab)
   expect is_green_at(tab, 300.0, 100.0) and is_green_at(tab, 300.0, 550.0)
+}
+
+fn dabs_in_address(tab: BrowserTab) -> Int {
+  fragment = tab.address().cut('#').1 else ""
+  if fragment.is_empty() { return 0 }
+  (from_code(fragment) else panic("the address can't be read")).dab_count()
+}
+
+type Work = stroke(moves: Int) | undo | wipe | rest
+
+const kinds_of_work: List<Work> = [:stroke(0), :stroke(8), :undo, :wipe, :rest]
+
+// Each kind of work follows each kind.
+const sitting = kinds_of_work.flat_map(first => kinds_of_work.flat_map(second => [first, second]))
+
+test "the address has all the paint when the brush is up, and all but 400 ms when it's down" {
+  set_time_limit(240s)
+  tab = open_page()
+  start_painting(tab)
+
+  // How many dabs there were at first, and after each step that hasn't been undone.
+  var counts: List<Int> = [0]
+  for work in sitting {
+    count = counts[counts.size - 1]
+    match work {
+      :stroke(moves) => {
+        move_brush(tab, 100.0, 300.0)
+        tab.pointer_down()
+        for move in 1..=moves {
+          wait(100ms)
+          move_brush(tab, 100.0 + 50.0 * F64(move), 300.0)
+          expect dabs_in_address(tab) >= count + max(0, move - 3)
+        }
+
+        tab.pointer_up()
+        counts.push(count + 1 + moves)
+      }
+      :undo => {
+        tab.press("ctrl+z")
+        if counts.size > 1 { _ = counts.pop() }
+      }
+      :wipe if count > 0 => {
+        tab.click("Wipe")
+        counts.push(0)
+      }
+      :wipe | :rest => wait(500ms)
+    }
+
+    expect dabs_in_address(tab) == counts.last()
+  }
 }
 
 test "a link that's opened in the middle of painting puts the brush down" {
