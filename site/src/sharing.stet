@@ -32,11 +32,15 @@ task read_address {
 }
 
 task write_address {
-  restart on @code
+  restart on studio.is_stroking
 
-  // A stroke changes the code in every frame, and browsers limit how often the address may change.
-  await sleep(300ms)
-  if @code != @known_code { write_code() }
+  loop {
+    await until @code != @known_code
+
+    // A stroke changes the code in every frame, and browsers limit how often an address may change.
+    if studio.is_stroking { await sleep(300ms) }
+    write_code()
+  }
 }
 
 fn write_code() {

@@ -10,7 +10,7 @@ import ./workshop
 
 pub var is_open = false
 pub var brush = Brush { hue: :gold, breadth: :medium, is_mirrored: false }
-var is_stroking = false
+pub var is_stroking = false
 var history = History<Recipe>.new(max_steps: 100)
 
 // The history is only good for the window that it led up to.
