@@ -1,4 +1,4 @@
-import test_tabs { wait }
+import test_tabs { css, wait }
 import ./helpers { caption_of, is_green_at, move_brush, open_page, paint_row, start_painting }
 
 with test_tabs
@@ -80,4 +80,12 @@ test "taking up the brush calls off a window that was ordered before there was a
   tab.click("Play")
   wait(20s)
   expect caption_of(tab) == "Two noodles of glass" and tab.is_visible("Copy link for a friend")
+}
+
+test "once a drawing is being melted, the caption doesn't say that Play will pull it out" {
+  set_time_limit(120s)
+  tab = open_page("/#AQIBAQIAAQYCAAACDWFEAASA")
+  expect tab.has_text(css("figcaption"), "Press play")
+  for control in ["Fish", "Melt it down", "Pause"] { tab.click(control) }
+  expect not tab.has_text(css("figcaption"), "Press play")
 }
