@@ -2,6 +2,7 @@
 import ./folding { Folds, strand_count }
 import ./progress { finished, folds_made }
 import ./recipe { Recipe }
+import ./show { Show }
 
 pub fn strands_in_all(folds: Folds) -> Text { (2 * strand_count(folds)).with_commas() }
 
@@ -14,9 +15,9 @@ pub fn caption(progress: F64, title: Str) -> Text {
   "{folds.with_noun("fold", "folds")}, {strands}"
 }
 
-pub fn hint(recipe: Recipe, progress: F64, is_painting: Bool) -> Text {
+pub fn hint(recipe: Recipe, show: Show, is_painting: Bool) -> Text {
   if is_painting {
-    if progress < finished { return "Lining up the strands…" }
+    if show.progress < finished { return "Lining up the strands…" }
     if recipe.is_full() {
       return "The glass can't hold any more paint. Undo or wipe to make room."
     }
@@ -24,7 +25,7 @@ pub fn hint(recipe: Recipe, progress: F64, is_painting: Bool) -> Text {
     return "Paint on the glass, and then fold it away."
   }
 
-  if recipe.is_painted() and progress == 0.0 {
+  if recipe.is_painted() and show.progress == 0.0 {
     return "A drawing is hidden in these. Press play, or drag to the right, to pull it out."
   }
 

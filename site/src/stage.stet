@@ -63,7 +63,7 @@ pub view Stage() {
     ></canvas>
     <figcaption>
       <strong>{@words}</strong>
-      <span>{hint(workshop.recipe, workshop.show.progress, studio.is_open)}</span>
+      <span>{hint(workshop.recipe, workshop.show, studio.is_open)}</span>
     </figcaption>
   </figure>
 }
