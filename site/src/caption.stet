@@ -25,6 +25,10 @@ pub fn hint(recipe: Recipe, show: Show, is_painting: Bool) -> Text {
     return "Paint on the glass, and then fold it away."
   }
 
+  if recipe.is_painted() and show.upcoming() is not none {
+    return "This drawing is being melted down. Drag to the right to keep it."
+  }
+
   if recipe.is_painted() and show.progress == 0.0 {
     return "A drawing is hidden in these. Press play, or drag to the right, to pull it out."
   }

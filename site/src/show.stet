@@ -46,7 +46,7 @@ pub fn Show.play(edit self) {
   claim @upcoming() == old @upcoming()
 
   @is_playing = true
-  if @phase is :gathering | :leaving(_) { return }
+  if @phase is :leaving(_) or (@phase is :gathering and @progress > 0.0) { return }
   @phase = if @progress == finished { :gathering } else { :pulling }
 }
 

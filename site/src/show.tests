@@ -54,6 +54,15 @@ test "after a pause it goes on the way it was going" {
   expect show.progress.is_near(3.0, 0.1)
 }
 
+test "with nothing left to gather, playing pulls" {
+  var show = Show(false)
+  show.gather()
+  show.pause()
+  show.play()
+  run(edit show, 5, successor: none)
+  expect show.progress.is_near(2.0, 0.01)
+}
+
 test "quick steps add up" {
   var show = Show(true)
   for _ in 0..4 { show.step_forward() }
