@@ -1,5 +1,5 @@
 import test_tabs { css, wait }
-import ./helpers { caption_of, open_page }
+import ./helpers { caption_of, is_green_at, move_brush, open_page, start_painting }
 
 with test_tabs
 
@@ -39,4 +39,16 @@ test "a second finger is ignored, and an interrupted drag doesn't stick" {
   tab.finger_down(css("canvas"), 500.0, 200.0)
   tab.finger_move(css("canvas"), 900.0, 200.0)
   expect tab.value("Folds") == "3"
+}
+
+test "a stroke that's flicked far off the glass keeps its direction" {
+  set_time_limit(120s)
+  tab = open_page()
+  start_painting(tab)
+  for tool in ["Plain glass", "Jade"] { tab.click(tool) }
+  move_brush(tab, 800.0, 100.0)
+  tab.pointer_down()
+  move_brush(tab, 1400.0, 700.0)
+  tab.pointer_up()
+  expect is_green_at(tab, 950.0, 250.0) and not is_green_at(tab, 950.0, 412.0)
 }
