@@ -1,5 +1,9 @@
 import test_tabs { css, wait }
-import ./helpers { caption_of, is_green_at, move_brush, open_page, start_painting }
+import ./geometry { jitter }
+import ./glass { hue_of }
+import ./helpers {
+  caption_of, drawing_in_address, is_green_at, move_brush, open_page, start_painting,
+}
 
 with test_tabs
 
@@ -51,4 +55,52 @@ test "a stroke that's flicked far off the glass keeps its direction" {
   move_brush(tab, 1400.0, 700.0)
   tab.pointer_up()
   expect is_green_at(tab, 950.0, 250.0) and not is_green_at(tab, 950.0, 412.0)
+}
+
+fn distance_to_line(point: Point, from: Point, to: Point) -> F64 {
+  (dx, dy) = (to.x - from.x, to.y - from.y)
+  share = ((point.x - from.x) * dx + (point.y - from.y) * dy) / (dx * dx + dy * dy)
+  point.distance_to(from.toward(to, share.clamp(0.0, 1.0)))
+}
+
+// Every third point is on the glass, and the rest are up to `spread` from its middle.
+fn wild_path(seed: Int, spread: Point) -> List<Point> {
+  List.filled_by(7, i => {
+    reach = if i % 3 == 0 { Point(500.0, 340.0) } else { spread }
+    Point(512.0 + reach.x * jitter(i, seed), 384.0 + reach.y * jitter(i, -seed))
+  })
+}
+
+test "however a stroke wanders, there's paint where the brush went and nowhere else" {
+  set_time_limit(240s)
+  tab = open_page()
+
+  // The pointer has to stay on the screen, so one is wide and the other tall.
+  (size, spread) = each(((2000, 640), Point(1800.0, 500.0)), ((500, 1600), Point(560.0, 1300.0)))
+  tab.resize(size.0, size.1)
+  start_painting(tab)
+  for tool in ["Plain glass", "Jade"] { tab.click(tool) }
+  for seed in 1..=16 {
+    path = wild_path(seed, spread)
+    move_brush(tab, path[0].x, path[0].y)
+    tab.pointer_down()
+    for point in path[1..] { move_brush(tab, point.x, point.y) }
+    tab.pointer_up()
+
+    // The medium brush has a radius of 15.
+    picture = (drawing_in_address(tab) else panic("nothing was painted")).picture()
+    for column in 0..1024 by 8 {
+      for row in 32..736 by 8 {
+        grain = Point(F64(column) + 0.5, F64(row) + 0.5)
+        distances = List.filled_by(6, i => distance_to_line(grain, path[i], path[i + 1]))
+        if hue_of(picture.at(column, row)) == :jade {
+          expect distances.any(it => it < 18.0)
+        } else {
+          expect distances.all(it => it > 12.0)
+        }
+      }
+    }
+
+    tab.press("ctrl+z")
+  }
 }

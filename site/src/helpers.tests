@@ -1,4 +1,6 @@
 import test_tabs { BrowserTab, TestColor, css, open_blank_tab, wait }
+import ./link { from_code }
+import ./recipe { Recipe }
 
 // Every frame has to be drawn in software, so the tests make do with few of them.
 pub fn open_page(address: Str = "/", browser: Str = "tab") -> BrowserTab {
@@ -23,10 +25,10 @@ pub fn start_painting(tab: BrowserTab) {
 }
 
 // Where a point of the picture is on the canvas, once the window is finished. The picture is 1,024
-// wide, and the canvas then shows a height of 1,040, centered on row 480.
+// wide, and the canvas then shows at least 1,140 by 1,040, centered on row 480.
 pub fn on_canvas(tab: BrowserTab, x: F64, y: F64) -> (F64, F64) {
   box = tab.bounding_box(css("canvas"))
-  scale = box.height / 1040.0
+  scale = min(box.width / 1140.0, box.height / 1040.0)
   (box.width / 2.0 + (x - 512.0) * scale, box.height / 2.0 + (y - 480.0) * scale)
 }
 
@@ -49,4 +51,10 @@ pub fn is_green_at(tab: BrowserTab, x: F64, y: F64) -> Bool {
   (left, top) = on_canvas(tab, x, y)
   color = tab.color_at(css("canvas"), left, top)
   color.g > 140 and color.g > color.r + 60 and color.g > color.b + 25
+}
+
+pub fn drawing_in_address(tab: BrowserTab) -> Recipe? {
+  code = try tab.address().cut('#').1
+  if code.is_empty() { return none }
+  from_code(code) else panic("the address can't be read")
 }

@@ -1,6 +1,6 @@
 import test_tabs { BrowserTab, wait }
 import ./helpers {
-  caption_of, is_green_at, move_brush, open_page, paint_row, sample, start_painting,
+  caption_of, drawing_in_address, is_green_at, move_brush, open_page, paint_row, sample, start_painting,
 }
 
 with test_tabs
@@ -57,11 +57,7 @@ test "a drawing of quick strokes outlasts a reload that comes straight after the
   expect is_green_at(tab, 300.0, 100.0) and is_green_at(tab, 300.0, 550.0)
 }
 
-fn dabs_in_address(tab: BrowserTab) -> Int {
-  fragment = tab.address().cut('#').1 else ""
-  if fragment.is_empty() { return 0 }
-  (from_code(fragment) else panic("the address can't be read")).dab_count()
-}
+fn dabs_in_address(tab: BrowserTab) -> Int { drawing_in_address(tab)?.dab_count() else 0 }
 
 type Work = stroke(moves: Int) | undo | wipe | rest
 
