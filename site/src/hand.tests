@@ -87,16 +87,16 @@ test "however a stroke wanders, there's paint where the brush went and nowhere e
     for point in path[1..] { move_brush(tab, point.x, point.y) }
     tab.pointer_up()
 
-    // The medium brush has a radius of 15.
+    // The medium brush has a radius of 15. A dab is rounded, and skipped if the last is within 8.
     picture = (drawing_in_address(tab) else panic("nothing was painted")).picture()
     for column in 0..1024 by 8 {
       for row in 32..736 by 8 {
         grain = Point(F64(column) + 0.5, F64(row) + 0.5)
         distances = List.filled_by(6, i => distance_to_line(grain, path[i], path[i + 1]))
         if hue_of(picture.at(column, row)) == :jade {
-          expect distances.any(it => it < 18.0)
+          expect distances.any(it => it < 24.0)
         } else {
-          expect distances.all(it => it > 12.0)
+          expect distances.all(it => it > 6.0)
         }
       }
     }

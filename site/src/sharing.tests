@@ -1,6 +1,7 @@
 import test_tabs { BrowserTab, wait }
 import ./helpers {
-  caption_of, drawing_in_address, is_green_at, move_brush, open_page, paint_row, sample, start_painting,
+  caption_of, drawing_in_address, is_green_at, move_brush, open_page, paint_row, sample,
+  start_painting,
 }
 
 with test_tabs

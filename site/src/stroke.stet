@@ -26,6 +26,19 @@ fn nearest(value: F64) -> Coordinate { value.round().to_int_clamped(-overshoot, 
 
 pub fn Dab.point(self) -> Point { Point(F64(@x), F64(@y)) }
 
+// The dabs that follow a brush from one point to the next. There's one wherever it crosses a limit
+// of `Coordinate`, so that pulling in a far point doesn't turn the part that's on the glass.
+pub fn dabs_along(from: Point, to: Point) -> List<Dab> {
+  var shares = List<F64>()
+  for (start, end) in [(from.x, to.x), (from.y, to.y)] {
+    for limit in [F64(-overshoot), F64(width + overshoot)] {
+      if (start < limit) != (end < limit) { shares.push((limit - start) / (end - start)) }
+    }
+  }
+
+  shares.sorted().map(share => Dab.near(from.toward(to, share))) + [Dab.near(to)]
+}
+
 // A stroke begins where the brush touches the glass, so the limit on dabs limits strokes too.
 pub data Stroke { brush: Brush, dabs: List<Dab> } where dabs.size > 0
 

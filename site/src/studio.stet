@@ -5,17 +5,20 @@ import ./geometry { Point }
 import ./picture { width }
 import ./progress { finished }
 import ./recipe { Recipe }
-import ./stroke { Brush, Dab }
+import ./stroke { Brush, Dab, dabs_along }
 import ./workshop
 
 pub var is_open = false
 pub var brush = Brush { hue: :gold, breadth: :medium, is_mirrored: false }
-pub var is_stroking = false
 var history = History<Recipe>.new(max_steps: 100)
+
+// Where the brush last was, while a stroke is under way.
+var tip: Point? = none
 
 // The history is only good for the window that it led up to.
 var last_painted: Recipe? = none
 
+pub live is_stroking = @tip is not none
 pub live can_undo = @history.can_undo()
 
 pub fn open() {
@@ -40,15 +43,18 @@ pub fn pick(chosen: Brush) { @brush = chosen }
 // finished glass, and may then wander off it.
 pub fn brush_over(point: Point) {
   if not @is_open or workshop.show.progress != finished { return }
-  if @is_stroking {
-    revise(it => it.extend_stroke(Dab.near(point)))
+  if @tip is some(from) {
+    revise(it => {
+      for dab in dabs_along(from, point) { it.extend_stroke(dab) }
+    })
+    @tip = point
   } else if 0.0 <= point.x <= F64(width) and rail <= point.y <= rail + drop {
     take_step(it => it.begin_stroke(@brush, Dab.near(point)))
-    @is_stroking = true
+    @tip = point
   }
 }
 
-pub fn end_stroke() { @is_stroking = false }
+pub fn end_stroke() { @tip = none }
 
 pub fn toggle_plain() { take_step(it => it.is_plain = not it.is_plain) }
 
