@@ -1,0 +1,47 @@
+#!/usr/bin/env python3
+"""A circle is round even if the page is busy while it's drawn.
+
+A browser merges the moves that come while a page is busy. A page test waits after each move, so
+it never sees that.
+"""
+
+import base64
+import math
+
+from chromium import open_page
+
+STEPS = 36
+
+
+def dabs_of_only_stroke(code):
+    packed = base64.urlsafe_b64decode(code + "==")[12:]
+    numbers = [int.from_bytes(packed[at : at + 3], "big") for at in range(0, len(packed), 3)]
+    return [(number // 4096 - 64, number % 4096 - 64) for number in numbers]
+
+
+angles = [math.tau * step / STEPS for step in range(STEPS + 1)]
+circle = [(400 + 200 * math.cos(angle), 350 + 200 * math.sin(angle)) for angle in angles]
+
+with open_page() as tab:
+    tab.start_painting()
+
+    # The canvas shows a height of 1,040, centered on column 512 and row 480.
+    box = tab.evaluate("document.querySelector('canvas').getBoundingClientRect().toJSON()")
+    scale = box["height"] / 1040
+
+    def mouse(kind, point):
+        x = box["x"] + box["width"] / 2 + (point[0] - 512) * scale
+        y = box["y"] + box["height"] / 2 + (point[1] - 480) * scale
+        return dict(type=kind, x=x, y=y, button="left", clickCount=1)
+
+    tab.call("Input.dispatchMouseEvent", **mouse("mousePressed", circle[0]))
+    tab.send("Runtime.evaluate", expression="for (const end = Date.now() + 500; Date.now() < end;);")
+    for point in circle[1:]:
+        tab.send("Input.dispatchMouseEvent", **mouse("mouseMoved", point))
+    tab.call("Input.dispatchMouseEvent", **mouse("mouseReleased", circle[-1]))
+    assert tab.becomes_true("location.hash && !document.querySelector('.gripped')")
+    dabs = dabs_of_only_stroke(tab.evaluate("location.hash.slice(1)"))
+
+assert len(dabs) == len(circle), f"the circle has {len(dabs)} of its {len(circle)} points"
+for dab, point in zip(dabs, circle):
+    assert math.dist(dab, point) < 3, f"{point} was painted at {dab}"
