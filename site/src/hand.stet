@@ -1,4 +1,5 @@
 // What a mouse, a pen or a finger does on the canvas. Only the first one down counts.
+import browser
 import ./camera { Camera }
 import ./geometry { Point }
 import ./picture { width }
@@ -27,7 +28,7 @@ pub fn press(event: PointerEvent) {
 pub fn drag(event: PointerEvent) {
   held = @grip else return
   if held.pointer != event.id { return }
-  if held.has_brush { studio.brush_over(on_picture(event)) } else { pull(held, event) }
+  if held.has_brush { paint(event) } else { pull(held, event) }
 }
 
 pub fn release(event: PointerEvent) {
@@ -43,7 +44,19 @@ fn pull(held: Grip, event: PointerEvent) {
   @grip = Grip { ..held, x: event.x, has_moved: true }
 }
 
-fn on_picture(event: PointerEvent) -> Point {
-  point = Camera(event.width, event.height, finished).to_room(Point(event.x, event.y))
-  Point(point.x + F64(width / 2), point.y)
+fn paint(event: PointerEvent) {
+  camera = Camera(event.width, event.height, finished)
+  for on_canvas in merged_moves(event) + [Point(event.x, event.y)] {
+    point = camera.to_room(on_canvas)
+    studio.brush_over(Point(point.x + F64(width / 2), point.y))
+  }
+}
+
+// A frame of painting is slow, and the moves that come during it are merged into one event. Not
+// every browser will say where they were.
+fn merged_moves(event: PointerEvent) -> List<Point> {
+  merged = browser.event_of(event.handle)?.as<browser.PointerEvent>() else return []
+  if not merged.supports("getCoalescedEvents") { return [] }
+  (left, top) = (event.client_x - event.x, event.client_y - event.y)
+  merged.get_coalesced_events().map(move => Point(move.client_x - left, move.client_y - top))
 }

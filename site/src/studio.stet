@@ -47,6 +47,7 @@ pub fn brush_over(point: Point) {
     revise(it => {
       for dab in dabs_along(from, point) { it.extend_stroke(dab) }
     })
+
     @tip = point
   } else if 0.0 <= point.x <= F64(width) and rail <= point.y <= rail + drop {
     take_step(it => it.begin_stroke(@brush, Dab.near(point)))
