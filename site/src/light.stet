@@ -32,6 +32,10 @@ pub fn Light.make() -> Light? {
   }
 }
 
+pub fn Light.canvases(self) -> List<OffscreenCanvas> {
+  [@colors.canvas, @glow.canvas, @patches.canvas]
+}
+
 // `draw_glass` is given a pen that's set to the room's units.
 pub fn Light.shine_through(self, draw_glass: fn(OffscreenCanvasRenderingContext2D)) {
   @colors.reset()

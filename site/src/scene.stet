@@ -34,6 +34,10 @@ pub fn Scene.of(canvas: HTMLCanvasElement) -> Scene? {
   }
 }
 
+pub fn Scene.offscreen_canvases(self) -> List<OffscreenCanvas> {
+  @light.canvases() + [@flecks.canvas]
+}
+
 pub fn Scene.draw(self, pair: Pair, frame: Frame) {
   progress = frame.progress
   camera = Camera(frame.width, frame.height, progress)

@@ -10,23 +10,30 @@ import ./workshop
 // A hidden tab gets no frames, and the show shouldn't leap ahead when it comes back.
 const longest_frame_ms = 500.0
 
+// What's on the canvas, unless it has to be drawn again.
+var drawn: Frame? = none
+
 fn animate(canvas: HTMLCanvasElement) {
   scene = Scene.of(canvas) else return
+
+  // A browser may take a canvas's memory away, and then gives it back blank.
+  canvas.on_contextrestored(_ => @drawn = none)
+  for layer in scene.offscreen_canvases() { layer.on_contextrestored(_ => @drawn = none) }
+
   var kiln = light_kiln()
   var recipe = workshop.recipe
   var pair = kiln.fire(recipe)
-  var drawn: Frame? = none
   var last_time = await Window.next_frame()
   loop {
     if recipe != workshop.recipe {
       recipe = workshop.recipe
       pair = kiln.fire(recipe)
-      drawn = none
+      @drawn = none
     }
 
     frame = frame_for(canvas)
-    if drawn != frame { scene.draw(pair, frame) }
-    drawn = frame
+    if @drawn != frame { scene.draw(pair, frame) }
+    @drawn = frame
 
     time = await Window.next_frame()
     workshop.advance(min(time - last_time, longest_frame_ms) / 1000.0)
