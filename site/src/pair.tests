@@ -112,6 +112,31 @@ test "there's glass all along each noodle: its casing at first, and then flecks 
   }
 }
 
+// How many separate pieces of glass a sheet shows. Pixels that touch at a corner are joined.
+fn count_pieces(take sheet: Sheet) -> Int {
+  var pieces = 0
+  for start in 0..sheet.pixels.size {
+    if sheet.pixels[start] == 0 { continue }
+    pieces += 1
+    var pending: List<Int> = [start]
+    while pending.pop() is some(index) {
+      for column in [index - sheet.height, index, index + sheet.height] {
+        for near in column - 1..=column + 1 {
+          if sheet.pixels[near] != 0 { pending.push(near) }
+          sheet.pixels[near] = 0
+        }
+      }
+    }
+  }
+
+  pieces
+}
+
+test "on a laptop's screen, the eighth pull shows two pieces of glass and not a mass of dashes" {
+  pair = Pair(Recipe { design: :lanterns, seed: 2 }.picture())
+  expect count_pieces(pair.drawn(7.6, 1.0, 0.58, (Sway {}, Sway {})).sheet) == 2
+}
+
 // Twelve flecks, each with a hue of its own, spread along both noodles.
 data Mark { side: Side, start: Int, hue: Hue }
 
