@@ -1,3 +1,4 @@
+import ./design { Design }
 import ./folding { spot_of }
 import ./geometry { scatter }
 import ./glass { Hue, pixel_of }
@@ -135,6 +136,19 @@ fn count_pieces(take sheet: Sheet) -> Int {
 test "on a laptop's screen, the eighth pull shows two pieces of glass and not a mass of dashes" {
   pair = Pair(Recipe { design: :lanterns, seed: 2 }.picture())
   expect count_pieces(pair.drawn(7.6, 1.0, 0.58, (Sway {}, Sway {})).sheet) == 2
+}
+
+test "once the casing has all but gone, the flecks make one piece for each noodle, on any screen" {
+  set_time_limit(120s)
+  pair = Pair(Design.all[each(0..Design.all.size)].picture(2))
+  (reach, screen_detail) = each((0.45, 0.25), (0.45, 0.54), (1.0, 0.4), (1.0, 0.8), (1.0, 1.0))
+  sways = (Sway { swing: 30.0, bow: -20.0 }, Sway { swing: 10.0, bow: 25.0 })
+  for tenths in 65..=100 {
+    // The last half of the settling is always at full detail, and at its end the noodles touch.
+    detail = if tenths < 95 { screen_detail } else { 1.0 }
+    pieces = count_pieces(pair.drawn(F64(tenths) / 10.0, reach, detail, sways).sheet)
+    expect pieces == 2 or (pieces == 1 and tenths == 100)
+  }
 }
 
 // Twelve flecks, each with a hue of its own, spread along both noodles.
