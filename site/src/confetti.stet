@@ -6,7 +6,7 @@
 // grains.
 import math { tau }
 import ./folding { last_fold, noodle_length }
-import ./geometry { Point, jitter, scatter }
+import ./geometry { Point, ease, jitter, scatter }
 import ./glass { Hue, hue_of, pixel_of }
 import ./noodle { Fleck, Noodle }
 import ./pose { Pose }
@@ -88,10 +88,17 @@ fn Cut.new(grade: Grade, progress: F64, thickness: F64) -> Cut {
   }
 }
 
+// A fleck that's narrower than a pixel can slip between the pixels' centers. That would break its
+// strand, from when the casing thins until the strands have closed up.
+fn fewest_pixels_across(progress: F64) -> F64 {
+  ease(progress, 5.0, 6.0) - ease(progress, 9.5, 10.0)
+}
+
 // `detail` is how many of the sheet's pixels there are to one of the window's units.
 pub fn Confetti.draw(self, edit sheet: Sheet, pose: Pose, progress: F64, detail: F64) {
   for grade in Grade.all {
-    cut = Cut(grade, progress, pose.thickness)
+    var cut = Cut(grade, progress, pose.thickness)
+    cut.width = max(cut.width, fewest_pixels_across(progress) / detail)
     for piece in @grades[Int(grade)] { piece.draw(edit sheet, pose, cut, detail) }
   }
 }
@@ -102,7 +109,7 @@ fn Piece.draw(self, edit sheet: Sheet, pose: Pose, cut: Cut, detail: F64) {
   span = max(start.distance_to(end), 0.000000001)
   (dx, dy) = ((end.x - start.x) / span, (end.y - start.y) / span)
 
-  offset = @offset * (pose.thickness - cut.width) / 2.0
+  offset = @offset * max(0.0, pose.thickness - cut.width) / 2.0
   middle = Point((start.x + end.x) / 2.0 + dy * offset, (start.y + end.y) / 2.0 - dx * offset)
 
   half_length = (span + @length * cut.overhang) / 2.0

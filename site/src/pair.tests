@@ -77,8 +77,7 @@ test "nothing is faded in: a pixel is either clear or exactly the color of a fle
   expect Set.of(pixels) == Set.of([0, pixel_of(jade), pixel_of(rose)])
 }
 
-// This looks two pixels each way. A fleck may lie anywhere across its strand, and in the eighth
-// pull it's just under a pixel wide, so it can slip between the pixels' centers for a few rows.
+// This looks two pixels each way, since a fleck may lie anywhere across its strand.
 fn has_fleck_near(sheet: Sheet, point: Point) -> Bool {
   (x, y) = (point.x.floor().to_int_clamped(), point.y.floor().to_int_clamped())
   steps = [0, -1, 1, -2, 2]
