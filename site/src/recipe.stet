@@ -40,6 +40,8 @@ pub fn Recipe.begin_stroke(edit self, brush: Brush, dab: Dab) {
     @strokes.size == old @strokes.size + 1 and @dab_count() == old @dab_count() + 1
   }
 
+  claim if old @dab_count() < 4000 { @strokes.last() == Stroke { brush, dabs: [dab] } }
+
   if not @is_full() { @strokes.push(Stroke { brush, dabs: [dab] }) }
 }
 
@@ -50,6 +52,12 @@ pub fn Recipe.extend_stroke(edit self, dab: Dab) {
   claim @strokes.size == old @strokes.size
   claim every i, stroke in old @strokes {
     @strokes[i].brush == stroke.brush and stroke.dabs.is_prefix_of(@strokes[i].dabs)
+  }
+
+  // While there's room, a dab that's far enough from the last one goes on the end of its stroke.
+  claim if (old @strokes).last() is some(stroke) and old @dab_count() < 4000 {
+    stroke.dabs[stroke.dabs.size - 1].point().distance_to(dab.point()) < 8.0
+      or @strokes[@strokes.size - 1].dabs == stroke.dabs + [dab]
   }
 
   latest = @strokes.last()?.dabs.last() else return

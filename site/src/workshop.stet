@@ -17,6 +17,7 @@ fn fresh_recipe(design: Design) -> Recipe { Recipe { design, seed: u16(Random.be
 pub fn advance(seconds: F64) {
   // The show never moves on from someone's drawing by itself.
   claim before Show.advance(_, _, _, next) { next is none or Recipe.is_painted returned false }
+  claim before fresh_recipe(design) { Show.advance returned some(design) }
 
   before = @show.progress
   successor = if @recipe.is_painted() { none } else { some(design_after(@recipe.design)) }
