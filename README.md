@@ -4,21 +4,31 @@ Two speckled noodles of glass are stretched and folded nine times, until their 1
 
 - **Watch** at your own pace, or pick the next window.
 - **Drag** right on the picture to fold, and left to unfold. The slider and the arrow keys do that too.
-- **Paint** on the window or on plain glass, and then **Fold it away**. The show waits for you from then on, and asks before it replaces a drawing.
+- **Paint** on the window or on plain glass, and then **Fold it away**. The show waits for you from then on, and a new window asks before it replaces a drawing.
 - **Copy link for a friend,** who gets two noodles to pull. The drawing is in the link itself, and isn't stored anywhere else. It can have 4,000 points, which makes a link of about 16,000 characters, or more with many short strokes.
 
-It's written in Stet, whose pages are experimental, and has been tried only in Chromium. These need Node 22.15 or later, and the tests need Chromium.
+It's written in Stet, whose pages are experimental, and has been tried only in Chromium. These need Node 22.15 or later, the tests need Chromium, and the scripts in test/ need Python 3.10 too.
 
     stet run --watch    # serves the page
-    stet test           # runs the tests
+    stet test           # runs the tests, and with --scripts those in test/
     stet prove          # proves the claims
     stet release        # writes the site to site/dist
+
+## Questions for the owner
+
+The spec doesn't settle these.
+
+- **Should someone be able to paint with only a keyboard?** Everything else works by keys, but a stroke needs a pointer. The arrows could move a brush.
+- **Should a wiped or undone drawing be easier to get back?** Wipe doesn't ask, and can be undone only until a reload or the next window, which comes by itself after Fold it away. Undo goes back 100 steps, and has no Redo. Wipe could ask, and there could be a Redo.
+- **Should a drawing outlast its tab?** It's kept only in the address, and closing the tab doesn't ask. Nor does opening another drawing's link in that tab, though Back returns to the first. The last drawing could be saved on the device.
+- **Are 4,000 points enough?** That's at least 30 lines across the window, and then the brush stops and the caption says why. More would make links longer, and pauses too: opening a link, starting a stroke and Undo each paint the whole drawing again. That took 0.3 s for a heavy scribble, and 1.7 s for a link that was built to be slow.
+- **Do the hems and the overhang below count as the picture truly coming from the folding?** Without the hems, the turns would scramble a design's edges. Without the overhang, a thick noodle would show no confetti.
 
 ## How it works
 
 A design is drawn on a plan of 1,024 by 768 grains, which is never shown. Each half is unwound into one noodle, and cut into *flecks*, which are short runs of one color. A frame lays each noodle out as a single line, and draws every fleck at its own place along that line. The plan's top 32 rows and bottom 32 are its *hems*, which are plain amber and make the turns from one strand to the next.
 
-There's one liberty. In a thick noodle a fleck's true length is far less than a pixel, so it's drawn as a chip or a speck that overhangs its place, and large ones hide small ones. The overhang is gone by the ninth fold. The clear casing, the glow and the floor's patches are lighting: the last two are blurred copies of that frame's flecks.
+There's one liberty. In a thick noodle a fleck's true length is far less than a pixel, so it's drawn as a chip or a speck that overhangs its place, and large ones hide small ones. The overhang is gone by the ninth fold. From the sixth fold until the strands close up, no fleck is drawn narrower than a pixel. The clear casing, the glow and the floor's patches are lighting: the last two are blurred copies of that frame's flecks.
 
 | In site/src | What it's for |
 |-|-|
@@ -52,29 +62,29 @@ The proofs are about grains, flecks, links and the order of the show. The curves
 ### The noodles never break
 
 - **Proved:** After any number of folds, neighboring grains are next to each other in a strand, or at the same end of the bundle, where the noodle turns. That says nothing about the middle of a pull.
-- **Only tested:** No sampled grain jumps in 200 steps through each pull, or from one fold to the next, and the line isn't torn at 20 of those steps. That's for both noodles, at the least and the most reach, with up to the most sway. The casing follows the line, and once it thins the flecks join up to within two pixels. That's at full detail, and on a small screen a thin strand can look dotted. Whatever is pressed, the show and the dough move only a little in a frame.
+- **Only tested:** No sampled grain jumps in 200 steps through each pull, or from one fold to the next, and the line isn't torn at 20 of those steps. That's for both noodles, at the least and the most reach, with up to the most sway. The casing follows the line, and once it thins the flecks join up to within two pixels. From the middle of the seventh pull, each noodle's pixels are all in one piece, for every design on five screens. Whatever button or key is pressed, the show and the dough move only a little in a frame. A drag, the slider and a link move the folds at once.
 
 ### Undoing a fold restores what was there
 
-- **Proved:** Unfolding returns every grain to the spot that it had, and a step back aims for exactly where the step forward began.
+- **Proved:** Unfolding returns every grain to the spot that it had, and from one whole fold to the next, a step back aims for exactly where the step forward began.
 - **Only tested:** For each of the nine folds, 1,250 pixels from all over the canvas are exactly as they were, once the dough stops swinging.
 
 ### A drawing isn't replaced by itself
 
-- **Proved:** The show swaps noodles only when they're gathered and hoisted away. Given no next design, it doesn't send them off unasked, and a frame gives it one only after finding that the recipe has no drawing. Playing and pausing don't start a swap, and gliding and gathering call one off. The claim about a frame rests on Stet's experimental model of a page.
-- **Only tested:** A new window asks before it replaces a drawing, and a broken link leaves one alone. With no drawing, the show does go on.
+- **Proved:** The show swaps noodles only when they're gathered and hoisted away. Given no next design, it doesn't send them off unasked, and a frame gives it one only after finding that the recipe has no drawing. A frame makes a new window only when the show has swapped. Playing and pausing neither start a swap nor call one off, and gliding and gathering do call one off. The claims about a frame rest on Stet's experimental model of a page.
+- **Only tested:** A new window asks before it replaces a drawing, and a broken link leaves one alone. With no drawing, the show does go on. Following the caption's advice never loses a drawing. The address has all of a drawing whenever the brush is up, and all but the last 400 ms during a stroke.
 
 ### A friend gets the same window
 
-- **Proved:** Every drawing of up to 4,000 points comes back from its link's code. Neither the brush nor a link can put more than 4,000 points in a drawing, and the brush loses none that are there. The picture that's remembered under the latest stroke is never stale. This stops at the recipe, and doesn't cover the address or the clipboard.
+- **Proved:** Every drawing of up to 4,000 points comes back from its link's code. Neither the brush nor a link can put more than 4,000 points in a drawing, and the brush loses none that are there. While there's room, it adds each point that it's given, unless that's within 8 units of its stroke's last. The picture that's remembered under the latest stroke is never stale. This stops at the recipe, and doesn't cover the address or the clipboard.
 - **In a type, and checked at run time where it isn't proved:** Every stroke has a point, so the limit holds for strokes too.
-- **Only tested:** A link that's cut short, or has a stroke with no points, is refused. Hashes in link.tests pin each design's picture for two or three seeds, and the marks of every brush. To change a design's look, add a new design or a new version of the link, and leave those hashes alone. A copied link pulls into the same window in another browser profile.
+- **Only tested:** Paint lies where the pointer went, to within 9 units, even if it leaves the glass and comes back. A circle that's drawn while the page is busy keeps all its points. Painting the latest stroke over the remembered picture gives the same picture as painting them all. A link that's cut short, or has a stroke with no points, is refused. Hashes in link.tests pin each design's picture for two or three seeds, and the marks of every brush. To change a design's look, add a new design or a new version of the link, and leave those hashes alone. A copied link pulls into the same window in another browser profile.
 
 ### The rest
 
 Making a noodle from a plan is proved to end without a panic, unless the stack runs out. The other claims about functions are for calls that return. Indexes, sums and ranges that the compiler can't prove are checked at run time.
 
-Page tests also cover the controls, the captions, interrupted drags and strokes, reloading and a phone's screen. The designs' looks were judged by eye. Speed was measured only with no GPU, where the busiest folds ran at about 20 frames a second.
+Page tests also cover the controls, the captions, interrupted drags and strokes, reloading and a phone's screen. A script checks that the window comes back after the browser loses its canvas. The designs' looks were judged by eye. Speed was measured only with no GPU, where the busiest folds ran at about 20 frames a second.
 
 ## Stet's parts
 
