@@ -72,7 +72,7 @@ The proofs are about grains, flecks, links and the order of the show. The curves
 ### A drawing isn't replaced by itself
 
 - **Proved:** The show swaps noodles only when they're gathered and hoisted away. Given no next design, it doesn't send them off unasked, and a frame gives it one only after finding that the recipe has no drawing. A frame makes a new window only when the show has swapped. Playing and pausing neither start a swap nor call one off, and gliding and gathering do call one off. The claims about a frame rest on Stet's experimental model of a page.
-- **Only tested:** A new window asks before it replaces a drawing, and a broken link leaves one alone. With no drawing, the show does go on. Following the caption's advice never loses a drawing. The address has all of a drawing whenever the brush is up, and all but the last 400 ms during a stroke.
+- **Only tested:** A new window asks before it replaces a drawing, and a broken link leaves one alone. With no drawing, the show does go on. Playing or dragging when the caption says to never loses a drawing. The address has all of a drawing whenever the brush is up, and all but the last 400 ms during a stroke.
 
 ### A friend gets the same window
 
