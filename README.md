@@ -14,15 +14,13 @@ It's written in Stet, whose pages are experimental, and has been tried only in C
     stet prove          # proves the claims
     stet release        # writes the site to site/dist
 
-## Questions for the owner
+## Limits
 
-The spec doesn't settle these.
-
-- **Should someone be able to paint with only a keyboard?** Everything else works by keys, but a stroke needs a pointer. The arrows could move a brush.
-- **Should a wiped or undone drawing be easier to get back?** Wipe doesn't ask, and can be undone only until a reload or the next window, which comes by itself after Fold it away. Undo goes back 100 steps, and has no Redo. Wipe could ask, and there could be a Redo.
-- **Should a drawing outlast its tab?** It's kept only in the address, and closing the tab doesn't ask. Nor does opening another drawing's link in that tab, though Back returns to the first. The last drawing could be saved on the device.
-- **Are 4,000 points enough?** That's at least 30 lines across the window, and then the brush stops and the caption says why. More would make links longer, and pauses too: opening a link, starting a stroke and Undo each paint the whole drawing again. That took 0.3 s for a heavy scribble, and 1.7 s for a link that was built to be slow.
-- **Do the hems and the overhang below count as the picture truly coming from the folding?** Without the hems, the turns would scramble a design's edges. Without the overhang, a thick noodle would show no confetti.
+- **A brush stroke needs a pointer.** Everything else works by keys.
+- **A drawing is kept only in its address.** Closing the tab doesn't ask. Nor does opening another drawing's link in that tab, though Back returns to the first.
+- **A drawing has at most 4,000 points.** That's at least 30 lines across the window, and then the brush stops and the caption says why. Opening a link, starting a stroke and Undo each paint the whole drawing again. That pauses the page for 0.3 s with a heavy scribble, and for 1.7 s with a link that was built to be slow.
+- **Undo goes back 100 steps,** which last until a reload or another window.
+- **A window has plain hems, and a thick noodle's flecks overhang their places,** as the next section says. Without the hems, the turns would scramble a design's edges. Without the overhang, a thick noodle would show no confetti.
 
 ## How it works
 
