@@ -2,6 +2,9 @@ import test_tabs { BrowserTab, TestColor, css, open_blank_tab, wait }
 import ./link { from_code }
 import ./recipe { Recipe }
 
+// The fish, with one broad jade stroke from column 150 to column 400 of row 260.
+pub const fish_link = "/#AQEAAAIAAQYCAAACDWFEHQFE"
+
 // Every frame has to be drawn in software, so the tests make do with few of them.
 pub fn open_page(address: Str = "/", browser: Str = "tab") -> BrowserTab {
   tab = open_blank_tab(browser)

@@ -1,10 +1,12 @@
 import test_tabs { BrowserTab, wait }
 import ./helpers {
-  caption_of, drawing_in_address, is_green_at, move_brush, open_page, paint_row, sample,
+  caption_of, drawing_in_address, fish_link, is_green_at, move_brush, open_page, paint_row, sample,
   start_painting,
 }
 
 with test_tabs
+
+const refusal = "That link's noodles can't be read. It may have been cut short."
 
 test "a friend gets two noodles, which pull into the very same window" {
   set_time_limit(120s)
@@ -123,7 +125,7 @@ test "a link that's opened in the middle of painting puts the brush down" {
 test "a broken link says so, and the show goes on" {
   // The first is cut short, and the second has a stroke with no dabs.
   tab = open_page(each("/#AQIBAQIAAQYC", "/#AQIBAQIAAQYCAAAA"))
-  expect tab.is_visible("That link's noodles can't be read. It may have been cut short.")
+  expect tab.is_visible(refusal)
   expect tab.is_visible("Pause")
 }
 
@@ -133,6 +135,37 @@ test "a broken link leaves the drawing that's there alone" {
   tab = open_page(address)
   tab.visit("/#AQIBAQIAAQYCAAAA")
   wait(1s)
-  expect tab.is_visible("That link's noodles can't be read. It may have been cut short.")
+  expect tab.is_visible(refusal)
   expect tab.address() == address and tab.is_visible("Copy link for a friend")
+}
+
+test "a link at the end of a sentence pulls into the same window as the link alone" {
+  set_time_limit(120s)
+  windows = ["", ".", ")."].map(ending => {
+    tab = open_page("{fish_link}{ending}")
+    expect not tab.is_visible(refusal) and tab.address() == fish_link
+    wait(5s)
+    expect caption_of(tab) == "Two noodles of glass" and tab.is_visible("Play")
+    tab.click("1,024 strands")
+    wait(3s)
+    expect is_green_at(tab, 300.0, 260.0)
+    colors = sample(tab)
+    tab.close()
+    colors
+  })
+
+  expect windows[1] == windows[0] and windows[2] == windows[0]
+}
+
+test "a full stop doesn't excuse a link that's cut short, and isn't ignored inside one" {
+  set_time_limit(120s)
+  damaged = each("/#AQEAAAIAAQYCAAACDWFE.", "/#AQEAAAIAAQYC.AAACDWFEHQFE")
+  tab = open_page(damaged)
+  expect tab.is_visible(refusal) and tab.is_visible("Pause")
+  tab.close()
+
+  with_drawing = open_page(fish_link)
+  with_drawing.visit(damaged)
+  expect with_drawing.is_visible(refusal) and with_drawing.address() == fish_link
+  expect with_drawing.is_visible("Copy link for a friend")
 }
