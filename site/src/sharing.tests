@@ -169,3 +169,33 @@ test "a full stop doesn't excuse a link that's cut short, and isn't ignored insi
   expect with_drawing.is_visible(refusal) and with_drawing.address() == fish_link
   expect with_drawing.is_visible("Copy link for a friend")
 }
+
+// All that a tab shows, and its address, once `link` has been opened in the middle of painting.
+fn screen_after(first_address: Str, link: Str) -> Text {
+  tab = open_page(first_address)
+  tab.click("Paint")
+  tab.visit(link)
+  screen = tab.screen()
+  tab.close()
+  screen
+}
+
+test "punctuation at the end of a link makes no difference, whatever it holds and is on show" {
+  set_time_limit(120s)
+  on_show = each("/", fish_link)
+
+  // These hold a drawing, a window with no strokes, part of a drawing, and nothing.
+  link = each(fish_link, "/#AQEAAAIAAA", "/#AQEAAAIAAQYC", "/#")
+  expect screen_after(on_show, "{link}?!]),;:...") == screen_after(on_show, link)
+}
+
+test "eight marks are ignored at the end of a link, and any other character is refused" {
+  set_time_limit(240s)
+  other_link = "/#AQIBAQIAAQYCAAACDWFEAASA"
+  tab = open_page(other_link)
+  for byte in u8('!')..=u8('~') {
+    tab.visit("{fish_link}{Char(byte)}")
+    expect tab.address() == if ".,;:!?)]".has(byte) { fish_link } else { other_link }
+    if tab.address() != other_link { tab.visit(other_link) }
+  }
+}
