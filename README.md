@@ -18,6 +18,7 @@ It's written in Stet, whose pages are experimental, and has been tried only in C
 
 - **A brush stroke needs a pointer.** Everything else works by keys.
 - **A drawing is kept only in its address.** Closing the tab doesn't ask. Nor does opening another drawing's link in that tab, though Back returns to the first.
+- **A link may end in any run of `. , ; : ! ? ) ]`,** which is ignored and taken out of the address. Other damage is refused, such as one of those inside the link, or a quotation mark after it.
 - **A drawing has at most 4,000 points.** That's at least 30 lines across the window, and then the brush stops and the caption says why. Opening a link, starting a stroke and Undo each paint the whole drawing again. That pauses the page for 0.3 s with a heavy scribble, and for 1.7 s with a link that was built to be slow.
 - **Undo goes back 100 steps,** which last until a reload or another window.
 - **A window has plain hems, and a thick noodle's flecks overhang their places,** as the next section says. Without the hems, the turns would scramble a design's edges. Without the overhang, a thick noodle would show no confetti.
@@ -74,9 +75,9 @@ The proofs are about grains, flecks, links and the order of the show. The curves
 
 ### A friend gets the same window
 
-- **Proved:** Every drawing of up to 4,000 points comes back from its link's code. Neither the brush nor a link can put more than 4,000 points in a drawing, and the brush loses none that are there. While there's room, it adds each point that it's given, unless that's within 8 units of its stroke's last. The picture that's remembered under the latest stroke is never stale. This stops at the recipe, and doesn't cover the address or the clipboard.
+- **Proved:** Every drawing of up to 4,000 points comes back from its link's code. A code that can be read is found whole, with or without closing punctuation. Neither the brush nor a link can put more than 4,000 points in a drawing, and the brush loses none that are there. While there's room, it adds each point that it's given, unless that's within 8 units of its stroke's last. The picture that's remembered under the latest stroke is never stale. This stops at the recipe, and doesn't cover the address or the clipboard.
 - **In a type, and checked at run time where it isn't proved:** Every stroke has a point, so the limit holds for strokes too.
-- **Only tested:** Paint lies where the pointer went, to within 9 units, even if it leaves the glass and comes back. A circle that's drawn while the page is busy keeps all its points. Painting the latest stroke over the remembered picture gives the same picture as painting them all. A link that's cut short, or has a stroke with no points, is refused. Hashes in link.tests pin each design's picture for two or three seeds, and the marks of every brush. To change a design's look, add a new design or a new version of the link, and leave those hashes alone. A copied link pulls into the same window in another browser profile.
+- **Only tested:** Paint lies where the pointer went, to within 9 units, even if it leaves the glass and comes back. A circle that's drawn while the page is busy keeps all its points. Painting the latest stroke over the remembered picture gives the same picture as painting them all. A link that's cut short, or has a stroke with no points, is refused. The page and its address are the same with closing punctuation as without, and no other printable ASCII character is let off. Hashes in link.tests pin each design's picture for two or three seeds, and the marks of every brush. To change a design's look, add a new design or a new version of the link, and leave those hashes alone. A copied link pulls into the same window in another browser profile.
 
 ### The rest
 

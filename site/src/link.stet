@@ -14,12 +14,28 @@ import ./stroke { Breadth, Brush, Coordinate, Dab, Stroke, overshoot }
 
 const version = 1
 const coordinate_range = 4096
+const closing_marks = ascii_set(".,;:!?)]")
 
 // Every drawing that the brush can make comes back from its code.
 pub proof fn reads_back(recipe: Recipe) {
   require recipe.dab_count() <= 4000
   claim from_code(to_code(recipe)) == recipe
 }
+
+// A code that can be read is found whole, alone or with any run of these marks after it.
+pub proof fn outlasts_punctuation(code: Str, fragment: Str) {
+  require from_code(code) is not none and fragment.starts_with(code)
+  require every i in code.size..fragment.size {
+    fragment[i] is '.' | ',' | ';' | ':' | '!' | '?' | ')' | ']'
+  }
+
+  claim code_in(fragment) == code
+
+  proof codec.base64_strict_is_unique(code, codec.base64_url_safe)
+}
+
+// A link that's taken from a message may bring the end of its sentence with it.
+pub fn code_in(fragment: Str) -> Str { fragment.trim_end_chars(closing_marks) }
 
 pub fn to_code(recipe: Recipe) -> Text {
   claim spells(result, recipe)

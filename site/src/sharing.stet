@@ -3,7 +3,7 @@ import browser
 import icons { Icon }
 import router
 import widgets/toasts
-import ./link { from_code, to_code }
+import ./link { code_in, from_code, to_code }
 import ./studio
 import ./workshop
 
@@ -15,20 +15,19 @@ var known_code = ""
 task read_address {
   restart on router.fragment()
 
-  arrived = router.fragment()
-  if arrived == @known_code { return }
+  arrived = code_in(router.fragment())
+  if arrived != @known_code { open_link(arrived) }
+  if router.fragment() != @known_code { write_code() }
+}
+
+fn open_link(arrived: Str) {
   if from_code(arrived) is some(recipe) {
     studio.close()
     workshop.receive(recipe)
     @known_code = arrived
-    return
-  }
-
-  if not arrived.is_empty() {
+  } else if not arrived.is_empty() {
     toasts.show("That link's noodles can't be read. It may have been cut short.", kind: :error)
   }
-
-  write_code()
 }
 
 task write_address {
