@@ -1,5 +1,7 @@
 import test_tabs { css, wait }
-import ./helpers { caption_of, is_green_at, move_brush, open_page, paint_row, start_painting }
+import ./helpers {
+  caption_of, fish_link, is_green_at, move_brush, open_page, paint_row, start_painting,
+}
 
 with test_tabs
 
@@ -88,4 +90,22 @@ test "once a drawing is being melted, the caption doesn't say that Play will pul
   expect tab.has_text(css("figcaption"), "Press play")
   for control in ["Fish", "Melt it down", "Pause"] { tab.click(control) }
   expect not tab.has_text(css("figcaption"), "Press play")
+}
+
+test "Wipe asks first, declining changes nothing, and a wipe can be undone" {
+  set_time_limit(120s)
+  tab = open_page(fish_link)
+  start_painting(tab)
+  before = tab.screen()
+  for is_by_key in [true, false] {
+    tab.click("Wipe")
+    expect tab.address() == fish_link and tab.is_visible("Wipe this drawing?")
+    if is_by_key { tab.press("escape") } else { tab.click("Keep it") }
+    expect is_green_at(tab, 300.0, 260.0) and tab.is_disabled("Undo") and tab.screen() == before
+  }
+
+  for control in ["Wipe", "Wipe it"] { tab.click(control) }
+  expect tab.address() == "/" and not is_green_at(tab, 300.0, 260.0)
+  tab.click("Undo")
+  expect tab.address() == fish_link and is_green_at(tab, 300.0, 260.0)
 }
