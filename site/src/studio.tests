@@ -1,6 +1,7 @@
-import test_tabs { css, wait }
+import test_tabs { BrowserTab, css, wait }
 import ./helpers {
-  caption_of, fish_link, is_green_at, move_brush, open_page, paint_row, start_painting,
+  caption_of, drawing_in_address, fish_link, is_green_at, move_brush, open_page, paint_row,
+  start_painting,
 }
 
 with test_tabs
@@ -108,4 +109,30 @@ test "Wipe asks first, declining changes nothing, and a wipe can be undone" {
   expect tab.address() == "/" and not is_green_at(tab, 300.0, 260.0)
   tab.click("Undo")
   expect tab.address() == fish_link and is_green_at(tab, 300.0, 260.0)
+}
+
+// The labels of all the buttons that can be pressed. A screen writes one as `[Gold, on]`.
+fn buttons_on(tab: BrowserTab) -> List<Text> {
+  labels = tab.screen().split_text("[")[1..].map(it => Text(it.cut(']').0.trim_suffix(", on")))
+  labels.filter(label => not label.ends_with(", disabled"))
+}
+
+test "no one press of any button loses a friend's drawing" {
+  set_time_limit(240s)
+  is_painting = each(false, true)
+  tab = open_page(fish_link)
+  strokes = drawing_in_address(tab)?.strokes
+  if is_painting { tab.click("Paint") }
+  buttons = buttons_on(tab)
+  expect buttons.size > 15
+  for button in buttons {
+    tab.reload()
+    if is_painting { tab.click("Paint") }
+    tab.click(button)
+    if tab.is_visible(css("dialog")) { tab.press("escape") }
+
+    // That's long enough for two noodles to be swapped.
+    wait(2s)
+    expect (button, drawing_in_address(tab)?.strokes) == (button, strokes)
+  }
 }
