@@ -4,7 +4,7 @@ Two speckled noodles of glass are stretched and folded nine times, until their 1
 
 - **Watch** at your own pace, or pick the next window.
 - **Drag** right on the picture to fold, and left to unfold. The slider and the arrow keys do that too.
-- **Paint** on the window or on plain glass, and then **Fold it away**. The show waits for you from then on, and a new window asks before it replaces a drawing.
+- **Paint** on the window or on plain glass, and then **Fold it away**. The show waits for you from then on, and Wipe and a new window both ask before they take a drawing away.
 - **Copy link for a friend,** who gets two noodles to pull. The drawing is in the link itself, and isn't stored anywhere else. It can have 4,000 points, which makes a link of about 16,000 characters, or more with many short strokes.
 
 It's written in Stet, whose pages are experimental, and has been tried only in Chromium. These need Node 22.15 or later, the tests need Chromium, and the scripts in test/ need Python 3.10 too.
@@ -71,7 +71,7 @@ The proofs are about grains, flecks, links and the order of the show. The curves
 ### A drawing isn't replaced by itself
 
 - **Proved:** The show swaps noodles only when they're gathered and hoisted away. Given no next design, it doesn't send them off unasked, and a frame gives it one only after finding that the recipe has no drawing. A frame makes a new window only when the show has swapped. Playing and pausing neither start a swap nor call one off, and gliding and gathering do call one off. The claims about a frame rest on Stet's experimental model of a page.
-- **Only tested:** A new window asks before it replaces a drawing, and a broken link leaves one alone. With no drawing, the show does go on. Playing or dragging when the caption says to never loses a drawing. The address has all of a drawing whenever the brush is up, and all but the last 400 ms during a stroke.
+- **Only tested:** Wipe and a new window both ask first, and no one press of any button loses a drawing that has just been opened. A broken link leaves a drawing alone. With no drawing, the show does go on. Playing or dragging when the caption says to never loses a drawing. The address has all of a drawing whenever the brush is up, and all but the last 400 ms during a stroke.
 
 ### A friend gets the same window
 

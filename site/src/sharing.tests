@@ -96,7 +96,7 @@ test "the address has all the paint when the brush is up, and all but 400 ms whe
         if counts.size > 1 { _ = counts.pop() }
       }
       :wipe if count > 0 => {
-        tab.click("Wipe")
+        for control in ["Wipe", "Wipe it"] { tab.click(control) }
         counts.push(0)
       }
       :wipe | :rest => wait(500ms)

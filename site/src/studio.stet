@@ -1,5 +1,6 @@
 // The state of painting: the brush, the stroke that's under way, and what can be undone.
 import extra/undo { History }
+import widgets/dialog
 import ./bundle { drop, rail }
 import ./geometry { Point }
 import ./picture { width }
@@ -59,7 +60,20 @@ pub fn end_stroke() { @tip = none }
 
 pub fn toggle_plain() { take_step(it => it.is_plain = not it.is_plain) }
 
-pub fn wipe() { take_step(it => it.strokes.clear()) }
+pub action wipe() {
+  skip if running
+
+  if await may_wipe_drawing() { take_step(it => it.strokes.clear()) }
+}
+
+fn may_wipe_drawing() -> Bool {
+  await dialog.confirm(
+    "Wipe this drawing?",
+    accept: "Wipe it",
+    decline: "Keep it",
+    is_destructive: true,
+  )
+}
 
 pub fn take_back() {
   end_stroke()

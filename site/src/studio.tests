@@ -37,7 +37,7 @@ test "Mirror and the broad brush do what they say, and Undo takes back a step at
   paint_row(tab, 500.0)
   expect is_green_at(tab, 724.0, 526.0) and not is_green_at(tab, 300.0, 226.0)
 
-  tab.click("Wipe")
+  for control in ["Wipe", "Wipe it"] { tab.click(control) }
   expect not is_green_at(tab, 300.0, 200.0)
   tab.click("Undo")
   expect is_green_at(tab, 300.0, 500.0)
@@ -109,6 +109,17 @@ test "Wipe asks first, declining changes nothing, and a wipe can be undone" {
   expect tab.address() == "/" and not is_green_at(tab, 300.0, 260.0)
   tab.click("Undo")
   expect tab.address() == fish_link and is_green_at(tab, 300.0, 260.0)
+}
+
+test "a link that's opened while Wipe is asking takes the question away" {
+  set_time_limit(120s)
+  tab = open_page()
+  start_painting(tab)
+  paint_row(tab, 500.0)
+  tab.click("Wipe")
+  expect tab.is_visible("Wipe it")
+  tab.visit(fish_link)
+  expect not tab.is_visible("Wipe it") and tab.address() == fish_link
 }
 
 // The labels of all the buttons that can be pressed. A screen writes one as `[Gold, on]`.
