@@ -1,6 +1,6 @@
 import test_tabs { BrowserTab, css, wait }
 import ./helpers {
-  caption_of, drawing_in_address, fish_link, is_green_at, move_brush, open_page, paint_row,
+  caption_of, drawing_in_address, fish_link, is_green_at, move_brush, open_page, paint_row, sample,
   start_painting,
 }
 
@@ -93,7 +93,7 @@ test "once a drawing is being melted, the caption doesn't say that Play will pul
   expect not tab.has_text(css("figcaption"), "Press play")
 }
 
-test "Wipe asks first, declining changes nothing, and a wipe can be undone" {
+test "Wipe asks first, declining changes nothing, and a wipe can be undone and redone" {
   set_time_limit(120s)
   tab = open_page(fish_link)
   start_painting(tab)
@@ -109,6 +109,9 @@ test "Wipe asks first, declining changes nothing, and a wipe can be undone" {
   expect tab.address() == "/" and not is_green_at(tab, 300.0, 260.0)
   tab.click("Undo")
   expect tab.address() == fish_link and is_green_at(tab, 300.0, 260.0)
+  tab.click("Redo")
+  expect not tab.is_visible("Wipe it")
+  expect tab.address() == "/" and not is_green_at(tab, 300.0, 260.0)
 }
 
 test "a link that's opened while Wipe is asking takes the question away" {
@@ -145,5 +148,58 @@ test "no one press of any button loses a friend's drawing" {
     // That's long enough for two noodles to be swapped.
     wait(2s)
     expect (button, drawing_in_address(tab)?.strokes) == (button, strokes)
+  }
+}
+
+test "Redo puts back the very canvas and address that Undo took away" {
+  set_time_limit(120s)
+  tab = open_page()
+  start_painting(tab)
+  bare = sample(tab)
+  tab.click("Ruby")
+  paint_row(tab, 300.0)
+  for tool in ["Plain glass", "Gold"] { tab.click(tool) }
+  paint_row(tab, 400.0)
+  wait(500ms)
+  (painted, address) = (sample(tab), tab.address())
+
+  for _ in 0..3 { tab.click("Undo") }
+  wait(500ms)
+  expect sample(tab) == bare and tab.address() == "/"
+  for _ in 0..3 { tab.click("Redo") }
+  wait(500ms)
+  expect sample(tab) == painted and tab.address() == address and tab.is_disabled("Redo")
+}
+
+fn open_with_a_stroke_undone() -> BrowserTab {
+  tab = open_page()
+  start_painting(tab)
+  for row in [300.0, 400.0] { paint_row(tab, row) }
+  tab.click("Undo")
+  tab
+}
+
+test "Redo outlasts a new color and folding away, but not a new stroke" {
+  set_time_limit(120s)
+  tab = open_with_a_stroke_undone()
+  tab.click("Sky")
+  expect tab.is_enabled("Redo")
+  tab.click("Fold it away")
+  wait(12s)
+  start_painting(tab)
+  expect tab.is_enabled("Redo")
+  paint_row(tab, 500.0)
+  expect tab.is_disabled("Redo")
+}
+
+test "neither Undo nor Redo carries over to another link's drawing" {
+  set_time_limit(120s)
+  tab = open_with_a_stroke_undone()
+  tab.visit(fish_link)
+  start_painting(tab)
+  for keys in ["ctrl+shift+z", "ctrl+z"] {
+    expect tab.is_disabled("Undo") and tab.is_disabled("Redo")
+    tab.press(keys)
+    expect tab.address() == fish_link
   }
 }
