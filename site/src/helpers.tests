@@ -48,6 +48,12 @@ pub fn paint_row(tab: BrowserTab, y: F64) {
   tab.pointer_up()
 }
 
+pub fn paint_dot(tab: BrowserTab, x: F64, y: F64) {
+  move_brush(tab, x, y)
+  tab.pointer_down()
+  tab.pointer_up()
+}
+
 // Whether the finished window is jade at this point, in the next frame.
 pub fn is_green_at(tab: BrowserTab, x: F64, y: F64) -> Bool {
   wait(500ms)

@@ -1,8 +1,10 @@
+import random
 import test_tabs { BrowserTab, css, wait }
 import ./helpers {
-  caption_of, drawing_in_address, fish_link, is_green_at, move_brush, open_page, paint_row, sample,
-  start_painting,
+  caption_of, drawing_in_address, fish_link, is_green_at, move_brush, open_page, paint_dot,
+  paint_row, sample, start_painting,
 }
+import ./link { from_code, to_code }
 
 with test_tabs
 
@@ -201,5 +203,67 @@ test "neither Undo nor Redo carries over to another link's drawing" {
     expect tab.is_disabled("Undo") and tab.is_disabled("Redo")
     tab.press(keys)
     expect tab.address() == fish_link
+  }
+}
+
+type Move = dot | plain | wipe | keep | pick | reopen | link | undo | redo
+
+// Undo comes up often, so that there's usually something to redo.
+const moves: List<Move> = Move.all + [:dot, :dot, :undo, :undo, :undo, :undo, :redo, :redo]
+
+// A window with no strokes isn't in the address, but the caption names its glass.
+fn window_of(tab: BrowserTab) -> Text { "{caption_of(tab)} at {tab.address()}" }
+
+test "Undo and Redo walk along a plain list of the windows that there have been" {
+  set_time_limit(240s)
+  var dice = random.new(each(1, 2, 3))
+  tab = open_page()
+  start_painting(tab)
+  var windows: List<Text> = [window_of(tab)], at = 0
+  for turn in 0..100 {
+    move = moves[dice.below(moves.size)]
+    is_step = move is :dot | :plain or (move == :wipe and tab.is_enabled("Wipe"))
+    make_move(tab, move, turn)
+    if is_step {
+      windows = windows[..=at] + [window_of(tab)]
+      at += 1
+    }
+
+    if move == :link { (windows, at) = ([window_of(tab)], 0) }
+    if move == :undo { at = max(0, at - 1) }
+    if move == :redo { at = min(at + 1, windows.size - 1) }
+
+    expect window_of(tab) == windows[at]
+    expect tab.is_enabled("Undo") == (at > 0)
+    expect tab.is_enabled("Redo") == (at < windows.size - 1)
+  }
+}
+
+fn make_move(tab: BrowserTab, move: Move, turn: Int) {
+  match move {
+    :dot => paint_dot(tab, 10.0 + 10.0 * F64(turn), 300.0)
+    :plain => tab.click("Plain glass")
+    :wipe | :keep => if tab.is_enabled("Wipe") {
+      tab.click("Wipe")
+      tab.click(if move == :wipe { "Wipe it" } else { "Keep it" })
+    }
+    :pick => tab.click(["Sky", "Fine brush", "Mirror"][turn % 3])
+    :reopen => for control in ["Fold it away", "Paint"] { tab.click(control) }
+    :link => {
+      sent = from_code(fish_link[2..]) else panic("the link can't be read")
+      tab.visit("/#{to_code(Recipe { ..sent, seed: u16(turn) })}")
+      tab.type("Folds", "10")
+      tab.click("Paint")
+    }
+    :undo => if turn % 3 == 2 {
+      tab.click("Undo")
+    } else {
+      tab.press(["ctrl+z", "meta+z"][turn % 3])
+    }
+    :redo => if turn % 3 == 2 {
+      tab.click("Redo")
+    } else {
+      tab.press(["ctrl+shift+z", "meta+shift+z"][turn % 3])
+    }
   }
 }
