@@ -19,8 +19,8 @@ It's written in Stet, whose pages are experimental, and has been tried only in C
 - **A brush stroke needs a pointer.** Everything else works by keys.
 - **A drawing is kept only in its address.** Closing the tab doesn't ask. Nor does opening another drawing's link in that tab, though Back returns to the first.
 - **A link may end in any run of `. , ; : ! ? ) ]`,** which is ignored and taken out of the address. Other damage is refused, such as one of those inside the link, or a quotation mark after it.
-- **A drawing has at most 4,000 points.** That's at least 30 lines across the window, and then the brush stops and the caption says why. Opening a link, starting a stroke and Undo each paint the whole drawing again. That pauses the page for 0.3 s with a heavy scribble, and for 1.7 s with a link that was built to be slow.
-- **Undo goes back 100 steps,** which last until a reload or another window.
+- **A drawing has at most 4,000 points.** That's at least 30 lines across the window, and then the brush stops and the caption says why. Opening a link, starting a stroke, Undo and Redo each paint the whole drawing again. That pauses the page for 0.3 s with a heavy scribble, and for 1.7 s with a link that was built to be slow.
+- **Undo goes back 100 steps,** which last until a reload or another window. A step is a stroke, a wipe or Plain glass. Redo's steps last as long, unless a new step ends them.
 - **A window has plain hems, and a thick noodle's flecks overhang their places,** as the next section says. Without the hems, the turns would scramble a design's edges. Without the overhang, a thick noodle would show no confetti.
 
 ## How it works
@@ -72,6 +72,11 @@ The proofs are about grains, flecks, links and the order of the show. The curves
 
 - **Proved:** The show swaps noodles only when they're gathered and hoisted away. Given no next design, it doesn't send them off unasked, and a frame gives it one only after finding that the recipe has no drawing. A frame makes a new window only when the show has swapped. Playing and pausing neither start a swap nor call one off, and gliding and gathering do call one off. The claims about a frame rest on Stet's experimental model of a page.
 - **Only tested:** Wipe and a new window both ask first, and no one press of any button loses a drawing that has just been opened. A broken link leaves a drawing alone. With no drawing, the show does go on. Playing or dragging when the caption says to never loses a drawing. The address has all of a drawing whenever the brush is up, and all but the last 400 ms during a stroke.
+
+### Undo and then Redo gives the same window and link
+
+- **Proved:** Whatever steps a history holds, undoing one and redoing it gives back the same recipe. This stops at the history, and doesn't cover the page's use of it.
+- **Only tested:** Through 300 random moves, by buttons and keys, the address, the caption and both buttons agree with a plain list of windows. The moves include wipes, new brushes, folding away and other links. After three steps are undone and redone, 40 pixels of the canvas are as they were.
 
 ### A friend gets the same window
 

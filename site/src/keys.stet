@@ -4,7 +4,7 @@ import ./progress { finished }
 import ./studio
 import ./workshop
 
-pub type Shortcut = play | fold | unfold | noodles | window | undo | put_brush_down
+pub type Shortcut = play | fold | unfold | noodles | window | undo | redo | put_brush_down
 
 pub const show_commands: List<Command<Shortcut>> = [
   Command { id: Shortcut.play, label: "Play or pause", keys: "p" },
@@ -16,6 +16,7 @@ pub const show_commands: List<Command<Shortcut>> = [
 
 pub const paint_commands: List<Command<Shortcut>> = [
   Command { id: Shortcut.undo, label: "Undo a stroke", keys: "mod+z" },
+  Command { id: Shortcut.redo, label: "Redo a stroke", keys: "mod+shift+z" },
   Command { id: Shortcut.put_brush_down, label: "Put the brush down", keys: "escape" },
 ]
 
@@ -31,6 +32,7 @@ pub fn press(event: KeyEvent) {
     :noodles => workshop.glide_to(0.0)
     :window => workshop.glide_to(finished)
     :undo => studio.take_back()
+    :redo => studio.put_back()
     :put_brush_down => studio.close()
   }
 }

@@ -1,5 +1,7 @@
 import test_tabs { css, wait }
-import ./helpers { caption_of, is_green_at, move_brush, open_page, paint_row, start_painting }
+import ./helpers {
+  caption_of, drawing_in_address, is_green_at, move_brush, open_page, paint_row, start_painting,
+}
 
 with test_tabs
 
@@ -43,10 +45,24 @@ test "keys that interrupt a stroke leave the earlier strokes alone" {
   expect caption_of(tab) == "A hand-painted window, in 1,024 strands" and tab.is_visible("Paint")
 }
 
+test "with nothing to put back, Redo's keys don't even interrupt a stroke" {
+  set_time_limit(120s)
+  tab = open_page()
+  start_painting(tab)
+  move_brush(tab, 100.0, 300.0)
+  tab.pointer_down()
+  tab.press("ctrl+shift+z")
+  move_brush(tab, 400.0, 300.0)
+  tab.pointer_up()
+  expect drawing_in_address(tab)?.strokes.map(it => it.dabs.size) == [2]
+}
+
 test "the help lists the keys" {
   tab = open_page()
   tab.click("How it works")
   expect tab.has_text(css("dialog"), "Undo a fold")
+  expect tab.has_text(css("dialog"), "Redo a stroke")
+  expect tab.texts(css("kbd")).join(" ").contains("Ctrl Shift Z")
   tab.click("Close")
   expect tab.count(css("dialog")) == 0
 }

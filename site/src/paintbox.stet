@@ -15,6 +15,9 @@ pub view Paintbox() {
     <button class="ghost" disabled={not studio.can_undo} on.click={studio.take_back()}>
       "Undo"
     </button>
+    <button class="ghost" disabled={not studio.can_redo} on.click={studio.put_back()}>
+      "Redo"
+    </button>
     <button class="ghost" disabled={not workshop.recipe.is_painted()} on.click={studio.wipe()}>
       "Wipe"
     </button>

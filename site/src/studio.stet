@@ -1,4 +1,4 @@
-// The state of painting: the brush, the stroke that's under way, and what can be undone.
+// The state of painting: the brush, the stroke that's under way, and what can be undone or redone.
 import extra/undo { History }
 import widgets/dialog
 import ./bundle { drop, rail }
@@ -21,6 +21,7 @@ var last_painted: Recipe? = none
 
 pub live is_stroking = @tip is not none
 pub live can_undo = @history.can_undo()
+pub live can_redo = @history.can_redo()
 
 pub fn open() {
   if @last_painted != workshop.recipe { @history.clear() }
@@ -80,7 +81,13 @@ pub fn take_back() {
   revise(it => _ = @history.undo(edit it))
 }
 
-// Makes a change that can be undone.
+pub fn put_back() {
+  if not @can_redo { return }
+  end_stroke()
+  revise(it => _ = @history.redo(edit it))
+}
+
+// Makes a change that can be undone, and ends what could be redone.
 fn take_step(change: fn(edit Recipe)) {
   end_stroke()
   before = workshop.recipe
@@ -93,4 +100,17 @@ fn revise(change: fn(edit Recipe)) {
   change(edit recipe)
   workshop.repaint(recipe)
   @last_painted = recipe
+}
+
+// Whatever steps a history holds, redoing the one that was just undone gives back the same recipe.
+pub proof fn redo_restores(history: History<Recipe>, recipe: Recipe) {
+  require history.can_undo()
+  claim undone_and_redone(history, recipe) == recipe
+}
+
+fn undone_and_redone(history: History<Recipe>, recipe: Recipe) -> Recipe {
+  var steps = copy history, shown = copy recipe
+  steps.undo(edit shown)
+  steps.redo(edit shown)
+  shown
 }

@@ -255,15 +255,16 @@ fn make_move(tab: BrowserTab, move: Move, turn: Int) {
       tab.type("Folds", "10")
       tab.click("Paint")
     }
-    :undo => if turn % 3 == 2 {
-      tab.click("Undo")
-    } else {
-      tab.press(["ctrl+z", "meta+z"][turn % 3])
-    }
-    :redo => if turn % 3 == 2 {
-      tab.click("Redo")
-    } else {
-      tab.press(["ctrl+shift+z", "meta+shift+z"][turn % 3])
-    }
+    :undo => click_or_press(tab, "Undo", "z", turn)
+    :redo => click_or_press(tab, "Redo", "shift+z", turn)
+  }
+}
+
+// Goes by turns through the button, Ctrl and a Mac's Command.
+fn click_or_press(tab: BrowserTab, button: Str, keys: Str, turn: Int) {
+  match turn % 3 {
+    0 if tab.is_enabled(button) => tab.click(button)
+    1 => tab.press("ctrl+{keys}")
+    else => tab.press("meta+{keys}")
   }
 }
