@@ -1,7 +1,7 @@
 import test_tabs { BrowserTab, wait }
 import ./helpers {
-  caption_of, drawing_in_address, fish_link, is_green_at, move_brush, open_page, paint_row, sample,
-  start_painting,
+  caption_of, drawing_in_address, fish_link, is_green_at, move_brush, open_page, paint_dot,
+  paint_row, sample, start_painting,
 }
 
 with test_tabs
@@ -104,6 +104,31 @@ test "the address has all the paint when the brush is up, and all but 400 ms whe
 
     expect dabs_in_address(tab) == counts.last()
   }
+}
+
+test "holding the keys through 100 dots and back changes the address 30 times at most" {
+  set_time_limit(10m)
+  tab = open_page()
+  start_painting(tab)
+  for dot in 1..=100 { paint_dot(tab, 10.0 * F64(dot), 300.0) }
+  painted = tab.address()
+
+  var addresses: List<Text> = [painted]
+  for modifier in ["ctrl", "shift"] {
+    tab.key_down(modifier)
+    for step in 0..100 {
+      wait(33ms)
+      if step == 0 { tab.key_down("z") } else { tab.key_repeat("z") }
+      if tab.address() != addresses.last() { addresses.push(tab.address()) }
+    }
+
+    tab.key_up("z")
+    expect tab.is_disabled(if modifier == "ctrl" { "Wipe" } else { "Redo" })
+  }
+
+  expect addresses.size - 1 <= 30
+  wait(400ms)
+  expect tab.address() == painted and dabs_in_address(tab) == 100
 }
 
 test "a link that's opened in the middle of painting puts the brush down" {
