@@ -108,9 +108,7 @@ test "the address has all the paint when the brush is up, and all but 400 ms whe
 
 test "holding the keys through 100 dots and back changes the address 30 times at most" {
   set_time_limit(10m)
-  tab = open_page()
-  start_painting(tab)
-  for dot in 1..=100 { paint_dot(tab, 10.0 * F64(dot), 300.0) }
+  tab = open_with_dots(100)
   painted = tab.address()
 
   var addresses: List<Text> = [painted]
@@ -129,6 +127,69 @@ test "holding the keys through 100 dots and back changes the address 30 times at
   expect addresses.size - 1 <= 30
   wait(400ms)
   expect tab.address() == painted and dabs_in_address(tab) == 100
+}
+
+// Holds keys through `steps` steps that each change the drawing by `dabs_a_step`, and looks at the
+// address every 10 ms. They aren't let go until afterward, as a Mac may never say that they were.
+fn hold_and_watch(tab: BrowserTab, keys: [Str], steps: Int, dabs_a_step: Int, ms_a_step: Int) {
+  (key, at_first) = (keys[keys.size - 1], dabs_in_address(tab))
+  for held in keys { tab.key_down(held) }
+  expect dabs_in_address(tab) == at_first + dabs_a_step
+
+  var address = tab.address(), changed_ms = 0
+  last_step_ms = (steps - 1) * ms_a_step
+  for ms in 10..=last_step_ms + 400 by 10 {
+    wait(10ms)
+    if ms % ms_a_step == 0 and ms <= last_step_ms { tab.key_repeat(key) }
+    if tab.address() == address { continue }
+    expect ms - changed_ms >= 300
+    (address, changed_ms) = (tab.address(), ms)
+  }
+
+  expect dabs_in_address(tab) == at_first + steps * dabs_a_step
+  for held in reverse keys { tab.key_up(held) }
+}
+
+fn open_with_dots(count: Int) -> BrowserTab {
+  tab = open_page()
+  start_painting(tab)
+  for dot in 1..=count { paint_dot(tab, 10.0 * F64(dot), 300.0) }
+  tab
+}
+
+test "however Undo or Redo is held, the address rests for 300 ms, and catches up within 400" {
+  set_time_limit(240s)
+  ms_a_step = each(30, 130)
+  tab = open_with_dots(8)
+  hold_and_watch(tab, ["meta", "z"], 8, -1, ms_a_step)
+  hold_and_watch(tab, ["meta", "shift", "z"], 8, 1, ms_a_step)
+  tab.focus("Undo")
+  hold_and_watch(tab, ["enter"], 8, -1, ms_a_step)
+  tab.focus("Redo")
+  hold_and_watch(tab, ["enter"], 8, 1, ms_a_step)
+}
+
+fn undo_two_by_holding(tab: BrowserTab) {
+  for key in ["ctrl", "z"] { tab.key_down(key) }
+  tab.key_repeat("z")
+  for key in ["z", "ctrl"] { tab.key_up(key) }
+}
+
+test "straight after a key was held, any single step still changes the address at once" {
+  set_time_limit(120s)
+  tab = open_with_dots(9)
+  undo_two_by_holding(tab)
+  tab.press("ctrl+z")
+  expect dabs_in_address(tab) == 6
+  undo_two_by_holding(tab)
+  tab.click("Undo")
+  expect dabs_in_address(tab) == 3
+  undo_two_by_holding(tab)
+  for control in ["Wipe", "Wipe it"] { tab.click(control) }
+  expect dabs_in_address(tab) == 0
+  undo_two_by_holding(tab)
+  paint_row(tab, 400.0)
+  expect dabs_in_address(tab) == 2
 }
 
 test "a link that's opened in the middle of painting puts the brush down" {
