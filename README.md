@@ -71,7 +71,7 @@ The proofs are about grains, flecks, links and the order of the show. The curves
 ### A drawing isn't replaced by itself
 
 - **Proved:** The show swaps noodles only when they're gathered and hoisted away. Given no next design, it doesn't send them off unasked, and a frame gives it one only after finding that the recipe has no drawing. A frame makes a new window only when the show has swapped. Playing and pausing neither start a swap nor call one off, and gliding and gathering do call one off. The claims about a frame rest on Stet's experimental model of a page.
-- **Only tested:** Wipe and a new window both ask first, and no one press of any button loses a drawing that has just been opened. A broken link leaves a drawing alone. With no drawing, the show does go on. Playing or dragging when the caption says to never loses a drawing. The address has all of a drawing whenever the brush is up, and all but the last 400 ms during a stroke.
+- **Only tested:** Wipe and a new window both ask first, and no one press of any button loses a drawing that has just been opened. A broken link leaves a drawing alone. With no drawing, the show does go on. Playing or dragging when the caption says to never loses a drawing. The address has all of a drawing once the brush is up, and after any single press. During a stroke, or while a key is held for Undo or Redo, it has all but the last 400 ms, not counting the pauses above. A held key changes it at most every 300 ms.
 
 ### Undo and then Redo gives the same window and link
 

@@ -31,8 +31,8 @@ pub fn press(event: KeyEvent) {
     :unfold => workshop.step_back()
     :noodles => workshop.glide_to(0.0)
     :window => workshop.glide_to(finished)
-    :undo => studio.take_back()
-    :redo => studio.put_back()
+    :undo => studio.take_back(event.repeat)
+    :redo => studio.put_back(event.repeat)
     :put_brush_down => studio.close()
   }
 }

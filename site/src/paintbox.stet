@@ -12,12 +12,8 @@ pub view Paintbox() {
     <button class="ghost" aria-pressed={workshop.recipe.is_plain} on.click={studio.toggle_plain()}>
       "Plain glass"
     </button>
-    <button class="ghost" disabled={not studio.can_undo} on.click={studio.take_back()}>
-      "Undo"
-    </button>
-    <button class="ghost" disabled={not studio.can_redo} on.click={studio.put_back()}>
-      "Redo"
-    </button>
+    <StepButton label="Undo" is_on={studio.can_undo} on.step={studio.take_back(value)}/>
+    <StepButton label="Redo" is_on={studio.can_redo} on.step={studio.put_back(value)}/>
     <button class="ghost" disabled={not workshop.recipe.is_painted()} on.click={studio.wipe()}>
       "Wipe"
     </button>
@@ -25,6 +21,18 @@ pub view Paintbox() {
   <button class="primary" autofocus on.click={studio.fold_away()}>
     <Icon name={icons.fold_horizontal}/>
     "Fold it away"
+  </button>
+}
+
+// Holding Enter presses a button again and again, so `on.step` says whether a press is a repeat.
+view StepButton(label: Str, is_on: Bool, on.step: Bool) {
+  <button
+    class="ghost"
+    disabled={not is_on}
+    on.click={on.step(false)}
+    on.keydown.enter.prevent={on.step(event.repeat)}
+  >
+    {label}
   </button>
 }
 

@@ -31,13 +31,14 @@ fn open_link(arrived: Str) {
 }
 
 task write_address {
-  restart on studio.is_stroking
+  restart on studio.is_changing_fast
 
   loop {
     await until @code != @known_code
 
-    // A stroke changes the code in every frame, and browsers limit how often an address may change.
-    if studio.is_stroking { await sleep(300ms) }
+    // A stroke or a held key changes the code many times a second, and browsers limit how often an
+    // address may change.
+    if studio.is_changing_fast { await sleep(300ms) }
     write_code()
   }
 }

@@ -19,7 +19,10 @@ var tip: Point? = none
 // The history is only good for the window that it led up to.
 var last_painted: Recipe? = none
 
-pub live is_stroking = @tip is not none
+// Whether the latest change came from a key that was being held down.
+var is_repeating = false
+
+pub live is_changing_fast = @tip is not none or @is_repeating
 pub live can_undo = @history.can_undo()
 pub live can_redo = @history.can_redo()
 
@@ -31,6 +34,7 @@ pub fn open() {
 
 pub fn close() {
   end_stroke()
+  @is_repeating = false
   @is_open = false
 }
 
@@ -76,15 +80,15 @@ fn may_wipe_drawing() -> Bool {
   )
 }
 
-pub fn take_back() {
+pub fn take_back(is_repeat: Bool) {
   end_stroke()
-  revise(it => _ = @history.undo(edit it))
+  revise(it => _ = @history.undo(edit it), is_repeat: is_repeat)
 }
 
-pub fn put_back() {
+pub fn put_back(is_repeat: Bool) {
   if not @can_redo { return }
   end_stroke()
-  revise(it => _ = @history.redo(edit it))
+  revise(it => _ = @history.redo(edit it), is_repeat: is_repeat)
 }
 
 // Makes a change that can be undone, and ends what could be redone.
@@ -95,11 +99,12 @@ fn take_step(change: fn(edit Recipe)) {
   if workshop.recipe != before { @history.record(before) }
 }
 
-fn revise(change: fn(edit Recipe)) {
+fn revise(change: fn(edit Recipe), is_repeat: Bool = false) {
   var recipe = workshop.recipe
   change(edit recipe)
   workshop.repaint(recipe)
   @last_painted = recipe
+  @is_repeating = is_repeat
 }
 
 // Whatever steps a history holds, redoing the one that was just undone gives back the same recipe.
