@@ -39,6 +39,22 @@ pub fn Scene.offscreen_canvases(self) -> List<OffscreenCanvas> {
 }
 
 pub fn Scene.draw(self, pair: Pair, frame: Frame) {
+  // The only flecks that are laid out, or loaded, are the flecks as they lie in this frame.
+  claim before Pair.drawn(_, at, _, _, sways) {
+    identical(at, frame.progress) and identical(sways, frame.sways)
+  }
+
+  claim before Scene.load(_, sheet) {
+    last Pair.drawn returned laid and identical(sheet, laid.sheet)
+  }
+
+  claim Pair.drawn.calls.size == 1
+
+  // The light is made just once, when those have been loaded, and none is kept from another frame.
+  claim before Light.shine_through { Scene.load returned _ and Light.shine_through never called }
+  claim before Light.draw_patches { Light.shine_through returned _ }
+  claim before Light.draw_glow { Light.shine_through returned _ }
+
   progress = frame.progress
   camera = Camera(frame.width, frame.height, progress)
   detail = detail_for(progress, camera.scale * frame.pixel_ratio)
