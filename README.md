@@ -56,7 +56,7 @@ The proofs are about grains, flecks, links and the order of the show. The curves
 ### Nothing is faded in
 
 - **Proved:** Every color of glass is opaque. Drawing a frame lays the flecks out just once, at that frame's progress and sway, and loads no others. It then makes its light just once, before it draws any glow or patches. This stops at those calls, and doesn't cover which frame is asked for, or what a pen draws.
-- **Only tested:** Before lighting, each pixel is either clear or exactly a fleck's color. On the canvas, sampled edges between flecks have their full contrast at every half fold, and while the noodles are hoisted. Until just past the fourth fold, that's asked of only 16 edges in 40, since the casing's shine covers some. At ten moments, a row across the canvas shows no second picture over the strands or between them. A faint, blurred one would pass for glow.
+- **Only tested:** Before lighting, each pixel is either clear or exactly a fleck's color. On the canvas, sampled edges between flecks have their full contrast at every half fold, and while the noodles are hoisted. Until just past the fourth fold, that's asked of only 16 edges in 40, since the casing's shine covers some. At ten moments, a row across the canvas shows no second picture over the strands or between them. At every half fold, two dots of paint make no difference to sampled glow and patches, except within the blur of their own flecks. That catches a faint, blurred copy of the finished window, until the flecks are nearly in place at the ninth fold.
 
 ### The noodles never break
 

@@ -2,10 +2,11 @@
 // them, but only smoothly. A fade would soften their edges, and a second picture would add its own.
 import test_tabs { BrowserTab, css, wait }
 import ./geometry { Point }
-import ./helpers { open_page }
+import ./helpers { fish_link, open_page }
 import ./link { to_code }
 import ./pair { light_kiln }
 import ./recipe { Recipe }
+import ./stroke { Brush, Dab, Stroke }
 
 with test_tabs
 
@@ -17,7 +18,7 @@ const tolerance = 5.0
 // What the canvas should be showing.
 data Expected { drawing: Drawing, camera: Camera, detail: F64 }
 
-fn hold_at(tab: BrowserTab, progress: F64) -> Expected {
+fn hold_at(tab: BrowserTab, progress: F64, recipe: Recipe = koi) -> Expected {
   tab.type("Folds", progress.to_fixed(2))
   wait(6s)
 
@@ -25,7 +26,7 @@ fn hold_at(tab: BrowserTab, progress: F64) -> Expected {
   camera = Camera(box.width.round(), box.height.round(), progress)
   detail = detail_for(progress, camera.scale)
   var kiln = light_kiln()
-  drawing = kiln.fire(koi).drawn(progress, camera.reach, detail, (Sway {}, Sway {}))
+  drawing = kiln.fire(recipe).drawn(progress, camera.reach, detail, (Sway {}, Sway {}))
   Expected { drawing, camera, detail }
 }
 
@@ -145,4 +146,81 @@ test "noodles are hoisted away at full strength, and don't fade out" {
   edit camera = expected.camera
   camera.origin.y -= (0.5 / 0.8).powi(3) * (camera.origin.y + floor_line * camera.scale)
   expect expected.sharp_edges().count(it => expected.is_only_lit(tab, it, brightest_glow)) >= 16
+}
+
+test "after six folds, the finished window throws no glow on the empty part of the opening" {
+  set_time_limit(120s)
+  tab = open_page(fish_link)
+  tab.type("Folds", "6")
+  wait(6s)
+  expect levels_on(tab, Point(305.0, 340.0)) == [34.0, 27.0, 39.0]
+}
+
+const dot_brush = Brush { hue: :pearl, breadth: :broad, is_mirrored: true }
+
+const dotted_koi = Recipe {
+  ..koi,
+  strokes: [Stroke { brush: dot_brush, dabs: [Dab { x: 40, y: 384 }] }],
+}
+
+// A fleck's light is blurred this far, in the room's units.
+const glow_reach = 140.0
+const patch_reach = 50.0
+
+// The canvas ends here when the camera is closest.
+const lowest_in_view = 1000.0
+
+// The places in the room where two frames have different flecks, to within 10 units.
+fn Expected.changes_from(self, other: Expected) -> List<Point> {
+  sheet = @drawing.sheet
+  var cells = Set<(Int, Int)>()
+  for x in sheet.left..sheet.left + sheet.width {
+    for y in sheet.top..sheet.top + sheet.height {
+      if sheet.at(x, y) == other.drawing.sheet.at(x, y) { continue }
+      cell = Point(F64(x), F64(y)).scaled(0.1 / @detail)
+      cells.add((cell.x.round().to_int_clamped(), cell.y.round().to_int_clamped()))
+    }
+  }
+
+  var places = List<Point>()
+  for (x, y) in cells { places.push(Point(F64(10 * x), F64(10 * y))) }
+  places
+}
+
+// Where the light through a place in the window falls. Higher glass falls farther out, and wider.
+fn on_floor(place: Point) -> Point {
+  nearness = (960.0 - place.y) / 1120.0
+  Point(place.x * (1.0 + 0.7 * nearness), 824.0 + 250.0 * nearness)
+}
+
+// Light from any other picture would show the dots where this frame's flecks don't have them.
+test "two dots of paint change the glow and the floor only near their own flecks" {
+  set_time_limit(8m)
+  (tab, dotted_tab) = (open_page("/#{to_code(koi)}"), open_page("/#{to_code(dotted_koi)}"))
+  places = List.filled_by(13 * 9, i => Point(80.0 * F64(i % 13 - 6), 64.0 + 80.0 * F64(i / 13)))
+  on_dot = Point(-480.0, 384.0)
+  for half_folds in 0..=20 {
+    progress = F64(half_folds) / 2.0
+    expected = hold_at(tab, progress)
+    changes = hold_at(dotted_tab, progress, recipe: dotted_koi).changes_from(expected)
+    glowing = places.filter(place => changes.all(it => it.distance_to(place) > glow_reach))
+    patches = places
+      .filter(place => changes.all(it => it.distance_to(place) > patch_reach))
+      .map(on_floor)
+      .filter(
+        patch => patch.y < lowest_in_view and changes.all(it => it.distance_to(patch) > glow_reach)
+      )
+
+    // In these folds the dots' flecks are far enough away to compare the very place where one ends
+    // up.
+    if 5.0 <= progress <= 8.5 { expect glowing.has(on_dot) and patches.has(on_floor(on_dot)) }
+
+    camera = expected.camera
+    for place in glowing + patches {
+      pixel =
+        Point(camera.origin.x + place.x * camera.scale, camera.origin.y + place.y * camera.scale)
+      expect (progress, place, levels_on(dotted_tab, pixel))
+        == (progress, place, levels_on(tab, pixel))
+    }
+  }
 }
