@@ -20,6 +20,7 @@ It's written in Stet, whose pages are experimental, and has been tried only in C
 - **A drawing is kept only in its address.** Closing the tab doesn't ask. Nor does opening another drawing's link in that tab, though Back returns to the first.
 - **A link may end in any run of `. , ; : ! ? ) ]`,** which is ignored and taken out of the address. Other damage is refused, such as one of those inside the link, or a quotation mark after it.
 - **A drawing has at most 4,000 points.** That's at least 30 lines across the window, and then the brush stops and the caption says why. Opening a link, starting a stroke, Undo and Redo each paint the whole drawing again. That pauses the page for 0.3 s with a heavy scribble, and for 1.7 s with a link that was built to be slow.
+- **The address can lag after a flurry of separate steps.** Past about 50 changes in ten seconds, Stet's router held each one back for about 0.6 s, to stay within browsers' limits.
 - **Undo goes back 100 steps,** which last until a reload or another window. A step is a stroke, a wipe or Plain glass. Redo's steps last as long, unless a new step ends them.
 - **A window has plain hems, and a thick noodle's flecks overhang their places,** as the next section says. Without the hems, the turns would scramble a design's edges. Without the overhang, a thick noodle would show no confetti.
 
@@ -41,7 +42,7 @@ There's one liberty. In a thick noodle a fleck's true length is far less than a 
 
 ## The rules
 
-The proofs are about grains, flecks, links and the order of the show. The curves and the pixels are only tested. A *unit* is the width of a finished strand.
+The proofs are about grains, flecks, links, the history, and the order of the show and of a frame's calls. The curves and the pixels are only tested. A *unit* is the width of a finished strand.
 
 ### The picture comes from the folding
 
@@ -71,7 +72,7 @@ The proofs are about grains, flecks, links and the order of the show. The curves
 ### A drawing isn't replaced by itself
 
 - **Proved:** The show swaps noodles only when they're gathered and hoisted away. Given no next design, it doesn't send them off unasked, and a frame gives it one only after finding that the recipe has no drawing. A frame makes a new window only when the show has swapped. Playing and pausing neither start a swap nor call one off, and gliding and gathering do call one off. The claims about a frame rest on Stet's experimental model of a page.
-- **Only tested:** Wipe and a new window both ask first, and no one press of any button loses a drawing that has just been opened. A broken link leaves a drawing alone. With no drawing, the show does go on. Playing or dragging when the caption says to never loses a drawing. The address has all of a drawing once the brush is up, and after any single press. During a stroke, or while a key is held for Undo or Redo, it has all but the last 400 ms, not counting the pauses above. A held key changes it at most every 300 ms.
+- **Only tested:** Wipe and a new window both ask first, and no one press of any button loses a drawing that has just been opened. A broken link leaves a drawing alone. With no drawing, the show does go on. Playing or dragging when the caption says to never loses a drawing. The address has all of a drawing once the brush is up, and after any single press. During a stroke, it has all but the last 400 ms. While a key is held for Undo or Redo, it changes at most every 300 ms, and catches up within 400 ms of the last step. Those times don't count the pauses under Limits.
 
 ### Undo and then Redo gives the same window and link
 
