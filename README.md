@@ -14,12 +14,26 @@ It's written in Stet, whose pages are experimental, and has been tried only in C
     stet prove          # proves the claims
     stet release        # writes the site to site/dist
 
+## The paintbox
+
+A drawing is made of *marks*, which lie in the order that they were made. A mark is a stroke, a shape or one placing of words. The paintbox always opens with Brush.
+
+- **Brush** paints a stroke.
+- **Shape** shows an outline as it's dragged, and closes it with a straight line however the drag ends. All that it winds round becomes glass, and lead follows the whole outline. A loop that's wound back the other way leaves a hole. Fewer than three points make nothing.
+- **Words** shows what's typed as leaded capitals, 48, 80 or 128 units tall, in centered lines that wrap at spaces. They're never mirrored, and always lie wholly on the glass.
+  - Each placing starts in the middle. A press or a drag on the glass moves it, even before anything is typed, and Up and Down in the field move it 16 units.
+  - Enter, Place words, another tool or Fold it away places the words. If they can't be placed, the caption says why, and those four do nothing.
+  - Escape or another drawing's link drops unplaced words. Undo, Redo and Wipe leave them alone. Ctrl+Z in the field affects only its text, unless it's empty.
+  - Placed words are never spelled out by the page's text or by a link.
+- **Remove** takes off the topmost mark under a press, with its mirror image, and leaves the window and the link as if it had never been made. A stroke or a shape is hit on its glass or its lead, and words anywhere in the rectangle round them. Removing the only mark asks first.
+
 ## Limits
 
 - **A brush stroke needs a pointer.** Everything else works by keys.
 - **A drawing is kept only in its address.** Closing the tab doesn't ask. Nor does opening another drawing's link in that tab, though Back returns to the first.
 - **A link may end in any run of `. , ; : ! ? ) ]`,** which is ignored and taken out of the address. Other damage is refused, such as one of those inside the link, or a quotation mark after it.
 - **A drawing has at most 4,000 points.** That's at least 30 lines across the window, and then the brush stops and the caption says why. Opening a link, starting a stroke, Undo and Redo each paint the whole drawing again. That pauses the page for 0.3 s with a heavy scribble, and for 1.7 s with a link that was built to be slow.
+- **One placing has at most 60 characters,** from A to Z, digits, spaces, `.,!?'-&♥` and `ÀÁÂÃÄÇÈÉÊËÌÍÎÏÑÒÓÔÕÖÙÚÛÜ`. They're counted once small letters have become capitals, `’` has become `'`, `<3` has become `♥`, and spare spaces have gone. Any kind of space counts as one, an accent may be typed apart from its letter, and `♥` may be in its emoji form.
 - **The address can lag after a flurry of separate steps.** Past about 50 changes in ten seconds, Stet's router held each one back for about 0.6 s, to stay within browsers' limits.
 - **Undo goes back 100 steps,** which last until a reload or another window. A step is a stroke, a wipe or Plain glass. Redo's steps last as long, unless a new step ends them.
 - **A window has plain hems, and a thick noodle's flecks overhang their places,** as the next section says. Without the hems, the turns would scramble a design's edges. Without the overhang, a thick noodle would show no confetti.
