@@ -2,7 +2,7 @@ import ./stroke { Brush, Dab, Stroke }
 
 const brush = Brush { hue: :jade, breadth: :fine, is_mirrored: false }
 const dot = Stroke { brush, dabs: [Dab { x: 100, y: 100 }] }
-const painted = Recipe { design: :fish, seed: 3, strokes: [dot] }
+const painted = Recipe { design: :fish, seed: 3, marks: [:stroke(dot)] }
 
 // Lets time pass with a drawing on show. Returns false if it's swapped for a new window.
 fn survives(edit show: Show, frames: Int) -> Bool {

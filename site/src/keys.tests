@@ -54,7 +54,7 @@ test "with nothing to put back, Redo's keys don't even interrupt a stroke" {
   tab.press("ctrl+shift+z")
   move_brush(tab, 400.0, 300.0)
   tab.pointer_up()
-  expect drawing_in_address(tab)?.strokes.map(it => it.dabs.size) == [2]
+  expect drawing_in_address(tab)?.marks.map(it => it.point_count()) == [2]
 }
 
 test "the help lists the keys" {

@@ -1,7 +1,7 @@
 // Writes a recipe as a code for a link, and reads it back.
 //
 // A code is base64. It has a version, the design, whether it's plain, the seed and a count of
-// strokes. Each stroke has its brush, a count of dabs, and three bytes for each dab. Designs, hues
+// marks. Each stroke has its brush, a count of dabs, and three bytes for each dab. Designs, hues
 // and breadths are written as their positions, so a new one has to go at the end of its table.
 //
 // For the proof, a spec function gives each part's bytes. The part's writer adds just those, and a
@@ -9,7 +9,8 @@
 import codec
 import ./design { Design }
 import ./glass { Hue }
-import ./recipe { Recipe, max_dabs }
+import ./mark { Mark }
+import ./recipe { Recipe, max_points }
 import ./stroke { Breadth, Brush, Coordinate, Dab, Stroke, overshoot }
 
 const version = 1
@@ -18,7 +19,7 @@ const closing_marks = ascii_set(".,;:!?)]")
 
 // Every drawing that the brush can make comes back from its code.
 pub proof fn reads_back(recipe: Recipe) {
-  require recipe.dab_count() <= 4000
+  require recipe.point_count() <= 4000
   claim from_code(to_code(recipe)) == recipe
 }
 
@@ -43,16 +44,16 @@ pub fn to_code(recipe: Recipe) -> Text {
   var bytes = List<u8>()
   put(edit bytes, version, 1)
   put_background(edit bytes, recipe)
-  put_strokes(edit bytes, recipe.strokes)
+  put_marks(edit bytes, recipe.marks)
   codec.base64_url(bytes)
 }
 
 // Returns none for a code that's cut short or makes no sense.
 pub fn from_code(code: Str) -> Recipe? {
   // A link can't bring more paint than a person could put on.
-  claim if result is some(recipe) { recipe.strokes.size <= recipe.dab_count() <= 4000 }
+  claim if result is some(recipe) { recipe.marks.size <= recipe.point_count() <= 4000 }
   claim every sent: Recipe {
-    if sent.dab_count() <= 4000 and can_be_counted(sent.strokes) and spells(code, sent) {
+    if sent.point_count() <= 4000 and can_be_counted(sent.marks) and spells(code, sent) {
       result == sent
     }
   }
@@ -60,7 +61,7 @@ pub fn from_code(code: Str) -> Recipe? {
   bytes = try codec.from_base64_exact(code, codec.base64_url_safe)
   var reader = Reader { rest: bytes }
   found = try reader.recipe()
-  if reader.rest.is_empty() and found.dab_count() <= max_dabs { found } else { none }
+  if reader.rest.is_empty() and found.point_count() <= max_points { found } else { none }
 }
 
 spec fn spells(code: Str, recipe: Recipe) -> Bool {
@@ -68,21 +69,21 @@ spec fn spells(code: Str, recipe: Recipe) -> Bool {
 }
 
 spec fn recipe_bytes(recipe: Recipe) -> List<u8> {
-  [u8(1)] + background_bytes(recipe) + strokes_bytes(recipe.strokes)
+  [u8(1)] + background_bytes(recipe) + marks_bytes(recipe.marks)
 }
 
 type Reader { rest: [u8] }
 
 fn Reader.recipe(edit self) -> Recipe? {
   claim every sent: Recipe {
-    if can_be_counted(sent.strokes) and old @rest == recipe_bytes(sent) {
+    if can_be_counted(sent.marks) and old @rest == recipe_bytes(sent) {
       result == sent and @rest.is_empty()
     }
   }
 
   if @number(1) != version { return none }
   background = try @background()
-  Recipe { ..background, strokes: try @strokes() }
+  Recipe { ..background, marks: try @marks() }
 }
 
 // ## Numbers
@@ -126,11 +127,11 @@ fn put_background(edit bytes: List<u8>, recipe: Recipe) {
   put(edit bytes, recipe.seed, 2)
 }
 
-// Returns a recipe with no strokes.
+// Returns a recipe with no marks.
 fn Reader.background(edit self) -> Recipe? {
   claim every sent: Recipe {
     if (old @rest).starts_with(background_bytes(sent)) {
-      result == Recipe { ..sent, strokes: [] } and old @rest == background_bytes(sent) + @rest
+      result == Recipe { ..sent, marks: [] } and old @rest == background_bytes(sent) + @rest
     }
   }
 
@@ -141,56 +142,87 @@ fn Reader.background(edit self) -> Recipe? {
   }
 }
 
-// ## The strokes
+// ## The marks
 
-spec fn strokes_bytes(strokes: [Stroke]) -> List<u8> {
-  big_endian_bytes(strokes.size, 2) + strokes.flat_map(stroke_bytes)
+spec fn marks_bytes(marks: [Mark]) -> List<u8> {
+  big_endian_bytes(marks.size, 2) + marks.flat_map(mark_bytes)
 }
 
 // Each count has to fit in its two bytes.
-spec fn can_be_counted(strokes: [Stroke]) -> Bool {
-  strokes.size < 65536 and every stroke in strokes { stroke.dabs.size < 65536 }
+spec fn can_be_counted(marks: [Mark]) -> Bool {
+  marks.size < 65536 and every mark in marks { mark.point_count() < 65536 }
 }
 
-fn put_strokes(edit bytes: List<u8>, strokes: [Stroke]) {
-  claim bytes == old bytes + strokes_bytes(strokes)
+fn put_marks(edit bytes: List<u8>, marks: [Mark]) {
+  claim bytes == old bytes + marks_bytes(marks)
 
-  put(edit bytes, strokes.size, 2)
-  for i, stroke in strokes {
-    invariant bytes
-      == old bytes + big_endian_bytes(strokes.size, 2) + strokes[..i].flat_map(stroke_bytes)
+  put(edit bytes, marks.size, 2)
+  for i, mark in marks {
+    invariant bytes == old bytes + big_endian_bytes(marks.size, 2) + marks[..i].flat_map(mark_bytes)
 
-    put_brush(edit bytes, stroke.brush)
-    put_dabs(edit bytes, stroke.dabs)
+    put_mark(edit bytes, mark)
   }
 }
 
-fn Reader.strokes(edit self) -> List<Stroke>? {
-  claim every sent: List<Stroke> {
-    if can_be_counted(sent) and (old @rest).starts_with(strokes_bytes(sent)) {
-      result == sent and old @rest == strokes_bytes(sent) + @rest
+fn Reader.marks(edit self) -> List<Mark>? {
+  claim every sent: List<Mark> {
+    if can_be_counted(sent) and (old @rest).starts_with(marks_bytes(sent)) {
+      result == sent and old @rest == marks_bytes(sent) + @rest
     }
   }
 
-  var strokes = List<Stroke>()
+  var marks = List<Mark>()
   count = try @number(2)
   for i in 0..count {
-    invariant every sent: List<Stroke> {
-      if can_be_counted(sent) and (old @rest).starts_with(strokes_bytes(sent)) {
+    invariant every sent: List<Mark> {
+      if can_be_counted(sent) and (old @rest).starts_with(marks_bytes(sent)) {
         count == sent.size
-          and strokes == sent[..i]
-          and old @rest == big_endian_bytes(count, 2) + sent[..i].flat_map(stroke_bytes) + @rest
+          and marks == sent[..i]
+          and old @rest == big_endian_bytes(count, 2) + sent[..i].flat_map(mark_bytes) + @rest
       }
     }
 
-    strokes.push(try @stroke())
+    marks.push(try @mark())
   }
 
-  strokes
+  marks
 }
+
+spec fn mark_bytes(mark: Mark) -> List<u8> {
+  match mark {
+    :stroke(stroke) => stroke_bytes(stroke)
+  }
+}
+
+fn put_mark(edit bytes: List<u8>, mark: Mark) {
+  claim bytes == old bytes + mark_bytes(mark)
+
+  match mark {
+    :stroke(stroke) => put_stroke(edit bytes, stroke)
+  }
+}
+
+fn Reader.mark(edit self) -> Mark? {
+  claim every sent: Mark {
+    if sent.point_count() < 65536 and (old @rest).starts_with(mark_bytes(sent)) {
+      result == sent and old @rest == mark_bytes(sent) + @rest
+    }
+  }
+
+  Mark.stroke(try @stroke())
+}
+
+// ## A stroke
 
 spec fn stroke_bytes(stroke: Stroke) -> List<u8> {
   brush_bytes(stroke.brush) + dabs_bytes(stroke.dabs)
+}
+
+fn put_stroke(edit bytes: List<u8>, stroke: Stroke) {
+  claim bytes == old bytes + stroke_bytes(stroke)
+
+  put_brush(edit bytes, stroke.brush)
+  put_dabs(edit bytes, stroke.dabs)
 }
 
 fn Reader.stroke(edit self) -> Stroke? {

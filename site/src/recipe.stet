@@ -1,24 +1,24 @@
 // All that's needed to make a window again: its design, and whatever has been painted on it.
 import ./design { Design }
+import ./mark { Mark }
 import ./picture { Picture }
 import ./stroke { Brush, Dab, Stroke }
 
 // A drawing has to fit in a link.
-pub const max_dabs = 4000
-const dab_spacing = 8.0
+pub const max_points = 4000
 
 pub data Recipe {
   design: Design,
   seed: u16,
-  // Plain glass takes the design's place, under the strokes.
+  // Plain glass takes the design's place, under the marks.
   is_plain: Bool = false,
-  strokes: List<Stroke> = [],
+  marks: List<Mark> = [],
 }
 
 pub fn Recipe.is_painted(self) -> Bool {
-  claim result == (@dab_count() > 0)
+  claim result == (@point_count() > 0)
 
-  not @strokes.is_empty()
+  not @marks.is_empty()
 }
 
 fn Recipe.background(self) -> Design {
@@ -29,49 +29,66 @@ pub fn Recipe.title(self) -> Text {
   if @is_painted() { "A hand-painted window" } else { @background().title }
 }
 
-pub fn Recipe.dab_count(self) -> Int { @strokes.sum(stroke => stroke.dabs.size) }
+pub fn Recipe.point_count(self) -> Int { @marks.sum(mark => mark.point_count()) }
 
-pub fn Recipe.is_full(self) -> Bool { @dab_count() >= max_dabs }
+pub fn Recipe.points_left(self) -> Int { max_points - @point_count() }
 
-pub fn Recipe.begin_stroke(edit self, brush: Brush, dab: Dab) {
-  claim @dab_count() <= max(max_dabs, old @dab_count())
-  claim (old @strokes).is_prefix_of(@strokes)
-  claim if old @dab_count() < 4000 {
-    @strokes.size == old @strokes.size + 1 and @dab_count() == old @dab_count() + 1
+pub fn Recipe.is_full(self) -> Bool { @point_count() >= max_points }
+
+// Puts a mark on top of the others, if there's room for all of it.
+pub fn Recipe.add(edit self, mark: Mark) {
+  claim @point_count() <= max(max_points, old @point_count())
+  claim if old @point_count() + mark.point_count() <= 4000 {
+    @marks == old @marks + [mark] and @point_count() == old @point_count() + mark.point_count()
+  } else {
+    identical(self, old self)
   }
 
-  claim if old @dab_count() < 4000 { @strokes.last() == Stroke { brush, dabs: [dab] } }
+  if mark.point_count() <= @points_left() { @marks.push(mark) }
+}
 
-  if not @is_full() { @strokes.push(Stroke { brush, dabs: [dab] }) }
+pub fn Recipe.begin_stroke(edit self, brush: Brush, dab: Dab) {
+  claim @point_count() <= max(max_points, old @point_count())
+  claim (old @marks).is_prefix_of(@marks)
+  claim if old @point_count() < 4000 {
+    @marks.size == old @marks.size + 1 and @point_count() == old @point_count() + 1
+  }
+
+  claim if old @point_count() < 4000 { @marks.last() == Mark.stroke(Stroke { brush, dabs: [dab] }) }
+
+  @add(:stroke(Stroke { brush, dabs: [dab] }))
 }
 
 pub fn Recipe.extend_stroke(edit self, dab: Dab) {
-  claim @dab_count() <= max(max_dabs, old @dab_count())
+  claim @point_count() <= max(max_points, old @point_count())
 
   // No paint is lost.
-  claim @strokes.size == old @strokes.size
-  claim every i, stroke in old @strokes {
-    @strokes[i].brush == stroke.brush and stroke.dabs.is_prefix_of(@strokes[i].dabs)
+  claim @marks.size == old @marks.size
+  claim every i, mark in old @marks {
+    if mark is :stroke(before) and @marks[i] is :stroke(after) {
+      after.brush == before.brush and before.dabs.is_prefix_of(after.dabs)
+    } else {
+      @marks[i] == mark
+    }
   }
 
   // While there's room, a dab that's far enough from the last one goes on the end of its stroke.
-  claim if (old @strokes).last() is some(stroke) and old @dab_count() < 4000 {
-    stroke.dabs[stroke.dabs.size - 1].point().distance_to(dab.point()) < 8.0
-      or @strokes[@strokes.size - 1].dabs == stroke.dabs + [dab]
+  claim if (old @marks).last() is some(:stroke(before)) and old @point_count() < 4000 {
+    before.dabs[before.dabs.size - 1].point().distance_to(dab.point()) < 8.0
+      or (@marks[@marks.size - 1] is :stroke(after) and after.dabs == before.dabs + [dab])
   }
 
-  latest = @strokes.last()?.dabs.last() else return
-  if @is_full() or latest.point().distance_to(dab.point()) < dab_spacing { return }
-  @strokes[@strokes.size - 1].dabs.push(dab)
+  if @is_full() or @marks.is_empty() { return }
+  if edit @marks[@marks.size - 1] is :stroke(stroke) { stroke.extend(dab) }
 }
 
 pub fn Recipe.picture(self) -> Picture {
   var picture = @background().picture(@seed)
-  for stroke in @strokes { stroke.paint(edit picture) }
+  for mark in @marks { mark.paint(edit picture) }
   picture
 }
 
-// Makes the same pictures as `Recipe.picture`, but remembers what's under the last stroke, so that
+// Makes the same pictures as `Recipe.picture`, but remembers what's under the last mark, so that
 // it can keep up with a brush.
 pub type Easel { underneath: (Recipe, Picture)? = none }
   // What it remembers is never stale.
@@ -81,7 +98,7 @@ pub fn Easel.new() -> Easel { Easel {} }
 
 pub fn Easel.picture_of(edit self, recipe: Recipe) -> Picture {
   var earlier = copy recipe
-  last = earlier.strokes.pop() else return recipe.picture()
+  last = earlier.marks.pop() else return recipe.picture()
   var picture = match @underneath {
     some((known, kept)) if known == earlier => copy kept
     else => earlier.picture()

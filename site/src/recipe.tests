@@ -19,7 +19,7 @@ test "a full window takes no more paint" {
   recipe.begin_stroke(rose_brush, Dab { x: 0, y: 0 })
   for i in 1..5000 { recipe.extend_stroke(Dab { x: i % 2 * 50, y: 0 }) }
   recipe.begin_stroke(rose_brush, Dab { x: 0, y: 0 })
-  expect recipe.dab_count() == 4000 and recipe.strokes.size == 1
+  expect recipe.point_count() == 4000 and recipe.marks.size == 1
 }
 
 test "an easel never shows a stale picture" {
@@ -29,7 +29,7 @@ test "an easel never shows a stale picture" {
       0 | 2 => recipe.begin_stroke(rose_brush, Dab { x: 70 * step, y: 100 })
       1 | 3 => recipe.extend_stroke(Dab { x: 70 * step, y: 500 })
       4 => recipe.is_plain = not recipe.is_plain
-      else => _ = recipe.strokes.pop()
+      else => _ = recipe.marks.pop()
     }
 
     expect easel.picture_of(recipe) == recipe.picture()

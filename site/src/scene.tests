@@ -160,7 +160,7 @@ const dot_brush = Brush { hue: :pearl, breadth: :broad, is_mirrored: true }
 
 const dotted_koi = Recipe {
   ..koi,
-  strokes: [Stroke { brush: dot_brush, dabs: [Dab { x: 40, y: 384 }] }],
+  marks: [:stroke(Stroke { brush: dot_brush, dabs: [Dab { x: 40, y: 384 }] })],
 }
 
 // A fleck's light is blurred this far, in the room's units.

@@ -60,7 +60,7 @@ test "a drawing of quick strokes outlasts a reload that comes straight after the
   expect is_green_at(tab, 300.0, 100.0) and is_green_at(tab, 300.0, 550.0)
 }
 
-fn dabs_in_address(tab: BrowserTab) -> Int { drawing_in_address(tab)?.dab_count() else 0 }
+fn dabs_in_address(tab: BrowserTab) -> Int { drawing_in_address(tab)?.point_count() else 0 }
 
 type Work = stroke(moves: Int) | undo | wipe | rest
 

@@ -42,6 +42,13 @@ pub fn dabs_along(from: Point, to: Point) -> List<Dab> {
 // A stroke begins where the brush touches the glass, so the limit on dabs limits strokes too.
 pub data Stroke { brush: Brush, dabs: List<Dab> } where dabs.size > 0
 
+const dab_spacing = 8.0
+
+pub fn Stroke.extend(edit self, dab: Dab) {
+  if @dabs[@dabs.size - 1].point().distance_to(dab.point()) < dab_spacing { return }
+  @dabs.push(dab)
+}
+
 pub fn Stroke.paint(self, edit picture: Picture) {
   var lines: List<List<Point>> = [@dabs.map(dab => dab.point())]
   if @brush.is_mirrored {

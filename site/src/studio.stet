@@ -68,7 +68,7 @@ pub fn toggle_plain() { take_step(it => it.is_plain = not it.is_plain) }
 pub action wipe() {
   skip if running
 
-  if await may_wipe_drawing() { take_step(it => it.strokes.clear()) }
+  if await may_wipe_drawing() { take_step(it => it.marks.clear()) }
 }
 
 fn may_wipe_drawing() -> Bool {

@@ -137,7 +137,7 @@ test "no one press of any button loses a friend's drawing" {
   set_time_limit(240s)
   is_painting = each(false, true)
   tab = open_page(fish_link)
-  strokes = drawing_in_address(tab)?.strokes
+  marks = drawing_in_address(tab)?.marks
   if is_painting { tab.click("Paint") }
   buttons = buttons_on(tab)
   expect buttons.size > 15
@@ -149,7 +149,7 @@ test "no one press of any button loses a friend's drawing" {
 
     // That's long enough for two noodles to be swapped.
     wait(2s)
-    expect (button, drawing_in_address(tab)?.strokes) == (button, strokes)
+    expect (button, drawing_in_address(tab)?.marks) == (button, marks)
   }
 }
 

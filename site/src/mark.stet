@@ -1,0 +1,21 @@
+// One thing that someone has put on the glass.
+import ./picture { Picture }
+import ./stroke { Stroke }
+
+pub type Mark = | stroke(Stroke)
+
+// How many of a drawing's points it uses.
+pub fn Mark.point_count(self) -> Int {
+  // So the limit on points limits marks too.
+  claim result > 0
+
+  match self {
+    :stroke(stroke) => stroke.dabs.size
+  }
+}
+
+pub fn Mark.paint(self, edit picture: Picture) {
+  match self {
+    :stroke(stroke) => stroke.paint(edit picture)
+  }
+}
