@@ -81,13 +81,45 @@ fn crossings(outline: [Point], x: F64) -> List<F64> {
   var heights = List<F64>()
   for index, from in outline {
     to = outline[(index + 1) % outline.size]
-    if (from.x <= x) != (to.x <= x) {
-      heights.push(from.y + (to.y - from.y) * (x - from.x) / (to.x - from.x))
-    }
+    if (from.x <= x) != (to.x <= x) { heights.push(height_at(x, from, to)) }
   }
 
   heights.sort()
   heights
+}
+
+fn height_at(x: F64, from: Point, to: Point) -> F64 {
+  from.y + (to.y - from.y) * (x - from.x) / (to.x - from.x)
+}
+
+// Colors all that an outline winds round. `fill` would leave a hole where it goes round twice.
+pub fn fill_wound(edit picture: Picture, outline: [Point], tint: Tint) {
+  for column in 0..width {
+    for (top, bottom) in wound_spans(outline, F64(column) + 0.5) {
+      stain(edit picture, column, top, bottom, tint)
+    }
+  }
+}
+
+// The top and the bottom of each part of an upright line that an outline winds round.
+fn wound_spans(outline: [Point], x: F64) -> List<(F64, F64)> {
+  var passes = List<(F64, Int)>()
+  for index, from in outline {
+    to = outline[(index + 1) % outline.size]
+    if (from.x <= x) != (to.x <= x) {
+      passes.push((height_at(x, from, to), if from.x < to.x { 1 } else { -1 }))
+    }
+  }
+
+  passes.sort_by(pass => pass.0)
+  var spans = List<(F64, F64)>(), turns = 0, top = 0.0
+  for (y, direction) in passes {
+    if turns == 0 { top = y }
+    turns += direction
+    if turns == 0 { spans.push((top, y)) }
+  }
+
+  spans
 }
 
 // Each strand's tone is a little off, so that the strands still show in the finished window.

@@ -1,8 +1,9 @@
 // Writes a recipe as a code for a link, and reads it back.
 //
 // A code is base64. It has a version, the design, whether it's plain, the seed and a count of
-// marks. Each stroke has its brush, a count of dabs, and three bytes for each dab. Designs, hues
-// and breadths are written as their positions, so a new one has to go at the end of its table.
+// marks. A stroke has its brush, a count of dabs, and three bytes for each dab. Any other mark
+// begins with a tag, where a stroke has its hue. Designs, hues and breadths are written as their
+// positions, so a new one has to go at the end of its table.
 //
 // For the proof, a spec function gives each part's bytes. The part's writer adds just those, and a
 // reader that finds them next gives back what was sent.
@@ -11,9 +12,11 @@ import ./design { Design }
 import ./glass { Hue }
 import ./mark { Mark }
 import ./recipe { Recipe, max_points }
+import ./shape { Corners, Shape }
 import ./stroke { Breadth, Brush, Coordinate, Dab, Stroke, overshoot }
 
 const version = 1
+const shape_tag = 255
 const coordinate_range = 4096
 const closing_marks = ascii_set(".,;:!?)]")
 
@@ -191,6 +194,7 @@ fn Reader.marks(edit self) -> List<Mark>? {
 spec fn mark_bytes(mark: Mark) -> List<u8> {
   match mark {
     :stroke(stroke) => stroke_bytes(stroke)
+    :shape(shape) => [u8(255)] + shape_bytes(shape)
   }
 }
 
@@ -199,6 +203,10 @@ fn put_mark(edit bytes: List<u8>, mark: Mark) {
 
   match mark {
     :stroke(stroke) => put_stroke(edit bytes, stroke)
+    :shape(shape) => {
+      put(edit bytes, shape_tag, 1)
+      put_shape(edit bytes, shape)
+    }
   }
 }
 
@@ -209,7 +217,15 @@ fn Reader.mark(edit self) -> Mark? {
     }
   }
 
+  if @skip(shape_tag) { return Mark.shape(try @shape()) }
   Mark.stroke(try @stroke())
+}
+
+// Returns false, and reads nothing, unless the tag is next.
+fn Reader.skip(edit self, tag: u8) -> Bool {
+  if @rest.first() != tag { return false }
+  @rest = @rest[1..]
+  true
 }
 
 // ## A stroke
@@ -266,7 +282,35 @@ fn Reader.brush(edit self) -> Brush? {
   }
 }
 
-// ## A stroke's dabs
+// ## A shape
+
+spec fn shape_bytes(shape: Shape) -> List<u8> {
+  [u8(Int(shape.hue)), u8(Int(shape.is_mirrored))] + dabs_bytes(shape.dabs)
+}
+
+fn put_shape(edit bytes: List<u8>, shape: Shape) {
+  claim bytes == old bytes + shape_bytes(shape)
+
+  put(edit bytes, Int(shape.hue), 1)
+  put(edit bytes, Int(shape.is_mirrored), 1)
+  put_dabs(edit bytes, shape.dabs)
+}
+
+fn Reader.shape(edit self) -> Shape? {
+  claim every sent: Shape {
+    if sent.dabs.size < 65536 and (old @rest).starts_with(shape_bytes(sent)) {
+      result == sent and old @rest == shape_bytes(sent) + @rest
+    }
+  }
+
+  Shape {
+    hue: try @one_of(Hue.all),
+    is_mirrored: try @one_of([false, true]),
+    dabs: try Corners.of(try @dabs()),
+  }
+}
+
+// ## Dabs
 
 spec fn dabs_bytes(dabs: [Dab]) -> List<u8> {
   big_endian_bytes(dabs.size, 2) + dabs.flat_map(dab_bytes)

@@ -4,7 +4,31 @@ import ./picture { height, width }
 
 const jade_brush = Brush { hue: :jade, breadth: :broad, is_mirrored: false }
 
-test "a recipe comes back from its code, but not from a part of it" (recipe: Recipe, cut: u16) {
+const triangle = Shape {
+  hue: :ruby,
+  is_mirrored: true,
+  dabs: [Dab { x: 150, y: 260 }, Dab { x: 400, y: 260 }, Dab { x: 400, y: 500 }],
+}
+
+// Stet can't generate every kind of mark, so the tests make them from plainer values.
+type Doodle = stroke(Stroke) | shape(Brush, (Dab, Dab, Dab), List<Dab>)
+
+fn Doodle.mark(self) -> Mark {
+  match self {
+    :stroke(stroke) => :stroke(stroke)
+    :shape(brush, (a, b, c), rest) =>
+      :shape(Shape { hue: brush.hue, is_mirrored: brush.is_mirrored, dabs: rest + [a, b, c] })
+  }
+}
+
+data Sketch { design: Design, seed: u16, is_plain: Bool, doodles: List<Doodle> }
+
+fn Sketch.recipe(self) -> Recipe {
+  Recipe { design: @design, seed: @seed, is_plain: @is_plain, marks: @doodles.map(it => it.mark()) }
+}
+
+test "a recipe comes back from its code, but not from a part of it" (sketch: Sketch, cut: u16) {
+  recipe = sketch.recipe()
   code = to_code(recipe)
   expect from_code(code) == if recipe.point_count() <= max_points { some(recipe) } else { none }
   expect from_code(code.first_bytes(Int(cut) % code.size)) is none
@@ -12,11 +36,11 @@ test "a recipe comes back from its code, but not from a part of it" (recipe: Rec
 }
 
 test "a garbled code is refused, or else is some other window's" (
-  recipe: Recipe,
+  sketch: Sketch,
   at: u16,
   byte: u8,
 ) {
-  var bytes = codec.from_base64(to_code(recipe)) else panic("a code is base64")
+  var bytes = codec.from_base64(to_code(sketch.recipe())) else panic("a code is base64")
   bytes[Int(at) % bytes.size] = byte
   code = codec.base64_url(bytes)
   if from_code(code) is some(other) { expect to_code(other) == code }
@@ -44,11 +68,19 @@ test "a stroke with no dabs is refused, alone or among real ones" {
   expect from_code(code_with(List.filled(6000, empty))) is none
 }
 
-// Puts a code together from its strokes' bytes, as someone with no brush might.
-fn code_with(strokes: [List<u8>]) -> Text {
+test "a shape's format hasn't changed, and one with fewer than three points is refused" {
+  corners: List<u8> = [13, 97, 68, 29, 1, 68, 29, 2, 52]
+  code = code_with([concat([[255, 1, 1, 0, 3], corners])])
+  expect from_code(code)?.marks == [Mark.shape(triangle)]
+  expect fingerprint(code) == "91e4fec46c6b"
+  expect from_code(code_with([concat([[255, 1, 1, 0, 2], corners[..6]])])) is none
+}
+
+// Puts a code together from its marks' bytes, as someone with no brush might.
+fn code_with(marks: [List<u8>]) -> Text {
   var bytes: List<u8> = [1, 0, 0, 0, 0]
-  bytes.put_be16(u16(strokes.size))
-  for stroke in strokes { bytes.extend(stroke) }
+  bytes.put_be16(u16(marks.size))
+  for mark in marks { bytes.extend(mark) }
   codec.base64_url(bytes)
 }
 

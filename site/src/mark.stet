@@ -1,8 +1,9 @@
 // One thing that someone has put on the glass.
 import ./picture { Picture }
+import ./shape { Shape }
 import ./stroke { Stroke }
 
-pub type Mark = | stroke(Stroke)
+pub type Mark = stroke(Stroke) | shape(Shape)
 
 // How many of a drawing's points it uses.
 pub fn Mark.point_count(self) -> Int {
@@ -11,11 +12,13 @@ pub fn Mark.point_count(self) -> Int {
 
   match self {
     :stroke(stroke) => stroke.dabs.size
+    :shape(shape) => shape.dabs.size
   }
 }
 
 pub fn Mark.paint(self, edit picture: Picture) {
   match self {
     :stroke(stroke) => stroke.paint(edit picture)
+    :shape(shape) => shape.paint(edit picture)
   }
 }

@@ -49,12 +49,15 @@ pub fn Stroke.extend(edit self, dab: Dab) {
   @dabs.push(dab)
 }
 
-pub fn Stroke.paint(self, edit picture: Picture) {
-  var lines: List<List<Point>> = [@dabs.map(dab => dab.point())]
-  if @brush.is_mirrored {
-    lines.push(lines[0].map(point => Point(F64(width) - point.x, point.y)))
-  }
+// The line through some dabs, and its mirror image if it has one.
+pub fn lines_through(dabs: [Dab], is_mirrored: Bool) -> List<List<Point>> {
+  var lines: List<List<Point>> = [dabs.map(dab => dab.point())]
+  if is_mirrored { lines.push(lines[0].map(point => Point(F64(width) - point.x, point.y))) }
+  lines
+}
 
+pub fn Stroke.paint(self, edit picture: Picture) {
+  lines = lines_through(@dabs, @brush.is_mirrored)
   radius = @brush.breadth.radius
   for line in lines { lead(edit picture, line, radius: radius + 2.0 * lead_radius) }
   for line in lines { ribbon(edit picture, line, radius, Tint(@brush.hue)) }
