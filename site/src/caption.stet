@@ -2,7 +2,9 @@
 import ./folding { Folds, strand_count }
 import ./progress { finished, folds_made }
 import ./recipe { Recipe }
+import ./shape { fewest_corners }
 import ./show { Show }
+import ./tool { Tool }
 
 pub fn strands_in_all(folds: Folds) -> Text { (2 * strand_count(folds)).with_commas() }
 
@@ -15,14 +17,15 @@ pub fn caption(progress: F64, title: Str) -> Text {
   "{folds.with_noun("fold", "folds")}, {strands}"
 }
 
-pub fn hint(recipe: Recipe, show: Show, is_painting: Bool) -> Text {
-  if is_painting {
+// There's a tool in hand while the paintbox is open.
+pub fn hint(recipe: Recipe, show: Show, in_hand: Tool?) -> Text {
+  if in_hand is some(tool) {
     if show.progress < finished { return "Lining up the strands…" }
-    if recipe.is_full() {
+    if recipe.points_left() < points_needed(tool) {
       return "The glass can't hold any more paint. Undo or wipe to make room."
     }
 
-    return "Paint on the glass, and then fold it away."
+    return tool.advice
   }
 
   if recipe.is_painted() and show.upcoming() is not none {
@@ -34,4 +37,9 @@ pub fn hint(recipe: Recipe, show: Show, is_painting: Bool) -> Text {
   }
 
   "Drag right to fold, and left to unfold."
+}
+
+table points_needed(tool: Tool) -> Int {
+  :brush => 1
+  :shape => fewest_corners
 }

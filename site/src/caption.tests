@@ -30,7 +30,7 @@ test "whatever has been pressed, a hint's advice about a drawing is true" (
     }
 
     if not survives(edit show, 1 + Int(frames) % 16) { return }
-    advice = hint(painted, show, false).lower_ascii()
+    advice = hint(painted, show, none).lower_ascii()
     if advice.contains("press play") {
       var played = copy show
       played.play()

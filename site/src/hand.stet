@@ -34,7 +34,7 @@ pub fn drag(event: PointerEvent) {
 pub fn release(event: PointerEvent) {
   if @grip?.pointer != event.id { return }
   @grip = none
-  studio.end_stroke()
+  studio.end_drag()
 }
 
 fn pull(held: Grip, event: PointerEvent) {
@@ -48,7 +48,7 @@ fn paint(event: PointerEvent) {
   camera = Camera(event.width, event.height, finished)
   for on_canvas in merged_moves(event) + [Point(event.x, event.y)] {
     point = camera.to_room(on_canvas)
-    studio.brush_over(Point(point.x + F64(width / 2), point.y))
+    studio.drag_over(Point(point.x + F64(width / 2), point.y))
   }
 }
 

@@ -1,6 +1,8 @@
 import test_tabs { BrowserTab, TestColor, css, open_blank_tab, wait }
-import ./link { from_code }
+import ./glass { Hue }
+import ./link { from_code, to_code }
 import ./recipe { Recipe }
+import ./stroke { Brush, Dab, Stroke }
 
 // The fish, with one broad jade stroke from column 150 to column 400 of row 260.
 pub const fish_link = "/#AQEAAAIAAQYCAAACDWFEHQFE"
@@ -54,6 +56,32 @@ pub fn paint_dot(tab: BrowserTab, x: F64, y: F64) {
   tab.pointer_up()
 }
 
+pub const square: List<(F64, F64)> =
+  [(200.0, 200.0), (400.0, 200.0), (400.0, 400.0), (200.0, 400.0)]
+
+// Leaves the pointer down.
+pub fn drag_through(tab: BrowserTab, points: [(F64, F64)]) {
+  for index, (x, y) in points {
+    move_brush(tab, x, y)
+    if index == 0 { tab.pointer_down() }
+  }
+}
+
+pub fn draw_square(tab: BrowserTab) {
+  for control in ["Shape", "Ruby"] { tab.click(control) }
+  drag_through(tab, square)
+  tab.pointer_up()
+}
+
+// The hue that's nearest to the finished window's color at this point, in the latest frame.
+pub fn hue_at(tab: BrowserTab, x: F64, y: F64) -> Hue? {
+  (left, top) = on_canvas(tab, x, y)
+  color = tab.color_at(css("canvas"), left, top)
+  Hue.all.min_by(hue => {
+    (hue.red - color.r).pow(2) + (hue.green - color.g).pow(2) + (hue.blue - color.b).pow(2)
+  })
+}
+
 // Whether the finished window is jade at this point, in the next frame.
 pub fn is_green_at(tab: BrowserTab, x: F64, y: F64) -> Bool {
   wait(500ms)
@@ -66,4 +94,16 @@ pub fn drawing_in_address(tab: BrowserTab) -> Recipe? {
   code = try tab.address().cut('#').1
   if code.is_empty() { return none }
   from_code(code) else panic("the address can't be read")
+}
+
+// The points that each mark in the address uses, from the bottom up.
+pub fn marks_in_address(tab: BrowserTab) -> List<Int> {
+  drawing_in_address(tab)?.marks.map(mark => mark.point_count()) else []
+}
+
+// The address of plain glass with a dot at (900, 650), which uses this many points.
+pub fn link_using(points: Size) -> Text {
+  brush = Brush { hue: :jade, breadth: :fine, is_mirrored: false }
+  dot = Stroke { brush, dabs: List.filled(points, Dab { x: 900, y: 650 }) }
+  "/#{to_code(Recipe { design: :fish, seed: 2, is_plain: true, marks: [:stroke(dot)] })}"
 }

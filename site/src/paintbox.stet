@@ -3,9 +3,11 @@ import icons { Icon }
 import ./glass { Hue }
 import ./stroke { Breadth, Brush }
 import ./studio
+import ./tool { Tool }
 import ./workshop
 
 pub view Paintbox() {
+  <Tools/>
   <Swatches/>
   <Brushes/>
   <div class="tools">
@@ -36,6 +38,16 @@ view StepButton(label: Str, is_on: Bool, on.step: Bool) {
   </button>
 }
 
+view Tools() {
+  <div class="segmented" role="group" aria-label="Tool">
+    for tool in Tool.all {
+      <button aria-pressed={tool == studio.tool} on.click={studio.take_up(tool)}>
+        {tool.label}
+      </button>
+    }
+  </div>
+}
+
 view Swatches() {
   <div class="swatches" role="group" aria-label="Color">
     for hue in Hue.all {
@@ -52,7 +64,7 @@ view Swatches() {
 }
 
 view Brushes() {
-  <div class="tools" role="group" aria-label="Brush">
+  <div class="tools" role="group" aria-label="Size and mirror">
     for breadth in Breadth.all {
       <button
         class="ghost icon"

@@ -47,6 +47,12 @@ pub fn Recipe.add(edit self, mark: Mark) {
   if mark.point_count() <= @points_left() { @marks.push(mark) }
 }
 
+pub fn Recipe.plus(self, mark: Mark) -> Recipe {
+  var recipe = copy self
+  recipe.add(mark)
+  recipe
+}
+
 pub fn Recipe.begin_stroke(edit self, brush: Brush, dab: Dab) {
   claim @point_count() <= max(max_points, old @point_count())
   claim (old @marks).is_prefix_of(@marks)

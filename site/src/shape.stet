@@ -2,14 +2,24 @@
 import ./glass { Hue }
 import ./glazing { Tint, fill_wound, lead, lead_radius }
 import ./picture { Picture }
-import ./stroke { Dab, lines_through }
+import ./stroke { Dab, Stroke, lines_through }
 
+pub const fewest_corners = 3
 const rim_radius = 1.5 * lead_radius
 
 // A straight line joins the last dab to the first.
-pub type Corners = List<Dab> where it.size >= 3
+pub type Corners = List<Dab> where it.size >= fewest_corners
 
 pub data Shape { hue: Hue, is_mirrored: Bool, dabs: Corners }
+
+pub fn Shape.inside(outline: Stroke) -> Shape? {
+  // It has just the points that the stroke has, and fewer than three make nothing.
+  claim (result is none) == (outline.dabs.size < 3)
+  claim if result is some(shape) { shape.dabs == outline.dabs }
+
+  brush = outline.brush
+  Shape { hue: brush.hue, is_mirrored: brush.is_mirrored, dabs: try Corners.of(outline.dabs) }
+}
 
 // The lead comes last, so that a mirror image doesn't hide any of it.
 pub fn Shape.paint(self, edit picture: Picture) {

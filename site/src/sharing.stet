@@ -7,7 +7,7 @@ import ./link { code_in, from_code, to_code }
 import ./studio
 import ./workshop
 
-live code = if workshop.recipe.is_painted() { to_code(workshop.recipe) } else { "" }
+live code = if studio.drawing.is_painted() { to_code(studio.drawing) } else { "" }
 
 // The code that was last read from the address or written to it.
 var known_code = ""
@@ -36,7 +36,7 @@ task write_address {
   loop {
     await until @code != @known_code
 
-    // A stroke or a held key changes the code many times a second, and browsers limit how often an
+    // A drag or a held key changes the code many times a second, and browsers limit how often an
     // address may change.
     if studio.is_changing_fast { await sleep(300ms) }
     write_code()

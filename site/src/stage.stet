@@ -21,12 +21,12 @@ fn animate(canvas: HTMLCanvasElement) {
   for layer in scene.offscreen_canvases() { layer.on_contextrestored(_ => @drawn = none) }
 
   var kiln = light_kiln()
-  var recipe = workshop.recipe
+  var recipe = studio.on_show
   var pair = kiln.fire(recipe)
   var last_time = await Window.next_frame()
   loop {
-    if recipe != workshop.recipe {
-      recipe = workshop.recipe
+    if recipe != studio.on_show {
+      recipe = studio.on_show
       pair = kiln.fire(recipe)
       @drawn = none
     }
@@ -54,6 +54,7 @@ fn frame_for(canvas: HTMLCanvasElement) -> Frame {
 
 pub view Stage() {
   live words = caption(workshop.show.progress, workshop.recipe.title())
+  live tool = if studio.is_open { some(studio.tool) } else { none }
 
   <figure class="stage">
     <canvas
@@ -70,7 +71,7 @@ pub view Stage() {
     ></canvas>
     <figcaption>
       <strong>{@words}</strong>
-      <span>{hint(workshop.recipe, workshop.show, studio.is_open)}</span>
+      <span>{hint(studio.drawing, workshop.show, @tool)}</span>
     </figcaption>
   </figure>
 }

@@ -1,4 +1,4 @@
-// The state of painting: the brush, the stroke that's under way, and what can be undone or redone.
+// The state of painting: the tool, the mark that's under way, and what can be undone or redone.
 import extra/undo { History }
 import widgets/dialog
 import ./bundle { drop, rail }
@@ -6,15 +6,21 @@ import ./geometry { Point }
 import ./picture { width }
 import ./progress { finished }
 import ./recipe { Recipe }
-import ./stroke { Brush, Dab, dabs_along }
+import ./shape { Shape }
+import ./stroke { Brush, Dab, Stroke, dabs_along }
+import ./tool { Tool }
 import ./workshop
 
 pub var is_open = false
+pub var tool = Tool.brush
 pub var brush = Brush { hue: :gold, breadth: :medium, is_mirrored: false }
 var history = History<Recipe>.new(max_steps: 100)
 
-// Where the brush last was, while a stroke is under way.
+// Where the pointer last was, while a drag is under way.
 var tip: Point? = none
+
+// A shape shows as a fine stroke until its drag ends.
+var outline: Stroke? = none
 
 // The history is only good for the window that it led up to.
 var last_painted: Recipe? = none
@@ -26,14 +32,25 @@ pub live is_changing_fast = @tip is not none or @is_repeating
 pub live can_undo = @history.can_undo()
 pub live can_redo = @history.can_redo()
 
+live shape = if @outline is some(outline) { Shape.inside(outline) } else { none }
+
+// The drawing as it would be if the drag ended now.
+pub live drawing =
+  if @shape is some(shape) { workshop.recipe.plus(:shape(shape)) } else { workshop.recipe }
+
+// The drawing as it looks now.
+pub live on_show =
+  if @outline is some(outline) { workshop.recipe.plus(:stroke(outline)) } else { workshop.recipe }
+
 pub fn open() {
   if @last_painted != workshop.recipe { @history.clear() }
   @is_open = true
+  @tool = :brush
   workshop.glide_to(finished)
 }
 
 pub fn close() {
-  end_stroke()
+  end_drag()
   @is_repeating = false
   @is_open = false
 }
@@ -45,23 +62,56 @@ pub fn fold_away() {
 
 pub fn pick(chosen: Brush) { @brush = chosen }
 
-// `point` is measured from the picture's top left corner. A stroke begins once the brush is on the
+pub fn take_up(chosen: Tool) {
+  end_drag()
+  @tool = chosen
+}
+
+// `point` is measured from the picture's top left corner. A drag begins once the pointer is on the
 // finished glass, and may then wander off it.
-pub fn brush_over(point: Point) {
+pub fn drag_over(point: Point) {
   if not @is_open or workshop.show.progress != finished { return }
   if @tip is some(from) {
-    revise(it => {
-      for dab in dabs_along(from, point) { it.extend_stroke(dab) }
-    })
-
+    extend_drag(dabs_along(from, point))
     @tip = point
   } else if 0.0 <= point.x <= F64(width) and rail <= point.y <= rail + drop {
-    take_step(it => it.begin_stroke(@brush, Dab.near(point)))
+    begin_drag(Dab.near(point))
     @tip = point
   }
 }
 
-pub fn end_stroke() { @tip = none }
+fn begin_drag(dab: Dab) {
+  match @tool {
+    :brush => take_step(it => it.begin_stroke(@brush, dab))
+    :shape => @outline = Stroke { brush: Brush { ..@brush, breadth: :fine }, dabs: [dab] }
+  }
+}
+
+fn extend_drag(dabs: [Dab]) {
+  match @tool {
+    :brush => revise(it => {
+      for dab in dabs { it.extend_stroke(dab) }
+    })
+    :shape => extend_outline(dabs)
+  }
+}
+
+fn extend_outline(dabs: [Dab]) {
+  var line = @outline else return
+  points_left = workshop.recipe.points_left()
+  for dab in dabs {
+    if line.dabs.size < points_left { line.extend(dab) }
+  }
+
+  @outline = line
+}
+
+pub fn end_drag() {
+  closed = @shape
+  @tip = none
+  @outline = none
+  if closed is some(made) { record(it => it.add(:shape(made))) }
+}
 
 pub fn toggle_plain() { take_step(it => it.is_plain = not it.is_plain) }
 
@@ -81,19 +131,23 @@ fn may_wipe_drawing() -> Bool {
 }
 
 pub fn take_back(is_repeat: Bool) {
-  end_stroke()
+  end_drag()
   revise(it => _ = @history.undo(edit it), is_repeat: is_repeat)
 }
 
 pub fn put_back(is_repeat: Bool) {
   if not @can_redo { return }
-  end_stroke()
+  end_drag()
   revise(it => _ = @history.redo(edit it), is_repeat: is_repeat)
 }
 
-// Makes a change that can be undone, and ends what could be redone.
 fn take_step(change: fn(edit Recipe)) {
-  end_stroke()
+  end_drag()
+  record(change)
+}
+
+// Makes a change that can be undone, and ends what could be redone.
+fn record(change: fn(edit Recipe)) {
   before = workshop.recipe
   revise(change)
   if workshop.recipe != before { @history.record(before) }
