@@ -22,7 +22,7 @@ pub fn hint(recipe: Recipe, show: Show, in_hand: Tool?) -> Text {
   if in_hand is some(tool) {
     if show.progress < finished { return "Lining up the strands…" }
     if recipe.points_left() < points_needed(tool) {
-      return "The glass can't hold any more paint. Undo or wipe to make room."
+      return "The glass can't hold any more paint. Undo, remove or wipe to make room."
     }
 
     return tool.advice
@@ -42,4 +42,5 @@ pub fn hint(recipe: Recipe, show: Show, in_hand: Tool?) -> Text {
 table points_needed(tool: Tool) -> Int {
   :brush => 1
   :shape => fewest_corners
+  :remove => 0
 }

@@ -9,6 +9,19 @@ pub fn Point.distance_to(self, other: Point) -> F64 {
   (dx * dx + dy * dy).sqrt()
 }
 
+// A line may be a single point.
+pub fn Point.is_within(self, distance: F64, line: [Point]) -> Bool {
+  for index, to in line {
+    from = line[max(0, index - 1)]
+    (dx, dy) = (to.x - from.x, to.y - from.y)
+    along = (@x - from.x) * dx + (@y - from.y) * dy
+    share = if along <= 0.0 { 0.0 } else { min(1.0, along / (dx * dx + dy * dy)) }
+    if @distance_to(from.toward(to, share)) <= distance { return true }
+  }
+
+  false
+}
+
 pub fn Point.toward(self, other: Point, share: F64) -> Point {
   Point(mix(@x, other.x, share), mix(@y, other.y, share))
 }

@@ -101,6 +101,10 @@ pub fn fill_wound(edit picture: Picture, outline: [Point], tint: Tint) {
   }
 }
 
+pub fn winds_round(outline: [Point], point: Point) -> Bool {
+  wound_spans(outline, point.x).any(((top, bottom)) => top <= point.y <= bottom)
+}
+
 // The top and the bottom of each part of an upright line that an outline winds round.
 fn wound_spans(outline: [Point], x: F64) -> List<(F64, F64)> {
   var passes = List<(F64, Int)>()

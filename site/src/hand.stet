@@ -22,7 +22,7 @@ pub live is_gripping = @grip is not none
 pub fn press(event: PointerEvent) {
   if @is_gripping or event.button != 0 { return }
   @grip = Grip { pointer: event.id, x: event.x, has_brush: studio.is_open }
-  drag(event)
+  studio.press_on(in_picture(Point(event.x, event.y), event))
 }
 
 pub fn drag(event: PointerEvent) {
@@ -45,11 +45,14 @@ fn pull(held: Grip, event: PointerEvent) {
 }
 
 fn paint(event: PointerEvent) {
-  camera = Camera(event.width, event.height, finished)
   for on_canvas in merged_moves(event) + [Point(event.x, event.y)] {
-    point = camera.to_room(on_canvas)
-    studio.drag_over(Point(point.x + F64(width / 2), point.y))
+    studio.drag_over(in_picture(on_canvas, event))
   }
+}
+
+fn in_picture(on_canvas: Point, event: PointerEvent) -> Point {
+  point = Camera(event.width, event.height, finished).to_room(on_canvas)
+  Point(point.x + F64(width / 2), point.y)
 }
 
 // A frame of painting is slow, and the moves that come during it are merged into one event. Not

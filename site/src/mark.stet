@@ -1,4 +1,5 @@
 // One thing that someone has put on the glass.
+import ./geometry { Point }
 import ./picture { Picture }
 import ./shape { Shape }
 import ./stroke { Stroke }
@@ -20,5 +21,13 @@ pub fn Mark.paint(self, edit picture: Picture) {
   match self {
     :stroke(stroke) => stroke.paint(edit picture)
     :shape(shape) => shape.paint(edit picture)
+  }
+}
+
+// Whether a press here would hit it, if nothing lay on top.
+pub fn Mark.covers(self, point: Point) -> Bool {
+  match self {
+    :stroke(stroke) => stroke.covers(point)
+    :shape(shape) => shape.covers(point)
   }
 }

@@ -1,8 +1,8 @@
 import test_tabs { BrowserTab, css, wait }
 import ./glass { hue_of }
 import ./helpers {
-  caption_of, drag_through, draw_square, drawing_in_address, hue_at, link_using, marks_in_address,
-  on_canvas, open_page, paint_dot, square, start_painting,
+  caption_of, drag_through, draw_square, drawing_in_address, fish_link, hue_at, link_using,
+  marks_in_address, on_canvas, open_page, paint_dot, square, start_painting,
 }
 
 with test_tabs
@@ -93,4 +93,62 @@ test "a shape stops where the points run out, and needs three of them" {
   draw_square(tab)
   expect marks_in_address(tab).sum() == used + added
   expect tab.has_text(css("figcaption"), "can't hold any more")
+}
+
+test "removing the only mark asks, and takes its mirror image too" {
+  set_time_limit(120s)
+  tab = open_plain_glass()
+  tab.click("Mirror")
+  draw_square(tab)
+  address = tab.address()
+  tab.click("Remove")
+  paint_dot(tab, 724.0, 300.0)
+  expect tab.is_focused("Keep it")
+  tab.click("Keep it")
+  paint_dot(tab, 512.0, 300.0)
+  expect tab.address() == address and not tab.is_visible("Remove it")
+
+  paint_dot(tab, 724.0, 300.0)
+  tab.click("Remove it")
+  wait(500ms)
+  expect tab.address() == "/"
+  expect hue_at(tab, 300.0, 300.0) != :ruby and hue_at(tab, 724.0, 300.0) != :ruby
+  tab.click("Undo")
+  expect tab.address() == address
+}
+
+test "the tap that brings up the question doesn't answer it too" {
+  set_time_limit(120s)
+  tab = open_page()
+  start_painting(tab)
+  tab.click("Shape")
+  drag_through(tab, [(5.0, 40.0), (1020.0, 40.0), (1020.0, 730.0), (5.0, 730.0)])
+  tab.pointer_up()
+  tab.click("Remove")
+  paint_dot(tab, 100.0, 100.0)
+  (canvas, button) = (tab.bounding_box(css("canvas")), tab.bounding_box("Remove it"))
+  for _ in 0..2 {
+    wait(1s)
+    tab.tap("Keep it")
+    wait(1s)
+    tab.finger_down(css("canvas"), button.x + 20.0 - canvas.x, button.y + 15.0 - canvas.y)
+    tab.finger_up()
+    expect marks_in_address(tab) == [4] and tab.is_visible("Remove it")
+  }
+}
+
+test "a press takes off just one mark, however it wobbles, and only from the finished glass" {
+  set_time_limit(120s)
+  tab = open_page(fish_link)
+  start_painting(tab)
+  for _ in 0..2 { draw_square(tab) }
+  tab.reload()
+  for control in ["Paint", "Remove"] { tab.click(control) }
+  paint_dot(tab, 300.0, 260.0)
+  wait(3s)
+  expect marks_in_address(tab) == [2, 4, 4]
+  drag_through(tab, [(300.0, 260.0), (320.0, 270.0), (280.0, 250.0)])
+  expect marks_in_address(tab) == [2, 4]
+  tab.pointer_up()
+  expect marks_in_address(tab) == [2, 4]
 }

@@ -1,5 +1,6 @@
 // All that's needed to make a window again: its design, and whatever has been painted on it.
 import ./design { Design }
+import ./geometry { Point }
 import ./mark { Mark }
 import ./picture { Picture }
 import ./stroke { Brush, Dab, Stroke }
@@ -86,6 +87,22 @@ pub fn Recipe.extend_stroke(edit self, dab: Dab) {
 
   if @is_full() or @marks.is_empty() { return }
   if edit @marks[@marks.size - 1] is :stroke(stroke) { stroke.extend(dab) }
+}
+
+// Takes off the topmost mark that covers the point.
+pub fn Recipe.remove_at(edit self, point: Point) {
+  claim if every mark in old @marks { not mark.covers(point) } { identical(self, old self) }
+
+  // What's left is the recipe that there would be had that mark never been made.
+  claim every i, mark in old @marks {
+    if mark.covers(point) and every above in (old @marks)[i + 1..] { not above.covers(point) } {
+      self == Recipe { ..old self, marks: (old @marks).without(i) }
+        and @point_count() == old @point_count() - mark.point_count()
+    }
+  }
+
+  index = @marks.find_last_where(mark => mark.covers(point)) else return
+  _ = @marks.remove(index)
 }
 
 pub fn Recipe.picture(self) -> Picture {

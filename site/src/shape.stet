@@ -1,6 +1,7 @@
 // An outline that someone has dragged, which becomes one solid pane.
+import ./geometry { Point }
 import ./glass { Hue }
-import ./glazing { Tint, fill_wound, lead, lead_radius }
+import ./glazing { Tint, fill_wound, lead, lead_radius, winds_round }
 import ./picture { Picture }
 import ./stroke { Dab, Stroke, lines_through }
 
@@ -28,4 +29,10 @@ pub fn Shape.paint(self, edit picture: Picture) {
   for outline in outlines {
     lead(edit picture, outline + outline[..1], radius: rim_radius)
   }
+}
+
+pub fn Shape.covers(self, point: Point) -> Bool {
+  lines_through(@dabs, @is_mirrored).any(outline => {
+    winds_round(outline, point) or point.is_within(rim_radius, outline + outline[..1])
+  })
 }

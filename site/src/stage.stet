@@ -56,6 +56,10 @@ pub view Stage() {
   live words = caption(workshop.show.progress, workshop.recipe.title())
   live tool = if studio.is_open { some(studio.tool) } else { none }
 
+  // Left to the browser, a press would go on to take the focus from Remove's question, or a tap
+  // would answer it.
+  live keeps_press = @tool is some(:remove)
+
   <figure class="stage">
     <canvas
       role="img"
@@ -68,6 +72,8 @@ pub view Stage() {
       on.pointerup={hand.release(event)}
       on.pointercancel={hand.release(event)}
       on.lostpointercapture={hand.release(event)}
+      on.mousedown={if @keeps_press { event.prevent_default() }}
+      on.touchend={if @keeps_press { event.prevent_default() }}
     ></canvas>
     <figcaption>
       <strong>{@words}</strong>

@@ -43,6 +43,7 @@ pub fn dabs_along(from: Point, to: Point) -> List<Dab> {
 pub data Stroke { brush: Brush, dabs: List<Dab> } where dabs.size > 0
 
 const dab_spacing = 8.0
+const rim = 2.0 * lead_radius
 
 pub fn Stroke.extend(edit self, dab: Dab) {
   if @dabs[@dabs.size - 1].point().distance_to(dab.point()) < dab_spacing { return }
@@ -59,6 +60,11 @@ pub fn lines_through(dabs: [Dab], is_mirrored: Bool) -> List<List<Point>> {
 pub fn Stroke.paint(self, edit picture: Picture) {
   lines = lines_through(@dabs, @brush.is_mirrored)
   radius = @brush.breadth.radius
-  for line in lines { lead(edit picture, line, radius: radius + 2.0 * lead_radius) }
+  for line in lines { lead(edit picture, line, radius: radius + rim) }
   for line in lines { ribbon(edit picture, line, radius, Tint(@brush.hue)) }
+}
+
+pub fn Stroke.covers(self, point: Point) -> Bool {
+  reach = @brush.breadth.radius + rim
+  lines_through(@dabs, @brush.is_mirrored).any(line => point.is_within(reach, line))
 }

@@ -32,6 +32,7 @@ pub live is_changing_fast = @tip is not none or @is_repeating
 pub live can_undo = @history.can_undo()
 pub live can_redo = @history.can_redo()
 
+live is_ready = @is_open and workshop.show.progress == finished
 live shape = if @outline is some(outline) { Shape.inside(outline) } else { none }
 
 // The drawing as it would be if the drag ended now.
@@ -67,24 +68,39 @@ pub fn take_up(chosen: Tool) {
   @tool = chosen
 }
 
-// `point` is measured from the picture's top left corner. A drag begins once the pointer is on the
-// finished glass, and may then wander off it.
-pub fn drag_over(point: Point) {
-  if not @is_open or workshop.show.progress != finished { return }
-  if @tip is some(from) {
-    extend_drag(dabs_along(from, point))
-    @tip = point
-  } else if 0.0 <= point.x <= F64(width) and rail <= point.y <= rail + drop {
-    begin_drag(Dab.near(point))
-    @tip = point
+// `point` is measured from the picture's top left corner.
+pub fn press_on(point: Point) {
+  if @tool != :remove {
+    drag_over(point)
+  } else if @is_ready and is_on_glass(point) {
+    remove_at(point)
   }
 }
 
-fn begin_drag(dab: Dab) {
+// A drag begins once the pointer is on the finished glass, and may then wander off it.
+pub fn drag_over(point: Point) {
+  if not @is_ready { return }
+  if @tip is some(from) {
+    extend_drag(dabs_along(from, point))
+    @tip = point
+  } else if is_on_glass(point) {
+    begin_drag(point)
+  }
+}
+
+fn is_on_glass(point: Point) -> Bool {
+  0.0 <= point.x <= F64(width) and rail <= point.y <= rail + drop
+}
+
+fn begin_drag(point: Point) {
+  dab = Dab.near(point)
   match @tool {
     :brush => take_step(it => it.begin_stroke(@brush, dab))
     :shape => @outline = Stroke { brush: Brush { ..@brush, breadth: :fine }, dabs: [dab] }
+    :remove => return
   }
+
+  @tip = point
 }
 
 fn extend_drag(dabs: [Dab]) {
@@ -93,6 +109,7 @@ fn extend_drag(dabs: [Dab]) {
       for dab in dabs { it.extend_stroke(dab) }
     })
     :shape => extend_outline(dabs)
+    :remove => {}
   }
 }
 
@@ -111,6 +128,22 @@ pub fn end_drag() {
   @tip = none
   @outline = none
   if closed is some(made) { record(it => it.add(:shape(made))) }
+}
+
+action remove_at(point: Point) {
+  skip if running
+
+  is_only_mark = workshop.recipe.marks is [only] and only.covers(point)
+  if not is_only_mark or await may_remove_only_mark() { take_step(it => it.remove_at(point)) }
+}
+
+fn may_remove_only_mark() -> Bool {
+  await dialog.confirm(
+    "Remove this drawing's only mark?",
+    accept: "Remove it",
+    decline: "Keep it",
+    is_destructive: true,
+  )
 }
 
 pub fn toggle_plain() { take_step(it => it.is_plain = not it.is_plain) }
