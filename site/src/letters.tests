@@ -1,0 +1,21 @@
+fn spelled(typed: Str) -> Text {
+  spelling = Spelling(typed)
+  text = spelling.letters.map(letter => "{alphabet[letter]}").join("")
+  if spelling.stranger is some(stranger) { "{text} without {stranger}" } else { text }
+}
+
+test spelled {
+  ""                           => ""
+  "   "                        => ""
+  "  happy   birthday "        => "HAPPY BIRTHDAY"
+  "zoë’s 9 <3"                 => "ZOË'S 9 ♥"
+  "abcdefghijklmnopqrstuvwxyz" => "ABCDEFGHIJKLMNOPQRSTUVWXYZ"
+  "0123456789.,!?'-&♥"         => "0123456789.,!?'-&♥"
+  "àáâãäçèéêëìíîïñòóôõöùúûü"   => "ÀÁÂÃÄÇÈÉÊËÌÍÎÏÑÒÓÔÕÖÙÚÛÜ"
+  "zoe\u{308}\u{a0}♥\u{fe0f}"  => "ZOË ♥"
+  "HI 你好"                    => "HI without 你"
+  "a < 3"                      => "A 3 without <"
+  "straße"                     => "STRAE without ß"
+  "a\u{30a}sa"                 => "SA without a\u{30a}"
+  "ok👍🏽"                       => "OK without 👍🏽"
+}
