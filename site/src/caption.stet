@@ -40,7 +40,7 @@ pub fn hint(recipe: Recipe, show: Show, in_hand: Tool?) -> Text {
 }
 
 table points_needed(tool: Tool) -> Int {
-  :brush => 1
-  :shape => fewest_corners
+  :brush  => 1
+  :shape  => fewest_corners
   :remove => 0
 }

@@ -56,8 +56,9 @@ pub fn paint_dot(tab: BrowserTab, x: F64, y: F64) {
   tab.pointer_up()
 }
 
-pub const square: List<(F64, F64)> =
-  [(200.0, 200.0), (400.0, 200.0), (400.0, 400.0), (200.0, 400.0)]
+pub const square: List<(F64, F64)> = [
+  (200.0, 200.0), (400.0, 200.0), (400.0, 400.0), (200.0, 400.0),
+]
 
 // Leaves the pointer down.
 pub fn drag_through(tab: BrowserTab, points: [(F64, F64)]) {

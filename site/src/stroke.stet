@@ -53,7 +53,10 @@ pub fn Stroke.extend(edit self, dab: Dab) {
 // The line through some dabs, and its mirror image if it has one.
 pub fn lines_through(dabs: [Dab], is_mirrored: Bool) -> List<List<Point>> {
   var lines: List<List<Point>> = [dabs.map(dab => dab.point())]
-  if is_mirrored { lines.push(lines[0].map(point => Point(F64(width) - point.x, point.y))) }
+  if is_mirrored {
+    lines.push(lines[0].map(point => Point(F64(width) - point.x, point.y)))
+  }
+
   lines
 }
 

@@ -36,12 +36,18 @@ live is_ready = @is_open and workshop.show.progress == finished
 live shape = if @outline is some(outline) { Shape.inside(outline) } else { none }
 
 // The drawing as it would be if the drag ended now.
-pub live drawing =
-  if @shape is some(shape) { workshop.recipe.plus(:shape(shape)) } else { workshop.recipe }
+pub live drawing = if @shape is some(shape) {
+  workshop.recipe.plus(:shape(shape))
+} else {
+  workshop.recipe
+}
 
 // The drawing as it looks now.
-pub live on_show =
-  if @outline is some(outline) { workshop.recipe.plus(:stroke(outline)) } else { workshop.recipe }
+pub live on_show = if @outline is some(outline) {
+  workshop.recipe.plus(:stroke(outline))
+} else {
+  workshop.recipe
+}
 
 pub fn open() {
   if @last_painted != workshop.recipe { @history.clear() }

@@ -1,7 +1,7 @@
 // What a press on the glass can do, while the paintbox is open.
 
 pub table Tool | label: Str | advice: Str {
-  brush | "Brush" | "Paint on the glass, and then fold it away."
-  shape | "Shape" | "Drag an outline, and it fills with glass."
-  remove | "Remove" | "Press a stroke, a shape or words to remove it."
+  brush        | "Brush"    | "Paint on the glass, and then fold it away."
+  shape        | "Shape"    | "Drag an outline, and it fills with glass."
+  remove       | "Remove"   | "Press a stroke, a shape or words to remove it."
 }
