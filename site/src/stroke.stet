@@ -4,10 +4,10 @@ import ./glass { Hue }
 import ./glazing { Tint, lead, lead_radius, ribbon }
 import ./picture { Picture, width }
 
-pub table Breadth | label: Str     | radius: F64 {
-  fine            | "Fine brush"   | 6.0
-  medium          | "Medium brush" | 15.0
-  broad           | "Broad brush"  | 34.0
+pub table Breadth | label: Str     | radius: F64 | letter_height: Int {
+  fine            | "Fine brush"   | 6.0         | 48
+  medium          | "Medium brush" | 15.0        | 80
+  broad           | "Broad brush"  | 34.0        | 128
 }
 
 pub data Brush { hue: Hue, breadth: Breadth, is_mirrored: Bool }
