@@ -10,19 +10,22 @@
 import codec
 import ./design { Design }
 import ./glass { Hue }
+import ./letters { Letter, Phrase }
 import ./mark { Mark }
-import ./recipe { Recipe, max_points }
+import ./recipe { Recipe }
 import ./shape { Corners, Shape }
 import ./stroke { Breadth, Brush, Coordinate, Dab, Stroke, overshoot }
+import ./words { Words }
 
 const version = 1
 const shape_tag = 255
+const words_tag = 254
 const coordinate_range = 4096
 const closing_marks = ascii_set(".,;:!?)]")
 
-// Every drawing that the brush can make comes back from its code.
+// Every drawing that the paintbox can make comes back from its code.
 pub proof fn reads_back(recipe: Recipe) {
-  require recipe.point_count() <= 4000
+  require recipe.point_count() <= 4000 and every mark in recipe.marks { mark.is_sound() }
   claim from_code(to_code(recipe)) == recipe
 }
 
@@ -53,18 +56,17 @@ pub fn to_code(recipe: Recipe) -> Text {
 
 // Returns none for a code that's cut short or makes no sense.
 pub fn from_code(code: Str) -> Recipe? {
-  // A link can't bring more paint than a person could put on.
+  // A link can't bring more paint than a person could put on, or words that are off the glass.
   claim if result is some(recipe) { recipe.marks.size <= recipe.point_count() <= 4000 }
+  claim if result is some(recipe) { recipe.is_sound() }
   claim every sent: Recipe {
-    if sent.point_count() <= 4000 and can_be_counted(sent.marks) and spells(code, sent) {
-      result == sent
-    }
+    if sent.is_sound() and can_be_counted(sent.marks) and spells(code, sent) { result == sent }
   }
 
   bytes = try codec.from_base64_exact(code, codec.base64_url_safe)
   var reader = Reader { rest: bytes }
   found = try reader.recipe()
-  if reader.rest.is_empty() and found.point_count() <= max_points { found } else { none }
+  if reader.rest.is_empty() and found.is_sound() { found } else { none }
 }
 
 spec fn spells(code: Str, recipe: Recipe) -> Bool {
@@ -195,6 +197,7 @@ spec fn mark_bytes(mark: Mark) -> List<u8> {
   match mark {
     :stroke(stroke) => stroke_bytes(stroke)
     :shape(shape) => [u8(255)] + shape_bytes(shape)
+    :words(words) => [u8(254)] + words_bytes(words)
   }
 }
 
@@ -207,6 +210,10 @@ fn put_mark(edit bytes: List<u8>, mark: Mark) {
       put(edit bytes, shape_tag, 1)
       put_shape(edit bytes, shape)
     }
+    :words(words) => {
+      put(edit bytes, words_tag, 1)
+      put_words(edit bytes, words)
+    }
   }
 }
 
@@ -218,6 +225,7 @@ fn Reader.mark(edit self) -> Mark? {
   }
 
   if @skip(shape_tag) { return Mark.shape(try @shape()) }
+  if @skip(words_tag) { return Mark.words(try @words()) }
   Mark.stroke(try @stroke())
 }
 
@@ -310,6 +318,63 @@ fn Reader.shape(edit self) -> Shape? {
   }
 }
 
+// ## Words
+
+spec fn words_bytes(words: Words) -> List<u8> {
+  [u8(Int(words.hue)), u8(Int(words.breadth))]
+    + dab_bytes(words.center)
+    + phrase_bytes(words.letters)
+}
+
+fn put_words(edit bytes: List<u8>, words: Words) {
+  claim bytes == old bytes + words_bytes(words)
+
+  put(edit bytes, Int(words.hue), 1)
+  put(edit bytes, Int(words.breadth), 1)
+  put_dab(edit bytes, words.center)
+  put_phrase(edit bytes, words.letters)
+}
+
+fn Reader.words(edit self) -> Words? {
+  claim every sent: Words {
+    if (old @rest).starts_with(words_bytes(sent)) {
+      result == sent and old @rest == words_bytes(sent) + @rest
+    }
+  }
+
+  Words {
+    hue: try @one_of(Hue.all),
+    breadth: try @one_of(Breadth.all),
+    center: try @dab(),
+    letters: try @phrase(),
+  }
+}
+
+// A letter is its position in the alphabet, so even undoing the base64 doesn't show the words.
+spec fn phrase_bytes(phrase: Phrase) -> List<u8> {
+  [u8(phrase.size)] + phrase.map(letter => u8(letter))
+}
+
+fn put_phrase(edit bytes: List<u8>, phrase: Phrase) {
+  claim bytes == old bytes + phrase_bytes(phrase)
+
+  put(edit bytes, phrase.size, 1)
+  bytes.append(phrase.map(letter => u8(letter)))
+}
+
+fn Reader.phrase(edit self) -> Phrase? {
+  claim every sent: Phrase {
+    if (old @rest).starts_with(phrase_bytes(sent)) {
+      result == sent and old @rest == phrase_bytes(sent) + @rest
+    }
+  }
+
+  var letters = List<Letter>()
+  count = try @number(1)
+  for _ in 0..count { letters.push(try Letter.of(try @number(1))) }
+  Phrase.of(letters)
+}
+
 // ## Dabs
 
 spec fn dabs_bytes(dabs: [Dab]) -> List<u8> {
@@ -323,7 +388,7 @@ fn put_dabs(edit bytes: List<u8>, dabs: [Dab]) {
   for i, dab in dabs {
     invariant bytes == old bytes + big_endian_bytes(dabs.size, 2) + dabs[..i].flat_map(dab_bytes)
 
-    put(edit bytes, (dab.x + overshoot) * coordinate_range + dab.y + overshoot, 3)
+    put_dab(edit bytes, dab)
   }
 }
 
@@ -352,6 +417,12 @@ fn Reader.dabs(edit self) -> List<Dab>? {
 }
 
 spec fn dab_bytes(dab: Dab) -> List<u8> { big_endian_bytes((dab.x + 64) * 4096 + dab.y + 64, 3) }
+
+fn put_dab(edit bytes: List<u8>, dab: Dab) {
+  claim bytes == old bytes + dab_bytes(dab)
+
+  put(edit bytes, (dab.x + overshoot) * coordinate_range + dab.y + overshoot, 3)
+}
 
 fn Reader.dab(edit self) -> Dab? {
   claim every sent: Dab {

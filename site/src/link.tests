@@ -1,6 +1,8 @@
 import sha256
 import ./glass { pixel_of }
+import ./letters { Spelling }
 import ./picture { height, width }
+import ./recipe { max_points }
 
 const jade_brush = Brush { hue: :jade, breadth: :broad, is_mirrored: false }
 
@@ -10,14 +12,21 @@ const triangle = Shape {
   dabs: [Dab { x: 150, y: 260 }, Dab { x: 400, y: 260 }, Dab { x: 400, y: 500 }],
 }
 
+type Ink = Letter where it > 0
+
 // Stet can't generate every kind of mark, so the tests make them from plainer values.
-type Doodle = stroke(Stroke) | shape(Brush, (Dab, Dab, Dab), List<Dab>)
+type Doodle =
+  | stroke(Stroke)
+  | shape(Brush, (Dab, Dab, Dab), List<Dab>)
+  | words(Brush, Dab, (Ink, Ink, Ink))
 
 fn Doodle.mark(self) -> Mark {
   match self {
     :stroke(stroke) => :stroke(stroke)
     :shape(brush, (a, b, c), rest) =>
       :shape(Shape { hue: brush.hue, is_mirrored: brush.is_mirrored, dabs: rest + [a, b, c] })
+    :words(brush, wanted, (a, b, c)) =>
+      :words(Words.near(wanted, [a, 0, b, c], brush) else panic("four letters fit anywhere"))
   }
 }
 
@@ -76,6 +85,41 @@ test "a shape's format hasn't changed, and one with fewer than three points is r
   expect from_code(code_with([concat([[255, 1, 1, 0, 2], corners[..6]])])) is none
 }
 
+// A code with medium gold words, centered on row 384.
+fn code_with_words(letters: [u8], column: Int = 512) -> Text {
+  x = column + 64
+  code_with([
+    concat([[254, 4, 1, u8(x / 16), u8(x % 16 * 16 + 1), 192, u8(letters.size)], letters]),
+  ])
+}
+
+test "the format of words hasn't changed, and a link doesn't spell them" {
+  letters = Spelling("MARRY ME?").letters
+  words = Words { hue: :gold, breadth: :medium, center: Dab { x: 512, y: 384 }, letters }
+  code = to_code(Recipe { design: :lanterns, seed: 0, marks: [:words(words)] })
+  expect code == code_with_words([13, 1, 18, 18, 25, 0, 13, 5, 40])
+  expect not code.upper_ascii().contains("MARRY")
+}
+
+test "words that the paintbox wouldn't place are refused" {
+  sixty: List<u8> = List.filled_by(60, i => if i % 7 == 6 { u8(0) } else { u8(9) })
+  expect from_code(code_with_words(sixty))?.point_count() == 600
+  expect from_code(code_with_words([68, 0, 1], column: 200))?.point_count() == 30
+  expect from_code(code_with_words([68, 0, 1], column: 20)) is none
+
+  damaged: List<List<u8>> = [
+    [],
+    [0],
+    [69],
+    [0, 1],
+    [1, 0],
+    [1, 0, 0, 1],
+    sixty + [9],
+    List.filled(40, 23),
+  ]
+  for letters in damaged { expect from_code(code_with_words(letters)) is none }
+}
+
 // Puts a code together from its marks' bytes, as someone with no brush might.
 fn code_with(marks: [List<u8>]) -> Text {
   var bytes: List<u8> = [1, 0, 0, 0, 0]
@@ -132,4 +176,23 @@ test "every brush paints what it painted when links were first sent" {
   }
 
   expect fingerprint(code_with(strokes)) == "a021fe9617c1"
+}
+
+// Four windows of three lines each, which between them have every letter.
+fn alphabet_fingerprints(breadth: Breadth) -> Text {
+  all_letters: List<Letter> = List.filled_by(68, i => i + 1)
+  hashes = all_letters.chunks(17).map(letters => {
+    phrase: List<Letter> = letters[..6] + [0] + letters[6..11] + [0] + letters[11..]
+    words = Words { hue: :gold, breadth, center: Dab { x: 512, y: 384 }, letters: phrase }
+    fingerprint(to_code(Recipe { design: :plain, seed: 0, marks: [:words(words)] }))
+  })
+
+  hashes.join(" ")
+}
+
+// A link only names its letters, so these pin how they look. Don't update a hash.
+test alphabet_fingerprints {
+  :fine   => "4da334f7858d f7c1191ab72a c8a80ae4abf8 5b0caa88abfd"
+  :medium => "2217f00ce351 f36bc29e611f 6f9d1cf0c6ae 94838642f698"
+  :broad  => "eddbc97ff503 f9a98f6ffd49 f28f83439aaa bc61ee677e84"
 }

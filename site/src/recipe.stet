@@ -36,6 +36,11 @@ pub fn Recipe.points_left(self) -> Int { max_points - @point_count() }
 
 pub fn Recipe.is_full(self) -> Bool { @point_count() >= max_points }
 
+// Whether the paintbox could have made it.
+pub fn Recipe.is_sound(self) -> Bool {
+  @point_count() <= max_points and @marks.all(mark => mark.is_sound())
+}
+
 // Puts a mark on top of the others, if there's room for all of it.
 pub fn Recipe.add(edit self, mark: Mark) {
   claim @point_count() <= max(max_points, old @point_count())
