@@ -71,9 +71,34 @@ h1 { margin: 0; font-size: 1.45rem; font-weight: 500; letter-spacing: 0.01em; co
 .rests button:hover, .rests [aria-current] { color: var(--cream) }
 .rests [aria-current] { font-weight: 700 }
 
-/* The paintbox */
+/* The paintbox. On every screen, the words' field comes and goes without moving the tools. */
 
-.swatches { display: grid; grid-template-columns: repeat(7, auto); gap: 0.35rem }
+main > footer:has(.paintbox) { padding: 0.25rem 0.75rem }
+
+.paintbox {
+  --row: 2rem;
+  display: grid;
+  grid-template:
+    "swatches tools   words fold" var(--row)
+    "swatches options steps fold" var(--row)
+    / auto auto minmax(0, 19rem) auto;
+  align-items: center;
+  gap: 0.125rem 1.25rem;
+}
+
+.paintbox :is(.words, .options, .steps) :is(button, input) { height: var(--row); min-height: 0 }
+.tools { grid-area: tools; display: flex; width: auto; height: var(--row) }
+.tools button { flex: 1; height: auto; min-height: 0; padding: 0 0.4rem }
+.words { grid-area: words; display: flex; gap: 0.4rem }
+.words input { flex: 1; width: 0; min-width: 0 }
+.options { grid-area: options; justify-content: space-between }
+.steps { grid-area: steps }
+.fold { grid-area: fold }
+.options, .brushes, .steps { display: flex; gap: 0.15rem }
+:is(.words, .options, .steps) button { padding: 0 var(--inset, 0.6rem) }
+.options .icon { width: var(--row); min-width: 0; padding: 0 }
+
+.swatches { grid-area: swatches; display: grid; grid-template-columns: repeat(7, auto); gap: 0.35rem }
 
 .swatches button {
   width: var(--swatch, 1.55rem);
@@ -85,15 +110,48 @@ h1 { margin: 0; font-size: 1.45rem; font-weight: 500; letter-spacing: 0.01em; co
 
 .swatches [aria-pressed="true"] { box-shadow: 0 0 0 2px var(--night), 0 0 0 4px var(--cream) }
 .tools { display: flex; gap: 0.15rem }
-.tools [aria-pressed="true"] { box-shadow: inset 0 0 0 1px var(--primary) }
+:is(.tools, .options) [aria-pressed="true"] { box-shadow: inset 0 0 0 1px var(--primary) }
 .nib { flex: none; aspect-ratio: 1; border-radius: 50%; background: var(--cream) }
+
+@media (width > 56rem) and (height > 30rem) {
+  .paintbox:not(:has(.words)) .steps { grid-row: 1 / -1; justify-self: center }
+}
+
+@media (max-width: 56rem) {
+  main > footer:has(.paintbox) { padding-block: 0.5rem }
+
+  .paintbox {
+    grid-template:
+      "words    words   words"
+      "swatches tools   steps"
+      "swatches options fold";
+    row-gap: 0.35rem;
+  }
+}
+
+@media (max-width: 44rem), (max-height: 30rem) {
+  .paintbox {
+    --row: 2.25rem;
+    --swatch: 2.1rem;
+    flex: 0 1 22rem;
+    grid-template:
+      "words    words"
+      "tools    tools"
+      "swatches swatches"
+      "options  options"
+      "steps    fold"
+      / 1fr auto;
+    gap: 0.5rem 0.25rem;
+  }
+
+  .swatches { justify-content: space-between; padding-inline: 0.25rem; gap: 0.45rem 0.35rem }
+}
 
 @media (max-width: 44rem) {
   main > header { justify-content: center }
   main > footer { gap: 0.6rem 0.9rem; padding-bottom: 1rem }
   .menu { flex-basis: 100%; justify-content: center }
   .track { order: -1; flex-basis: 100% }
-  .swatches { --swatch: 2.2rem; flex-basis: 100%; justify-content: center; gap: 0.5rem }
 }
 
 /* A phone on its side has the controls beside the stage. */
@@ -104,6 +162,7 @@ h1 { margin: 0; font-size: 1.45rem; font-weight: 500; letter-spacing: 0.01em; co
   .menu { flex-basis: auto }
   .track { order: -1 }
   .rests button { font-size: 0.68rem }
+  .paintbox { --row: 2rem; --swatch: 1.7rem; --inset: 0.35rem; grid-template-rows: var(--row) }
   .stage figcaption { bottom: 0.1rem }
   .stage strong { font-size: 1rem }
   .stage span { font-size: 0.75rem }

@@ -5,6 +5,7 @@ import ./recipe { Recipe }
 import ./shape { fewest_corners }
 import ./show { Show }
 import ./tool { Tool }
+import ./words { points_per_letter }
 
 pub fn strands_in_all(folds: Folds) -> Text { (2 * strand_count(folds)).with_commas() }
 
@@ -42,5 +43,6 @@ pub fn hint(recipe: Recipe, show: Show, in_hand: Tool?) -> Text {
 table points_needed(tool: Tool) -> Int {
   :brush  => 1
   :shape  => fewest_corners
+  :words  => points_per_letter
   :remove => 0
 }

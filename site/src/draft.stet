@@ -46,7 +46,7 @@ pub fn Draft.new(spelling: Spelling, wanted: Dab, brush: Brush, points_left: Int
 fn draft_of(letters: [Letter], wanted: Dab, brush: Brush, points_left: Int) -> Draft {
   if letters.is_empty() { return Draft {} }
   if letters.size > max_letters { return Draft { refusal: :too_long(letters.size) } }
-  words = Words.near(wanted, letters, brush) else return Draft { refusal: :too_large }
+  words = Words.near(wanted, copy letters, brush) else return Draft { refusal: :too_large }
   needed = points_per_letter * letters.size
   if needed > points_left {
     return Draft { words, refusal: :no_room(needed, points_left) }

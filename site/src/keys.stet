@@ -2,6 +2,7 @@
 import widgets/shortcuts { Command, Listener }
 import ./progress { finished }
 import ./studio
+import ./typing
 import ./workshop
 
 pub type Shortcut = play | fold | unfold | noodles | window | undo | redo | put_brush_down
@@ -22,9 +23,18 @@ pub const paint_commands: List<Command<Shortcut>> = [
 
 var listener = Listener()
 
+// Whether the latest key went down in a field that had text. An empty field leaves Undo's keys to
+// the drawing, but not if it's holding them that has emptied it.
+var is_editing_text = false
+
 pub fn press(event: KeyEvent) {
+  if not event.repeat {
+    @is_editing_text = event.in_text_field and not typing.text.is_empty()
+  }
+
+  key = KeyEvent { ..event, in_text_field: @is_editing_text }
   commands = if studio.is_open { paint_commands } else { show_commands }
-  shortcut = @listener.press(event, commands) else return
+  shortcut = @listener.press(key, commands) else return
   match shortcut {
     :play => workshop.play_or_pause()
     :fold => workshop.step_forward()
@@ -33,6 +43,6 @@ pub fn press(event: KeyEvent) {
     :window => workshop.glide_to(finished)
     :undo => studio.take_back(event.repeat)
     :redo => studio.put_back(event.repeat)
-    :put_brush_down => studio.close()
+    :put_brush_down => if typing.text.is_empty() { studio.close() } else { typing.start_over() }
   }
 }

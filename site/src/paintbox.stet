@@ -4,26 +4,38 @@ import ./glass { Hue }
 import ./stroke { Breadth, Brush }
 import ./studio
 import ./tool { Tool }
+import ./typing
 import ./workshop
 
+const arrow_step = 16.0
+
 pub view Paintbox() {
-  <Tools/>
-  <Swatches/>
-  <Brushes/>
-  <div class="tools">
-    <button class="ghost" aria-pressed={workshop.recipe.is_plain} on.click={studio.toggle_plain()}>
-      "Plain glass"
-    </button>
-    <StepButton label="Undo" is_on={studio.can_undo} on.step={studio.take_back(value)}/>
-    <StepButton label="Redo" is_on={studio.can_redo} on.step={studio.put_back(value)}/>
-    <button class="ghost" disabled={not workshop.recipe.is_painted()} on.click={studio.wipe()}>
-      "Wipe"
+  <div class="paintbox">
+    <Tools/>
+    if studio.tool == :words { <WordsField/> }
+    <Swatches/>
+    <div class="options">
+      <Brushes/>
+      <button
+        class="ghost"
+        aria-pressed={workshop.recipe.is_plain}
+        on.click={studio.toggle_plain()}
+      >
+        "Plain glass"
+      </button>
+    </div>
+    <div class="steps">
+      <StepButton label="Undo" is_on={studio.can_undo} on.step={studio.take_back(value)}/>
+      <StepButton label="Redo" is_on={studio.can_redo} on.step={studio.put_back(value)}/>
+      <button class="ghost" disabled={not workshop.recipe.is_painted()} on.click={studio.wipe()}>
+        "Wipe"
+      </button>
+    </div>
+    <button class="primary fold" autofocus on.click={studio.fold_away()}>
+      <Icon name={icons.fold_horizontal}/>
+      "Fold it away"
     </button>
   </div>
-  <button class="primary" autofocus on.click={studio.fold_away()}>
-    <Icon name={icons.fold_horizontal}/>
-    "Fold it away"
-  </button>
 }
 
 // Holding Enter presses a button again and again, so `on.step` says whether a press is a repeat.
@@ -39,13 +51,35 @@ view StepButton(label: Str, is_on: Bool, on.step: Bool) {
 }
 
 view Tools() {
-  <div class="segmented" role="group" aria-label="Tool">
+  <div class="segmented tools" role="group" aria-label="Tool">
     for tool in Tool.all {
-      <button aria-pressed={tool == studio.tool} on.click={studio.take_up(tool)}>
-        {tool.label}
-      </button>
+      <button aria-pressed={tool == studio.tool} on.click={choose(tool)}>{tool.label}</button>
     }
   </div>
+}
+
+fn choose(tool: Tool) {
+  studio.take_up(tool)
+  if tool == :words { Window.focus("words") }
+}
+
+// A browser that remembered what's typed here might suggest it to the person it's for.
+view WordsField() {
+  <form class="words" autocomplete="off" on.submit={_ = studio.place_words()}>
+    <input
+      id="words"
+      aria-label="Your words"
+      placeholder="Your words"
+      aria-describedby="hint"
+      aria-invalid={studio.draft.refusal is not none}
+      enterkeyhint="done"
+      value={typing.text}
+      on.input={typing.set_text(value)}
+      on.keydown.up.prevent={studio.lower_words(-arrow_step)}
+      on.keydown.down.prevent={studio.lower_words(arrow_step)}
+    />
+    <button>"Place words"</button>
+  </form>
 }
 
 view Swatches() {
@@ -64,7 +98,7 @@ view Swatches() {
 }
 
 view Brushes() {
-  <div class="tools" role="group" aria-label="Size and mirror">
+  <div class="brushes" role="group" aria-label="Size and mirror">
     for breadth in Breadth.all {
       <button
         class="ghost icon"

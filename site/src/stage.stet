@@ -56,9 +56,9 @@ pub view Stage() {
   live words = caption(workshop.show.progress, workshop.recipe.title())
   live tool = if studio.is_open { some(studio.tool) } else { none }
 
-  // Left to the browser, a press would go on to take the focus from Remove's question, or a tap
-  // would answer it.
-  live keeps_press = @tool is some(:remove)
+  // Left to the browser, a press would go on to take the focus from the words' field or from
+  // Remove's question, and a tap would answer that.
+  live keeps_press = @tool is some(:words | :remove)
 
   <figure class="stage">
     <canvas
@@ -77,7 +77,11 @@ pub view Stage() {
     ></canvas>
     <figcaption>
       <strong>{@words}</strong>
-      <span>{hint(studio.drawing, workshop.show, @tool)}</span>
+      if studio.draft.refusal is some(refusal) {
+        <span id="hint" role="alert">{refusal.message()}</span>
+      } else {
+        <span id="hint">{hint(studio.drawing, workshop.show, @tool)}</span>
+      }
     </figcaption>
   </figure>
 }

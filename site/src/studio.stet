@@ -2,6 +2,7 @@
 import extra/undo { History }
 import widgets/dialog
 import ./bundle { drop, rail }
+import ./draft { Draft }
 import ./geometry { Point }
 import ./picture { width }
 import ./progress { finished }
@@ -9,6 +10,7 @@ import ./recipe { Recipe }
 import ./shape { Shape }
 import ./stroke { Brush, Dab, Stroke, dabs_along }
 import ./tool { Tool }
+import ./typing
 import ./workshop
 
 pub var is_open = false
@@ -31,6 +33,7 @@ var is_repeating = false
 pub live is_changing_fast = @tip is not none or @is_repeating
 pub live can_undo = @history.can_undo()
 pub live can_redo = @history.can_redo()
+pub live draft = Draft(typing.spelling, typing.wanted, @brush, workshop.recipe.points_left())
 
 live is_ready = @is_open and workshop.show.progress == finished
 live shape = if @outline is some(outline) { Shape.inside(outline) } else { none }
@@ -45,6 +48,8 @@ pub live drawing = if @shape is some(shape) {
 // The drawing as it looks now.
 pub live on_show = if @outline is some(outline) {
   workshop.recipe.plus(:stroke(outline))
+} else if @draft.words is some(words) {
+  Recipe { ..workshop.recipe, marks: workshop.recipe.marks + [:words(words)] }
 } else {
   workshop.recipe
 }
@@ -58,11 +63,13 @@ pub fn open() {
 
 pub fn close() {
   end_drag()
+  typing.start_over()
   @is_repeating = false
   @is_open = false
 }
 
 pub fn fold_away() {
+  if not place_words() { return }
   close()
   workshop.gather()
 }
@@ -70,8 +77,23 @@ pub fn fold_away() {
 pub fn pick(chosen: Brush) { @brush = chosen }
 
 pub fn take_up(chosen: Tool) {
+  if chosen == @tool or not place_words() { return }
   end_drag()
   @tool = chosen
+}
+
+// Returns false, and does nothing, if the words in the field are refused.
+pub fn place_words() -> Bool {
+  if @draft.refusal is not none { return false }
+  if @draft.words is some(words) { take_step(it => it.add(:words(words))) }
+  typing.start_over()
+  true
+}
+
+// This counts from where the words are, which isn't where they were wanted if that's by an edge.
+pub fn lower_words(distance: F64) {
+  from = (@draft.words?.center else typing.wanted).point()
+  typing.move_to(Dab.near(Point(F64(typing.wanted.x), from.y + distance)))
 }
 
 // `point` is measured from the picture's top left corner.
@@ -87,7 +109,7 @@ pub fn press_on(point: Point) {
 pub fn drag_over(point: Point) {
   if not @is_ready { return }
   if @tip is some(from) {
-    extend_drag(dabs_along(from, point))
+    extend_drag(from, point)
     @tip = point
   } else if is_on_glass(point) {
     begin_drag(point)
@@ -103,18 +125,20 @@ fn begin_drag(point: Point) {
   match @tool {
     :brush => take_step(it => it.begin_stroke(@brush, dab))
     :shape => @outline = Stroke { brush: Brush { ..@brush, breadth: :fine }, dabs: [dab] }
+    :words => typing.move_to(dab)
     :remove => return
   }
 
   @tip = point
 }
 
-fn extend_drag(dabs: [Dab]) {
+fn extend_drag(from: Point, to: Point) {
   match @tool {
     :brush => revise(it => {
-      for dab in dabs { it.extend_stroke(dab) }
+      for dab in dabs_along(from, to) { it.extend_stroke(dab) }
     })
-    :shape => extend_outline(dabs)
+    :shape => extend_outline(dabs_along(from, to))
+    :words => typing.move_to(Dab.near(to))
     :remove => {}
   }
 }

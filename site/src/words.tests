@@ -80,3 +80,23 @@ test "words that are pushed into a corner lose nothing, even an accent or a tail
     expect (lead.left <= 2 and lead.top <= 34) or (lead.right >= 1022 and lead.bottom >= 734)
   }
 }
+
+test "words are hit anywhere in the rectangle round them, and nowhere else" {
+  words = in_gold("I WWWWWW", :broad) else panic("the words don't fit")
+  lead = extent_of(words, :lead)
+  for (x, is_across) in [
+    (lead.left - 3, false),
+    (lead.left, true),
+    (lead.right, true),
+    (lead.right + 3, false),
+  ] {
+    for (y, is_level) in [
+      (lead.top - 3, false),
+      (lead.top, true),
+      (lead.bottom, true),
+      (lead.bottom + 3, false),
+    ] {
+      expect words.covers(Point(F64(x), F64(y))) == (is_across and is_level)
+    }
+  }
+}

@@ -1,0 +1,216 @@
+import test_tabs { BrowserTab, css, role, wait }
+import ./helpers {
+  caption_of, drag_through, draw_square, drawing_in_address, fish_link, hue_at, is_green_at,
+  link_using, marks_in_address, open_page, paint_dot, paint_row, sample, start_painting,
+}
+import ./words { Words }
+
+with test_tabs
+
+fn open_and_type(address: Str, typed: Str) -> BrowserTab {
+  tab = open_page(address)
+  start_painting(tab)
+  tab.click("Words")
+  expect tab.is_focused("Your words")
+  tab.type("Your words", typed)
+  tab
+}
+
+fn top_words(tab: BrowserTab) -> Words {
+  some(:words(words)) = drawing_in_address(tab)?.marks.last() else panic("no words are on top")
+  words
+}
+
+fn keeps_the_surprise(tab: BrowserTab) -> Bool {
+  shown = "{tab.title()} {tab.screen()}".lower_ascii()
+  not shown.contains("happy") and not shown.contains("birthday")
+}
+
+test "a greeting that's made with keys alone reaches a friend, and no text gives it away" {
+  set_time_limit(120s)
+  tab = open_page()
+  for control in ["Paint", "Broad brush", "Words"] { tab.press_in(control, "enter") }
+  tab.type("Your words", "  happy   birthday ")
+  expect not keeps_the_surprise(tab)
+  wait(3s)
+  typed = sample(tab)
+  for control in ["Fold it away", "Copy link for a friend"] { tab.press_in(control, "enter") }
+  expect marks_in_address(tab) == [140] and top_words(tab).center == Dab { x: 512, y: 384 }
+  expect keeps_the_surprise(tab)
+  link = tab.copied() else panic("nothing was copied")
+  tab.close()
+
+  friend = open_page("/#{link.cut('#').1 else ""}", browser: "friend")
+  wait(5s)
+  expect caption_of(friend) == "Two noodles of glass" and keeps_the_surprise(friend)
+  for control in ["Paint", "Words"] {
+    friend.click(control)
+    expect keeps_the_surprise(friend)
+  }
+
+  // These are on the stems of HAPPY's H and BIRTHDAY's B.
+  wait(3s)
+  expect hue_at(friend, 255.0, 290.0) == :gold and hue_at(friend, 103.0, 480.0) == :gold
+  expect sample(friend) == typed
+}
+
+test "small letters and <3 give the same link as capitals and a heart, with Mirror on or off" {
+  set_time_limit(120s)
+  tab = open_and_type(fish_link, "zoë’s 9 <3")
+  tab.click("Place words")
+  address = tab.address()
+  expect marks_in_address(tab) == [2, 90] and tab.value("Your words") == ""
+  for control in ["Undo", "Mirror"] { tab.click(control) }
+  tab.type("Your words", "ZOË'S 9 ♥")
+  tab.click("Words")
+  expect tab.address() == fish_link and tab.is_focused("Your words")
+  tab.click("Shape")
+  expect tab.address() == address and not tab.is_visible("Your words")
+}
+
+test "refused words say why, and block all four ways to place them until Escape drops them" {
+  set_time_limit(120s)
+  tab = open_and_type(fish_link, "")
+  tab.click("Broad brush")
+  cases: List<(Text, Text)> = [
+    ("HI 你", "你"),
+    ("W".repeat(40), "don't fit"),
+    ("{"A ".repeat(30)}A", "61 characters"),
+  ]
+  for (typed, reason) in cases {
+    tab.type("Your words", typed)
+    tab.press("enter")
+    for control in ["Place words", "Brush", "Fold it away"] { tab.click(control) }
+    expect tab.has_text(role(:alert), reason) and tab.value("Your words") == typed
+    tab.press("escape")
+    expect tab.value("Your words") == "" and not tab.has_text(css("figcaption"), reason)
+    expect tab.address() == fish_link and tab.is_disabled("Undo")
+  }
+
+  tab.press_in("Your words", "escape")
+  expect tab.is_visible("Paint")
+}
+
+test "unplaced words follow the keys, the pointer, the color and the size, and are then one step" {
+  set_time_limit(120s)
+  address = link_using(1)
+  tab = open_and_type(address, "HI")
+  for _ in 0..2 { tab.press("up") }
+  wait(500ms)
+  expect [304.0, 318.0, 386.0, 400.0].map(y => hue_at(tab, 550.0, y) == :gold)
+    == [false, true, true, false]
+
+  paint_dot(tab, 5.0, 40.0)
+  expect tab.is_focused("Your words")
+  wait(500ms)
+  expect hue_at(tab, 21.0, 44.0) == :gold and hue_at(tab, 100.0, 112.0) == :gold
+  for control in ["Sky", "Broad brush"] { tab.click(control) }
+  wait(500ms)
+  expect hue_at(tab, 30.0, 46.0) == :sky and hue_at(tab, 152.0, 158.0) == :sky
+  expect tab.address() == address and tab.is_disabled("Undo")
+
+  tab.press_in("Your words", "enter")
+  placed = tab.address()
+  tab.click("Undo")
+  expect tab.address() == address and tab.is_disabled("Undo")
+  tab.press_in("Your words", "enter")
+  tab.click("Redo")
+  expect tab.address() == placed and marks_in_address(tab) == [1, 20]
+}
+
+test "words move 16 units from where they show, follow a drag, and then start in the middle" {
+  set_time_limit(120s)
+  tab = open_and_type("/", "HI")
+  for key in ["up", "up", "enter"] { tab.press(key) }
+  expect top_words(tab).center == Dab { x: 512, y: 352 }
+
+  // At the top of the glass, their middle is 40 units of glass and 6 of lead below row 32.
+  tab.type("Your words", "HI")
+  drag_through(tab, [(700.0, 500.0), (300.0, 0.0)])
+  tab.pointer_up()
+  for key in ["up", "down", "enter"] { tab.press(key) }
+  expect top_words(tab).center.y == 94 and (top_words(tab).center.x - 300).abs() <= 2
+
+  tab.type("Your words", "HI")
+  tab.press("enter")
+  expect top_words(tab).center == Dab { x: 512, y: 384 }
+}
+
+test "Undo, Redo and Wipe leave unplaced words alone, and another drawing drops them" {
+  set_time_limit(120s)
+  tab = open_and_type(fish_link, "HI")
+  for control in ["Wipe", "Wipe it", "Undo", "Redo"] { tab.click(control) }
+  wait(500ms)
+  expect tab.address() == "/" and tab.value("Your words") == "HI"
+  expect hue_at(tab, 550.0, 384.0) == :gold
+
+  tab.visit(link_using(1))
+  start_painting(tab)
+  tab.click("Words")
+  expect tab.value("Your words") == "" and tab.address() == link_using(1)
+  expect hue_at(tab, 550.0, 384.0) != :gold
+}
+
+test "in the field, Undo's keys reach the drawing only if there was no text when they went down" {
+  set_time_limit(120s)
+  tab = open_and_type(fish_link, "HI")
+  tab.press("enter")
+  tab.type("Your words", "AL")
+  for key in ["ctrl", "z"] { tab.key_down(key) }
+  for _ in 0..5 { tab.key_repeat("z") }
+  for key in ["z", "ctrl"] { tab.key_up(key) }
+  expect marks_in_address(tab) == [2, 20] and tab.value("Your words") == ""
+
+  tab.press("ctrl+z")
+  expect tab.address() == fish_link and tab.value("Your words") == ""
+  tab.press("ctrl+shift+z")
+  expect marks_in_address(tab) == [2, 20] and tab.value("Your words") == ""
+}
+
+test "after a reload, removing a mark leaves the window and link of never having made it" {
+  set_time_limit(120s)
+  other = open_and_type(fish_link, "HI")
+  other.press("enter")
+  wait(500ms)
+  (window, address) = (sample(other), other.address())
+  other.close()
+
+  tab = open_page(fish_link)
+  start_painting(tab)
+  draw_square(tab)
+  for control in ["Gold", "Words"] { tab.click(control) }
+  tab.type("Your words", "HI")
+  tab.press("enter")
+  before = tab.address()
+  tab.reload()
+  start_painting(tab)
+  tab.click("Remove")
+  paint_dot(tab, 900.0, 650.0)
+  expect tab.address() == before and tab.is_disabled("Undo") and sample(tab) != window
+
+  paint_dot(tab, 300.0, 260.0)
+  expect is_green_at(tab, 300.0, 260.0) and sample(tab) == window and tab.address() == address
+  tab.click("Undo")
+  paint_dot(tab, 900.0, 650.0)
+  expect tab.address() == before and tab.is_enabled("Redo")
+  paint_dot(tab, 512.0, 384.0)
+  expect marks_in_address(tab) == [2, 4]
+}
+
+test "words use ten points a character, and removing them frees those" {
+  set_time_limit(120s)
+  tab = open_and_type(link_using(3980), "HI!")
+  tab.press("enter")
+  expect marks_in_address(tab) == [3980] and tab.has_text(role(:alert), "isn't room")
+  tab.type("Your words", "HI")
+  tab.click("Brush")
+  paint_row(tab, 200.0)
+  draw_square(tab)
+  expect marks_in_address(tab) == [3980, 20]
+
+  tab.click("Remove")
+  paint_dot(tab, 512.0, 384.0)
+  tab.click("Brush")
+  paint_row(tab, 200.0)
+  expect marks_in_address(tab) == [3980, 2]
+}
