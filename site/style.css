@@ -37,25 +37,42 @@ h1 { margin: 0; font-size: 1.45rem; font-weight: 500; letter-spacing: 0.01em; co
 
 /* The stage */
 
-.stage { position: relative; margin: 0 }
+.stage { position: relative; margin: 0; container-type: size }
 .stage canvas { position: absolute; width: 100%; height: 100%; cursor: grab; touch-action: none }
 .stage canvas.gripped { cursor: grabbing }
 .stage canvas.painting { cursor: crosshair }
 
+/* The caption has a dark plate, since the floor's patches can be as bright as its letters. */
 .stage figcaption {
   position: absolute;
-  inset: auto 1rem 0.5rem;
+  inset: auto 0.25rem 0.35rem;
+  width: fit-content;
+  margin-inline: auto;
+  padding: 0.2rem 0.75rem;
+  border-radius: 0.5rem;
+  background: rgb(14 10 17 / 0.85);
   display: grid;
   justify-items: center;
   text-align: center;
   color: var(--cream);
-  text-shadow: 0 0 0.3rem var(--night), 0 0 0.8rem var(--night), 0 1px 2px var(--night);
   pointer-events: none;
   user-select: none;
 }
 
 .stage strong { font: 500 1.3rem var(--font-heading) }
 .stage span { font-size: 0.85rem }
+.stage [role="alert"] { color: #ffb3a7; font-weight: 600 }
+
+@container (max-width: 26rem) {
+  .stage strong { font-size: 1.1rem }
+}
+
+/* The caption has to fit under the glass, which may leave it only a quarter of the stage. */
+@container (max-height: 22rem) {
+  .stage figcaption { bottom: 0.1rem; padding: 0.1rem 0.4rem }
+  .stage strong { font-size: 0.9rem }
+  .stage span { font-size: 0.75rem; line-height: 1.2 }
+}
 
 /* The show's controls */
 
@@ -86,6 +103,7 @@ main > footer:has(.paintbox) { padding: 0.25rem 0.75rem }
   gap: 0.125rem 1.25rem;
 }
 
+.paintbox button { font-size: 0.875rem }
 .paintbox :is(.words, .options, .steps) :is(button, input) { height: var(--row); min-height: 0 }
 .tools { grid-area: tools; display: flex; width: auto; height: var(--row) }
 .tools button { flex: 1; height: auto; min-height: 0; padding: 0 0.4rem }
@@ -154,16 +172,21 @@ main > footer:has(.paintbox) { padding: 0.25rem 0.75rem }
   .track { order: -1; flex-basis: 100% }
 }
 
+/* On a short phone, the glass needs the room of the menu, which is off during painting. */
+@media (max-width: 32rem) and (max-height: 40rem) {
+  main:has(.paintbox) .menu { display: none }
+}
+
 /* A phone on its side has the controls beside the stage. */
-@media (max-height: 30rem) and (min-width: 36rem) {
-  main { grid-template: auto minmax(0, 1fr) / minmax(0, 1fr) 19rem }
-  main > header { grid-column: 1 / -1; flex-wrap: nowrap; padding-block: 0.3rem }
+@media (max-height: 30rem) and (min-width: 32rem) {
+  main { grid-template: auto minmax(0, 1fr) / minmax(0, 1fr) min(19rem, 50%) }
+  main > header { grid-column: 1 / -1; flex-wrap: nowrap; padding: 0.3rem 0.75rem }
   main > footer { align-content: safe center; gap: 0.5rem; overflow-y: auto; border-top: 0 }
+  main > footer { padding: 0.5rem 0.75rem }
+  h1 { font-size: 1.2rem }
   .menu { flex-basis: auto }
   .track { order: -1 }
   .rests button { font-size: 0.68rem }
   .paintbox { --row: 2rem; --swatch: 1.7rem; --inset: 0.35rem; grid-template-rows: var(--row) }
-  .stage figcaption { bottom: 0.1rem }
-  .stage strong { font-size: 1rem }
-  .stage span { font-size: 0.75rem }
+  .fold svg { display: none }
 }

@@ -1,5 +1,5 @@
-import test_tabs { css, open_blank_tab, wait }
-import ./helpers { caption_of, open_page, sample }
+import test_tabs { BoundingBox, BrowserTab, css, open_blank_tab, wait }
+import ./helpers { caption_of, fish_link, on_canvas, open_page, sample, start_painting }
 
 with test_tabs
 
@@ -111,6 +111,45 @@ test "the controls fit a phone, either way up" {
       tab.click(control)
     }
   }
+}
+
+fn glass_on(tab: BrowserTab) -> BoundingBox {
+  canvas = tab.bounding_box(css("canvas"))
+  ((left, top), (right, bottom)) = (on_canvas(tab, 0.0, 32.0), on_canvas(tab, 1024.0, 736.0))
+  BoundingBox { x: canvas.x + left, y: canvas.y + top, width: right - left, height: bottom - top }
+}
+
+// The numbers under the slider are left out, since their margins may touch.
+fn expect_all_in_view(tab: BrowserTab, width: Int, height: Int) {
+  controls = tab.bounding_boxes(css("h1, figcaption, input, button:not(.rests button)"))
+  boxes = controls + [glass_on(tab)]
+  for i, box in boxes {
+    expect box.x >= 0.0 and box.x + box.width <= F64(width)
+    expect box.y >= 0.0 and box.y + box.height <= F64(height)
+    expect boxes[..i].filter(other => other.overlaps(box)) == []
+  }
+
+  expect not tab.overflows_horizontally(css("html, footer"))
+  expect glass_on(tab).width >= if width == 390 { 340.0 } else { 250.0 }
+}
+
+test "on a phone, the glass, the caption and every control show together, with any tool" {
+  set_time_limit(120s)
+  (width, height) = each((390, 780), (568, 320))
+  tab = open_blank_tab()
+  if each(false, true) { tab.add_touch_screen() }
+  tab.set_frame_rate(2)
+  tab.resize(width, height)
+  tab.visit(fish_link)
+  expect_all_in_view(tab, width, height)
+  start_painting(tab)
+  for tool in ["Brush", "Shape", "Remove", "Words"] {
+    tab.click(tool)
+    expect_all_in_view(tab, width, height)
+  }
+
+  tab.paste("Your words", "HI\u{200b}")
+  expect_all_in_view(tab, width, height)
 }
 
 test "random use breaks nothing" {
