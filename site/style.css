@@ -33,6 +33,9 @@ h1 { margin: 0; font-size: 1.45rem; font-weight: 500; letter-spacing: 0.01em; co
 .menu { display: flex; align-items: center; gap: 0.4rem; margin-left: auto }
 .menu span { margin-right: 0.3rem; font-size: 0.85rem }
 
+/* The help's heading takes the focus, so that a short screen shows its top. */
+dialog h2:focus { outline: none }
+
 .toasts { --toasts-inset: 4rem 1rem auto auto }
 
 /* The stage */

@@ -16,9 +16,13 @@ pub const show_commands: List<Command<Shortcut>> = [
 ]
 
 pub const paint_commands: List<Command<Shortcut>> = [
-  Command { id: Shortcut.undo, label: "Undo a stroke", keys: "mod+z" },
-  Command { id: Shortcut.redo, label: "Redo a stroke", keys: "mod+shift+z" },
-  Command { id: Shortcut.put_brush_down, label: "Put the brush down", keys: "escape" },
+  Command { id: Shortcut.undo, label: "Undo a stroke or other step", keys: "mod+z" },
+  Command { id: Shortcut.redo, label: "Redo a stroke or other step", keys: "mod+shift+z" },
+  Command {
+    id: Shortcut.put_brush_down,
+    label: "Drop unplaced words, or close the paintbox",
+    keys: "escape",
+  },
 ]
 
 var listener = Listener()

@@ -57,9 +57,13 @@ test "with nothing to put back, Redo's keys don't even interrupt a stroke" {
   expect drawing_in_address(tab)?.marks.map(it => it.point_count()) == [2]
 }
 
-test "the help lists the keys" {
+test "the help explains the tools and lists the keys" {
   tab = open_page()
   tab.click("How it works")
+  for words in ["Brush paints", "Shape closes", "Words makes", "Remove takes off"] {
+    expect tab.has_text(css("dialog"), words)
+  }
+
   expect tab.has_text(css("dialog"), "Undo a fold")
   expect tab.has_text(css("dialog"), "Redo a stroke")
   expect tab.texts(css("kbd")).join(" ").contains("Ctrl Shift Z")

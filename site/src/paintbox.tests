@@ -14,6 +14,18 @@ fn open_plain_glass() -> BrowserTab {
   tab
 }
 
+test "the caption explains each tool, and the paintbox always opens with Brush" {
+  set_time_limit(120s)
+  tab = open_plain_glass()
+  for (tool, advice) in [("Shape", "Drag an outline"), ("Words", "Type"), ("Remove", "Press")] {
+    tab.click(tool)
+    expect tab.has_text(css("figcaption"), advice)
+  }
+
+  for control in ["Fold it away", "Paint"] { tab.click(control) }
+  expect tab.has_text(css("figcaption"), "Paint on the glass")
+}
+
 test "a mirrored square is two solid panes and one step, and a tap with Shape is no step" {
   set_time_limit(120s)
   tab = open_plain_glass()
