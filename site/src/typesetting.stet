@@ -9,7 +9,7 @@ import ./typeface { glyph_of }
 pub const rim = 6
 
 // `corners` has each letter that shows, and where its top left is, from the block's.
-pub data Block { width: Size, height: Size, corners: List<(Letter, Point)> }
+pub data Block { width: Int, height: Int, corners: List<(Letter, Point)> }
 
 pub fn Block.new(letters: [Letter], breadth: Breadth) -> Block {
   lines = wrapped(letters, breadth)
