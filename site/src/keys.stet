@@ -27,15 +27,16 @@ pub const paint_commands: List<Command<Shortcut>> = [
 
 var listener = Listener()
 
-// Whether the latest key went down in a field that had text. An empty field leaves Undo's keys to
-// the drawing, but not if it's holding them that has emptied it.
+// This is decided as a key goes down, so that holding Undo's keys stops when the field is empty.
 var is_editing_text = false
 
-pub fn press(event: KeyEvent) {
-  if not event.repeat {
-    @is_editing_text = event.in_text_field and not typing.text.is_empty()
-  }
+// An empty field leaves Undo's keys to the drawing, and Redo's too if it has any use for them.
+fn edits_text(event: KeyEvent) -> Bool {
+  event.in_text_field and (not typing.text.is_empty() or (event.shift and not studio.can_redo))
+}
 
+pub fn press(event: KeyEvent) {
+  if not event.repeat { @is_editing_text = edits_text(event) }
   key = KeyEvent { ..event, in_text_field: @is_editing_text }
   commands = if studio.is_open { paint_commands } else { show_commands }
   shortcut = @listener.press(key, commands) else return

@@ -167,6 +167,15 @@ test "in the field, Undo's keys reach the drawing only if there was no text when
   expect marks_in_address(tab) == [2, 20] and tab.value("Your words") == ""
 }
 
+test "text that Undo's keys took out of the field comes back with Redo's" {
+  set_time_limit(120s)
+  tab = open_and_type(fish_link, "H")
+  tab.press("ctrl+z")
+  expect tab.value("Your words") == ""
+  tab.press("ctrl+shift+z")
+  expect tab.value("Your words") == "H" and tab.address() == fish_link
+}
+
 test "after a reload, removing a mark leaves the window and link of never having made it" {
   set_time_limit(120s)
   other = open_and_type(fish_link, "HI")
