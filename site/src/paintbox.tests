@@ -1,3 +1,4 @@
+import random
 import test_tabs { BrowserTab, css, wait }
 import ./glass { hue_of }
 import ./helpers {
@@ -163,4 +164,78 @@ test "a press takes off just one mark, however it wobbles, and only from the fin
   expect marks_in_address(tab) == [2, 4]
   tab.pointer_up()
   expect marks_in_address(tab) == [2, 4]
+}
+
+test "a link that's opened while Remove is asking takes the question away" {
+  set_time_limit(120s)
+  tab = open_plain_glass()
+  draw_square(tab)
+  tab.click("Remove")
+  paint_dot(tab, 300.0, 260.0)
+  expect tab.is_visible("Remove it")
+  tab.visit(fish_link)
+  expect not tab.is_visible("Remove it") and tab.address() == fish_link
+}
+
+// Each kind of mark here uses its own number of points, which tells them apart in the address.
+table Move | points: Int {
+  dot      | 1
+  triangle | 3
+  letter   | 10
+  remove   | 0
+  undo     | 0
+  redo     | 0
+}
+
+// A mark covers row 384 of its own column, and neither of the other two columns.
+data Made { column: F64, points: Int }
+
+fn make_move(tab: BrowserTab, move: Move, column: F64) {
+  match move {
+    :dot | :remove => {
+      tab.click(if move == :dot { "Brush" } else { "Remove" })
+      paint_dot(tab, column, 384.0)
+    }
+    :triangle => {
+      tab.click("Shape")
+      drag_through(tab, [(column, 300.0), (column + 80.0, 440.0), (column - 80.0, 440.0)])
+      tab.pointer_up()
+    }
+    :letter => {
+      tab.click("Words")
+      paint_dot(tab, column, 384.0)
+      tab.type("Your words", "O")
+      tab.press("enter")
+    }
+    :undo => tab.press("ctrl+z")
+    :redo => tab.press("ctrl+shift+z")
+  }
+}
+
+test "making, removing, undoing and redoing marks agree with plain lists of them" {
+  set_time_limit(240s)
+  var dice = random.new(each(1, 2))
+  tab = open_page()
+  start_painting(tab)
+  moves: List<Move> = Move.all + [:remove, :remove, :undo]
+  var drawings: List<List<Made>> = [[]], at = 0
+  for _ in 0..75 {
+    (move, column) = (moves[dice.below(moves.size)], 200.0 + 300.0 * F64(dice.below(3)))
+    make_move(tab, move, column)
+
+    var marks = copy drawings[at]
+    if move.points > 0 { marks.push(Made { column, points: move.points }) }
+    if move == :remove and marks.find_last_where(it => it.column == column) is some(index) {
+      _ = marks.remove(index)
+      if marks.is_empty() { tab.press_in("Remove it", "enter") }
+    }
+
+    if marks != drawings[at] { (drawings, at) = (drawings[..=at] + [marks], at + 1) }
+    if move == :undo { at = max(0, at - 1) }
+    if move == :redo { at = min(at + 1, drawings.size - 1) }
+
+    expect marks_in_address(tab) == drawings[at].map(it => it.points)
+    expect tab.is_enabled("Undo") == (at > 0)
+    expect tab.is_enabled("Redo") == (at < drawings.size - 1)
+  }
 }
