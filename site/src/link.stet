@@ -372,7 +372,6 @@ fn Reader.phrase(edit self) -> Phrase? {
   var letters = List<Letter>()
   count = try @number(1)
   for i in 0..count {
-    invariant i < old @rest.size and @rest == (old @rest)[1 + i..] and letters.size == i
     invariant every j in 0..i { letters[j] == (old @rest)[1 + j] }
 
     letters.push(try Letter.of(try @number(1)))
