@@ -4,8 +4,8 @@ Two speckled noodles of glass are stretched and folded nine times, until their 1
 
 - **Watch** at your own pace, or pick the next window.
 - **Drag** right on the picture to fold, and left to unfold. The slider and the arrow keys do that too.
-- **Paint** on the window or on plain glass, and then **Fold it away**. The show waits for you from then on, and Wipe and a new window both ask before they take a drawing away.
-- **Copy link for a friend,** who gets two noodles to pull. The drawing is in the link itself, and isn't stored anywhere else. It can have 4,000 points, which makes a link of about 16,000 characters, or more with many short strokes.
+- **Paint** strokes, solid shapes and typed words on the window or on plain glass, and then **Fold it away**. The show waits for you from then on, and Wipe and a new window both ask before they take a drawing away.
+- **Copy link for a friend,** who gets two noodles to pull. The drawing is in the link itself, and isn't stored anywhere else. It can have 4,000 points, which makes a link of about 16,000 characters, or more with many small marks.
 
 It's written in Stet, whose pages are experimental, and has been tried only in Chromium. These need Node 22.15 or later, the tests need Chromium, and the scripts in test/ need Python 3.10 too.
 
@@ -20,22 +20,22 @@ A drawing is made of *marks*, which lie in the order that they were made. A mark
 
 - **Brush** paints a stroke.
 - **Shape** shows an outline as it's dragged, and closes it with a straight line however the drag ends. All that it winds round becomes glass, and lead follows the whole outline. A loop that's wound back the other way leaves a hole. Fewer than three points make nothing.
-- **Words** shows what's typed as leaded capitals, 48, 80 or 128 units tall, in centered lines that wrap at spaces. They're never mirrored, and always lie wholly on the glass.
+- **Words** shows what's typed as leaded capitals, 48, 80 or 128 units tall, in centered lines that wrap at spaces. They're never mirrored, and always lie wholly on the glass. Letters in the color Lead are edged with pearl, so that they can be read.
   - Each placing starts in the middle. A press or a drag on the glass moves it, even before anything is typed, and Up and Down in the field move it 16 units.
   - Enter, Place words, another tool or Fold it away places the words. If they can't be placed, the caption says why, and those four do nothing.
-  - Escape or another drawing's link drops unplaced words. Undo, Redo and Wipe leave them alone. Ctrl+Z in the field affects only its text, unless it's empty.
-  - Placed words are never spelled out by the page's text or by a link.
+  - Escape, a reload or another drawing's link drops unplaced words. Undo, Redo and Wipe leave them alone. Ctrl+Z in the field affects only its text, unless it's empty, and then it undoes a step of the drawing.
 - **Remove** takes off the topmost mark under a press, with its mirror image, and leaves the window and the link as if it had never been made. A stroke or a shape is hit on its glass or its lead, and words anywhere in the rectangle round them. Removing the only mark asks first.
 
 ## Limits
 
-- **A brush stroke needs a pointer.** Everything else works by keys.
+- **Brush, Shape and Remove need a pointer,** and so does moving words sideways. Everything else works by keys.
 - **A drawing is kept only in its address.** Closing the tab doesn't ask. Nor does opening another drawing's link in that tab, though Back returns to the first.
 - **A link may end in any run of `. , ; : ! ? ) ]`,** which is ignored and taken out of the address. Other damage is refused, such as one of those inside the link, or a quotation mark after it.
-- **A drawing has at most 4,000 points.** That's at least 30 lines across the window, and then the brush stops and the caption says why. Opening a link, starting a stroke, Undo and Redo each paint the whole drawing again. That pauses the page for 0.3 s with a heavy scribble, and for 1.7 s with a link that was built to be slow.
-- **One placing has at most 60 characters,** from A to Z, digits, spaces, `.,!?'-&♥` and `ÀÁÂÃÄÇÈÉÊËÌÍÎÏÑÒÓÔÕÖÙÚÛÜ`. They're counted once small letters have become capitals, `’` has become `'`, `<3` has become `♥`, and spare spaces have gone. Any kind of space counts as one, an accent may be typed apart from its letter, and `♥` may be in its emoji form.
+- **A drawing has at most 4,000 points.** A stroke or a shape uses at most one for every 8 units that it's dragged, which allows at least 30 lines across the window. Words use 10 for each character, spaces too. When they run out, a stroke or an outline stops, and the caption says why.
+- **The longest pause is about 1.7 s.** Opening a link, starting or removing a mark, Undo and Redo each paint the whole drawing again. That takes 0.3 s with a heavy scribble. With links that were built to be slow, it took 1.7 s for strokes, 1.3 s for shapes and 0.6 s for words.
+- **One placing has at most 60 characters,** from A to Z, digits, spaces, `.,!?'-&♥` and `ÀÁÂÃÄÇÈÉÊËÌÍÎÏÑÒÓÔÕÖÙÚÛÜ`. They're counted once small letters have become capitals, `’` has become `'`, `<3` has become `♥`, and spare spaces have gone. Any kind of space counts as one, an accent may be typed apart from its letter, and `♥` may be in its emoji form. A word is never broken, so it has to fit across the glass: about 21 letters at the fine size, 13 at the medium and 8 at the broad, which has room for four lines.
 - **The address can lag after a flurry of separate steps.** Past about 50 changes in ten seconds, Stet's router held each one back for about 0.6 s, to stay within browsers' limits.
-- **Undo goes back 100 steps,** which last until a reload or another window. A step is a stroke, a wipe or Plain glass. Redo's steps last as long, unless a new step ends them.
+- **Undo goes back 100 steps,** which last until a reload or another window. A step is making or removing a mark, a wipe or Plain glass. Redo's steps last as long, unless a new step ends them.
 - **A window has plain hems, and a thick noodle's flecks overhang their places,** as the next section says. Without the hems, the turns would scramble a design's edges. Without the overhang, a thick noodle would show no confetti.
 
 ## How it works
@@ -47,16 +47,17 @@ There's one liberty. In a thick noodle a fleck's true length is far less than a 
 | In site/src | What it's for |
 |-|-|
 | folding, picture, noodle | Where each grain lies after each fold, and making noodles from a plan |
-| glass, glazing, design, designs/, stroke, recipe, link | Making a plan, painting on it and sharing it |
+| glass, glazing, design, designs/, mark, stroke, shape, recipe, link | Making a plan, painting on it and sharing it |
+| letters, typeface, lettering, typesetting, words, draft | Turning what's typed into a mark |
 | progress, show, bundle, pose, dough, camera | The motion |
 | confetti, sheet, outline, pair | Drawing the flecks, as Wasm |
 | scene, room, casing, light | The rest of the canvas |
-| workshop, studio, hand, keys, sharing | The page's state and input |
+| workshop, studio, tool, typing, hand, keys, sharing | The page's state and input |
 | app, stage, caption, controls, paintbox, help | Its views and words |
 
 ## The rules
 
-The proofs are about grains, flecks, links, the history, and the order of the show and of a frame's calls. The curves and the pixels are only tested. A *unit* is the width of a finished strand.
+The proofs are about grains, flecks, marks, links, the history, and the order of the show and of a frame's calls. The curves and the pixels are only tested. A *unit* is the width of a finished strand.
 
 ### The picture comes from the folding
 
@@ -86,24 +87,38 @@ The proofs are about grains, flecks, links, the history, and the order of the sh
 ### A drawing isn't replaced by itself
 
 - **Proved:** The show swaps noodles only when they're gathered and hoisted away. Given no next design, it doesn't send them off unasked, and a frame gives it one only after finding that the recipe has no drawing. A frame makes a new window only when the show has swapped. Playing and pausing neither start a swap nor call one off, and gliding and gathering do call one off. The claims about a frame rest on Stet's experimental model of a page.
-- **Only tested:** Wipe and a new window both ask first, and no one press of any button loses a drawing that has just been opened. A broken link leaves a drawing alone. With no drawing, the show does go on. Playing or dragging when the caption says to never loses a drawing. The address has all of a drawing once the brush is up, and after any single press. During a stroke, it has all but the last 400 ms. While a key is held for Undo or Redo, it changes at most every 300 ms, and catches up within 400 ms of the last step. Those times don't count the pauses under Limits.
+- **Only tested:** Wipe, a new window and removing the only mark all ask first, and no one press of any button loses a drawing that has just been opened. A broken link leaves a drawing alone. With no drawing, the show does go on. Playing or dragging when the caption says to never loses a drawing. The address has all of a drawing once the brush is up, and after any single press. During a stroke, it has all but the last 400 ms. While a key is held for Undo or Redo, it changes at most every 300 ms, and catches up within 400 ms of the last step. Those times don't count the pauses under Limits.
 
 ### Undo and then Redo gives the same window and link
 
 - **Proved:** Whatever steps a history holds, undoing one and redoing it gives back the same recipe. This stops at the history, and doesn't cover the page's use of it.
-- **Only tested:** Through 300 random moves, by buttons and keys, the address, the caption and both buttons agree with a plain list of windows. The moves include wipes, new brushes, folding away and other links. After three steps are undone and redone, 40 pixels of the canvas are as they were.
+- **Only tested:** Through 300 random moves, by buttons and keys, the address, the caption and both buttons agree with a plain list of windows. The moves include wipes, new brushes, folding away and other links. Through 150 more with all four tools, the address's marks agree with plain lists. After three steps are undone and redone, 40 pixels of the canvas are as they were.
+
+### Marks are what was asked for
+
+- **Proved:** A mark goes whole on top of the others if there's room for it, and otherwise nothing changes. A shape has just the points of its outline, and there's none just when those are fewer than three. Unless words are refused, they have every letter that was spelled, no character was left out, they have their 10 points each, and their rectangle is on the glass. They're moved from where they were wanted only if it wouldn't be, and a refusal's reason is true. Spelling what's typed and measuring that rectangle are only tested.
+- **Only tested:** Twelve tangled shapes are glass just where they wind round, and have lead all along them. An outline is closed by lifting, an interruption, Escape, another tool, folding away or a reload. No two letters look the same, and each stays inside its rectangle at every size. Refused words block all four ways to place them.
+
+### Removing a mark is as if it had never been made
+
+- **Proved:** Remove takes the topmost mark that covers the point out of the recipe, frees its points, and changes nothing else. If no mark covers it, nothing changes. What a mark covers is only tested.
+- **Only tested:** A stroke or a shape covers just the sampled grains that it paints, and words cover their rectangle. After a reload and a removal, the address and 40 pixels are those of never having made the mark.
+
+### Placed words stay a surprise
+
+- **Only tested:** They aren't in the page's text, labels or title, for their author or a friend. The page doesn't spell them even when the window is finished, so a screen reader never says them. A link has each letter's position in the alphabet, in base64. That hides them from a glance, but isn't encryption.
 
 ### A friend gets the same window
 
-- **Proved:** Every drawing of up to 4,000 points comes back from its link's code. A code that can be read is found whole, with or without closing punctuation. Neither the brush nor a link can put more than 4,000 points in a drawing, and the brush loses none that are there. While there's room, it adds each point that it's given, unless that's within 8 units of its stroke's last. The picture that's remembered under the latest stroke is never stale. This stops at the recipe, and doesn't cover the address or the clipboard.
+- **Proved:** Every drawing of up to 4,000 points comes back from its link's code, so long as its words are on the glass and have no spare spaces. A link can bring no others. A code that can be read is found whole, with or without closing punctuation. Neither a tool nor a link can put more than 4,000 points in a drawing, and the brush loses none that are there. While there's room, it adds each point that it's given, unless that's within 8 units of its stroke's last. The picture that's remembered under the latest mark is never stale. This stops at the recipe, and doesn't cover the address or the clipboard.
 - **In a type, and checked at run time where it isn't proved:** Every stroke has a point, so the limit holds for strokes too.
-- **Only tested:** Paint lies where the pointer went, to within 9 units, even if it leaves the glass and comes back. A circle that's drawn while the page is busy keeps all its points. Painting the latest stroke over the remembered picture gives the same picture as painting them all. A link that's cut short, or has a stroke with no points, is refused. The page and its address are the same with closing punctuation as without, and no other printable ASCII character is let off. Hashes in link.tests pin each design's picture for two or three seeds, and the marks of every brush. To change a design's look, add a new design or a new version of the link, and leave those hashes alone. A copied link pulls into the same window in another browser profile.
+- **Only tested:** Paint lies where the pointer went, to within 9 units, even if it leaves the glass and comes back. A circle that's drawn while the page is busy keeps all its points. Painting the latest mark over the remembered picture gives the same picture as painting them all. A link is refused if it's cut short, or has a stroke with no points or a shape with fewer than three. The page and its address are the same with closing punctuation as without, and no other printable ASCII character is let off. Hashes in link.tests pin each design's picture for two or three seeds, the marks of every brush, a shape, and every letter at each size. The letters are the page's own, and use no font. To change how any of those looks, add a new design or a new version of the link, and leave those hashes alone. A copied link pulls into the same window in another browser profile.
 
 ### The rest
 
 Making a noodle from a plan is proved to end without a panic, unless the stack runs out. The other claims about functions are for calls that return. Indexes, sums and ranges that the compiler can't prove are checked at run time.
 
-Page tests also cover the controls, the captions, interrupted drags and strokes, reloading and a phone's screen. A script checks that the window comes back after the browser loses its canvas. The designs' looks were judged by eye. Speed was measured only with no GPU, where the busiest folds ran at about 20 frames a second.
+Page tests also cover the controls, the captions, interrupted drags and strokes, reloading and a phone's screen. At 390 by 780 and 568 by 320, they check that the glass, the caption and the controls all show without overlapping, with any tool. Scripts check that the window comes back after the browser loses its canvas, and that the slowest links open. The looks of the designs and the letters were judged by eye. Speed was measured only with no GPU, where the busiest folds ran at about 20 frames a second.
 
 ## Stet's parts
 
