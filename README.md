@@ -26,6 +26,14 @@ A drawing is made of *marks*, which lie in the order that they were made. A mark
   - Escape, a reload or another drawing's link drops unplaced words. Undo, Redo and Wipe leave them alone. Ctrl+Z in the field affects only its text, unless it's empty, and then it undoes a step of the drawing.
 - **Remove** takes off the topmost mark under a press, with its mirror image, and leaves the window and the link as if it had never been made. A stroke or a shape is hit on its glass or its lead, and words anywhere in the rectangle round them. Removing the only mark asks first.
 
+## A greeting's name
+
+A drawing with placed words has a *name*, which is each placing's words as the glass spells them, with ` / ` between placings. The placing with the highest center comes first. In a tie it's the one whose center is leftmost, and then the earliest. Words count even if later paint covers them, and words that are still in the field don't.
+
+- **The tab's title** is the name, and then ` - The Noodle Window`. There, a name of more than 60 characters is cut to its first 59 and `…`.
+- **The picture's description,** which a screen reader says, is the caption, and then `. It says: ` and the whole name. The caption that's seen never has the name.
+- **Both have the name only while the window is finished,** since placed words have to stay a surprise until then. So a greeting that hasn't been pulled, or has been folded away or reloaded, is called just "The Noodle Window", as a window with no placed words is.
+
 ## Limits
 
 - **Brush, Shape and Remove need a pointer,** and so does moving words sideways. Everything else works by keys.
@@ -33,7 +41,7 @@ A drawing is made of *marks*, which lie in the order that they were made. A mark
 - **A link may end in any run of `. , ; : ! ? ) ]`,** which is ignored and taken out of the address. Other damage is refused, such as one of those inside the link, or a quotation mark after it.
 - **A drawing has at most 4,000 points.** A stroke or a shape uses at most one for every 8 units that it's dragged, which allows at least 30 lines across the window. Words use 10 for each character, spaces too. When they run out, a stroke or an outline stops, and the caption says why.
 - **The longest pause is about 1.7 s.** Opening a link, starting or removing a mark, Undo and Redo each paint the whole drawing again. That takes 0.3 s with a heavy scribble. With links that were built to be slow, it took 1.7 s for strokes, 1.3 s for shapes and 0.6 s for words.
-- **One placing has at most 60 characters,** from A to Z, digits, spaces, `.,!?'-&♥` and `ÀÁÂÃÄÇÈÉÊËÌÍÎÏÑÒÓÔÕÖÙÚÛÜ`. They're counted once small letters have become capitals, `’` has become `'`, `<3` has become `♥`, and spare spaces have gone. Any kind of space counts as one, an accent may be typed apart from its letter, and `♥` may be in its emoji form. A word is never broken, so it has to fit across the glass: about 21 letters at the fine size, 13 at the medium and 8 at the broad, which has room for four lines.
+- **One placing has at most 60 characters,** from A to Z, digits, spaces, `.,!?'-&♥` and `ÀÁÂÃÄÇÈÉÊËÌÍÎÏÑÒÓÔÕÖÙÚÛÜ`. They're counted once small letters have become capitals, `’` has become `'`, `<3` and `❤` have become `♥`, and spare spaces have gone. Any kind of space counts as one, an accent may be typed apart from its letter, and either heart may be in its emoji form. A word is never broken, so it has to fit across the glass: about 21 letters at the fine size, 13 at the medium and 8 at the broad, which has room for four lines.
 - **The address can lag after a flurry of separate steps.** Past about 50 changes in ten seconds, Stet's router held each one back for about 0.6 s, to stay within browsers' limits.
 - **Undo goes back 100 steps,** which last until a reload or another window. A step is making or removing a mark, a wipe or Plain glass. Redo's steps last as long, unless a new step ends them.
 - **A window has plain hems, and a thick noodle's flecks overhang their places,** as the next section says. Without the hems, the turns would scramble a design's edges. Without the overhang, a thick noodle would show no confetti.
@@ -106,7 +114,7 @@ The proofs are about grains, flecks, marks, links, the history, and the order of
 
 ### Placed words stay a surprise
 
-- **Only tested:** They aren't in the page's text, labels or title, for their author or a friend. The page doesn't spell them even when the window is finished, so a screen reader never says them. A link has each letter's position in the alphabet, in base64. That hides them from a glance, but isn't encryption.
+- **Only tested:** Unless the window is finished, they aren't in the page's text, labels or title, for their author or a friend. A link has each letter's position in the alphabet, in base64. That hides them from a glance, but isn't encryption.
 
 ### A friend gets the same window
 
