@@ -39,8 +39,9 @@ pub fn Spelling.new(typed: Str) -> Spelling {
 fn letter_for(character: Str) -> Letter? {
   if unicode.trim(character).is_empty() { return space }
 
-  // A phone's heart comes with a code that asks for it in color.
-  [single] = unicode.nfc(character).replace("♥\u{fe0f}", "♥").chars.list() else return none
+  // A phone's heart may be the heavy one, U+2764, and comes with a code that asks for it in color.
+  plain = unicode.nfc(character).replace("❤", "♥").replace("♥\u{fe0f}", "♥")
+  [single] = plain.chars.list() else return none
   alphabet.find(if single == '’' { '\'' } else { unicode.upper_char(single) })
 }
 
