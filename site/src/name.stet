@@ -1,0 +1,22 @@
+// What a drawing is called, after the words that are placed on it.
+import ./letters { alphabet }
+import ./mark { Mark }
+import ./words { Words }
+
+// Returns none if no words are placed.
+pub fn name_from(marks: [Mark]) -> Text? {
+  placings = in_reading_order(marks)
+  if placings.is_empty() { return none }
+  placings.map(spelled).join(" / ")
+}
+
+// The sort is stable, so placings with the same center stay in the order that they were made.
+fn in_reading_order(marks: [Mark]) -> List<Words> {
+  marks.filter_map(words_in).sorted_by(words => (words.center.y, words.center.x))
+}
+
+fn words_in(mark: Mark) -> Words? {
+  if mark is :words(words) { words } else { none }
+}
+
+fn spelled(words: Words) -> Text { words.letters.map(letter => "{alphabet[letter]}").join("") }
