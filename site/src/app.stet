@@ -2,16 +2,19 @@ import site
 import widgets/dialog
 import widgets/toasts
 import widgets/tooltips
+import ./caption { tab_title }
 import ./controls { Menu, ShowControls }
 import ./help { Help }
 import ./keys
 import ./paintbox { Paintbox }
 import ./stage { Stage }
 import ./studio
+import ./workshop
 
 const config = site.Config { base: "./", wasm: ["site/src/pair"] }
 
 view Page() {
+  <title>{tab_title(workshop.show.progress, workshop.recipe)}</title>
   <main class="dark" on.keydown={keys.press(event)}>
     <header><h1>"The Noodle Window"</h1><Help/><Menu/></header>
     <Stage/>

@@ -1,11 +1,15 @@
 // Says in words what the canvas shows.
 import ./folding { Folds, strand_count }
+import ./name { name_from }
 import ./progress { finished, folds_made }
 import ./recipe { Recipe }
 import ./shape { fewest_corners }
 import ./show { Show }
 import ./tool { Tool }
 import ./words { points_per_letter }
+
+const page_name = "The Noodle Window"
+const longest_tab_name = 60
 
 pub fn strands_in_all(folds: Folds) -> Text { (2 * strand_count(folds)).with_commas() }
 
@@ -16,6 +20,28 @@ pub fn caption(progress: F64, title: Str) -> Text {
   if folds == 0 { return "Two noodles of glass" }
   if progress == finished { return "{title}, in {strands}" }
   "{folds.with_noun("fold", "folds")}, {strands}"
+}
+
+// What a screen reader says of the canvas.
+pub fn description(progress: F64, recipe: Recipe) -> Text {
+  seen = caption(progress, recipe.title())
+  name = name_on_show(progress, recipe) else return seen
+  "{seen}. It says: {name}"
+}
+
+pub fn tab_title(progress: F64, recipe: Recipe) -> Text {
+  name = name_on_show(progress, recipe) else return page_name
+  "{shortened(name)} - {page_name}"
+}
+
+// Placed words stay a surprise until the window is finished.
+fn name_on_show(progress: F64, recipe: Recipe) -> Text? {
+  if progress == finished { name_from(recipe.marks) } else { none }
+}
+
+fn shortened(name: Str) -> Text {
+  if name.char_count() <= longest_tab_name { return name }
+  "{name.first_chars(longest_tab_name - 1)}…"
 }
 
 // There's a tool in hand while the paintbox is open.

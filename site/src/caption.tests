@@ -44,3 +44,8 @@ test "whatever has been pressed, a hint's advice about a drawing is true" (
     }
   }
 }
+
+test "a tab's name is cut by characters, and only if it has more than 60" {
+  expect shortened("♥Ë".repeat(30)) == "♥Ë".repeat(30)
+  expect shortened("{"♥Ë".repeat(30)}A") == "{"♥Ë".repeat(29)}♥…"
+}

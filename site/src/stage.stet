@@ -1,6 +1,6 @@
 // The canvas, and the loop that keeps it up to date.
 import browser
-import ./caption { caption, hint }
+import ./caption { caption, description, hint }
 import ./hand
 import ./pair { light_kiln }
 import ./scene { Frame, Scene }
@@ -63,7 +63,7 @@ pub view Stage() {
   <figure class="stage">
     <canvas
       role="img"
-      aria-label={@words}
+      aria-label={description(workshop.show.progress, workshop.recipe)}
       class.painting={studio.is_open}
       class.gripped={hand.is_gripping}
       on.mount={await animate(element)}

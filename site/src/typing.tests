@@ -36,6 +36,10 @@ test "a greeting that's made with keys alone reaches a friend, and no text gives
   typed = sample(tab)
   for control in ["Fold it away", "Copy link for a friend"] { tab.press_in(control, "enter") }
   expect marks_in_address(tab) == [140] and top_words(tab).center == Dab { x: 512, y: 384 }
+
+  // The window is still finished until the next frame.
+  expect tab.title() == "HAPPY BIRTHDAY - The Noodle Window"
+  wait(500ms)
   expect keeps_the_surprise(tab)
   link = tab.copied() else panic("nothing was copied")
   tab.close()
