@@ -114,7 +114,13 @@ The proofs are about grains, flecks, marks, links, the history, and the order of
 
 ### Placed words stay a surprise
 
-- **Only tested:** Unless the window is finished, they aren't in the page's text, labels or title, for their author or a friend. A link has each letter's position in the alphabet, in base64. That hides them from a glance, but isn't encryption.
+- **Proved:** Unless the window is finished, the tab's title and the picture's description are the same for every drawing. This stops at the two functions that word them.
+- **Only tested:** The page shows what those functions give, and placed words are in none of its text or labels before a pull, partway through the folding, or from the first frame of folding away. A link has each letter's position in the alphabet, in base64. That hides them from a glance, but isn't encryption.
+
+### A name has only this drawing's placed words
+
+- **Proved:** A name is made from each placing among the marks, once, and from no others. They're ordered by the highest center, then the leftmost and then the earliest. There's no name just when no words are placed. On a finished window, the title and the description have the name in the forms given above, and with no name they add nothing. Spelling the placings out and joining them is only tested.
+- **Only tested:** The page names the drawing that's on show, without the words in the field, after placing, Remove, Wipe, Undo, Redo, another link, Back and a new window.
 
 ### A friend gets the same window
 

@@ -24,14 +24,38 @@ pub fn caption(progress: F64, title: Str) -> Text {
 
 // What a screen reader says of the canvas.
 pub fn description(progress: F64, recipe: Recipe) -> Text {
+  spec visible = caption(progress, recipe.title())
+  claim if progress == finished and name_from(recipe.marks) is some(name) {
+    result == "{visible}. It says: {name}"
+  } else {
+    result == visible
+  }
+
   seen = caption(progress, recipe.title())
   name = name_on_show(progress, recipe) else return seen
   "{seen}. It says: {name}"
 }
 
 pub fn tab_title(progress: F64, recipe: Recipe) -> Text {
+  claim if progress == finished and name_from(recipe.marks) is some(name) {
+    if name.char_count() > 60 {
+      result == "{name.first_chars(59)}… - The Noodle Window"
+    } else {
+      result == "{name} - The Noodle Window"
+    }
+  } else {
+    result == "The Noodle Window"
+  }
+
   name = name_on_show(progress, recipe) else return page_name
   "{shortened(name)} - {page_name}"
+}
+
+// Until the window is finished, neither text tells one drawing from another.
+pub proof fn gives_nothing_away(progress: F64, one: Recipe, other: Recipe) {
+  require progress != finished
+  claim tab_title(progress, one) == tab_title(progress, other)
+  claim description(progress, one) == description(progress, other)
 }
 
 // Placed words stay a surprise until the window is finished.
