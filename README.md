@@ -42,6 +42,7 @@ A drawing with placed words has a *name*, which is each placing's words as the g
 - **A drawing has at most 4,000 points.** A stroke or a shape uses at most one for every 8 units that it's dragged, which allows at least 30 lines across the window. Words use 10 for each character, spaces too. When they run out, a stroke or an outline stops, and the caption says why.
 - **The longest pause is about 1.7 s.** Opening a link, starting or removing a mark, Undo and Redo each paint the whole drawing again. That takes 0.3 s with a heavy scribble. With links that were built to be slow, it took 1.7 s for strokes, 1.3 s for shapes and 0.6 s for words.
 - **One placing has at most 60 characters,** from A to Z, digits, spaces, `.,!?'-&♥` and `ÀÁÂÃÄÇÈÉÊËÌÍÎÏÑÒÓÔÕÖÙÚÛÜ`. They're counted once small letters have become capitals, `’` has become `'`, `<3` and `❤` have become `♥`, and spare spaces have gone. Any kind of space counts as one, an accent may be typed apart from its letter, and either heart may be in its emoji form. A word is never broken, so it has to fit across the glass: about 21 letters at the fine size, 13 at the medium and 8 at the broad, which has room for four lines.
+- **A browser may keep a finished window's title,** in its history or a bookmark, or send it with its own Share button. Copy link for a friend copies only the link.
 - **The address can lag after a flurry of separate steps.** Past about 50 changes in ten seconds, Stet's router held each one back for about 0.6 s, to stay within browsers' limits.
 - **Undo goes back 100 steps,** which last until a reload or another window. A step is making or removing a mark, a wipe or Plain glass. Redo's steps last as long, unless a new step ends them.
 - **A window has plain hems, and a thick noodle's flecks overhang their places,** as the next section says. Without the hems, the turns would scramble a design's edges. Without the overhang, a thick noodle would show no confetti.
@@ -132,7 +133,7 @@ The proofs are about grains, flecks, marks, links, the history, and the order of
 
 Making a noodle from a plan is proved to end without a panic, unless the stack runs out. The other claims about functions are for calls that return. Indexes, sums and ranges that the compiler can't prove are checked at run time.
 
-Page tests also cover the controls, the captions, interrupted drags and strokes, reloading and a phone's screen. At 390 by 780 and 568 by 320, they check that the glass, the caption and the controls all show without overlapping, with any tool. Scripts check that the window comes back after the browser loses its canvas, and that the slowest links open. The looks of the designs and the letters were judged by eye. Speed was measured only with no GPU, where the busiest folds ran at about 20 frames a second.
+Page tests also cover the controls, the captions, interrupted drags and strokes, reloading and a phone's screen. At 390 by 780 and 568 by 320, they check that the glass, the caption and the controls all show without overlapping, with any tool. Scripts check that the window comes back after the browser loses its canvas, that the slowest links open, and that 400 placings are named. The looks of the designs and the letters were judged by eye. Speed was measured only with no GPU, where the busiest folds ran at about 20 frames a second.
 
 ## Stet's parts
 

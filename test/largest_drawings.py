@@ -51,3 +51,11 @@ with open_page() as tab:
         assert tab.evaluate("location.hash") == f"#{code}", f"{name} was refused"
         assert tab.evaluate("document.body.innerText.includes('A drawing is hidden')")
         print(f"{name}: {tab.evaluate('pause') / 1000:.1f} s, {len(code):,} characters")
+
+    # The last of those has the most placings that a name can have.
+    name = " / ".join("8" * 400)
+    assert tab.evaluate("document.title") == "The Noodle Window"
+    tab.evaluate("document.querySelector('.rests button:last-of-type').click()")
+    assert tab.becomes_true("document.body.innerText.includes('A hand-painted window')")
+    assert tab.evaluate("document.title") == f"{name[:59]}… - The Noodle Window"
+    assert tab.evaluate("document.querySelector('canvas').ariaLabel").endswith(f"says: {name}")
