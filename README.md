@@ -66,21 +66,27 @@ There's one liberty. In a thick noodle a fleck's true length is far less than a 
 
 ## The rules
 
-The proofs are about grains, flecks, marks, links, the history, and the order of the show and of a frame's calls. The curves and the pixels are only tested. A *unit* is the width of a finished strand.
+Each rule says which part of it is proved, and which is only tested. Three gaps apply to them all:
+
+- **The proofs cover the functions behind the page.** That the buttons, keys and tools use those functions rightly, and that the page shows their answers, is only tested.
+- **The curves and the pixels are only tested.**
+- **Proofs about a page are experimental in Stet.**
+
+A *grain* is one cell of the plan, and a *unit* is the width of a finished strand. A *recipe* is a window's design together with its marks.
 
 ### The picture comes from the folding
 
-- **Proved:** A noodle starts as one strand, and each step moves its grains just as folding in half does, until the pair has 1,024 strands. Nine folds take every grain of every fleck to a spot where the plan has its color. No two grains of a noodle share a spot, and no spot of the plan is left out. This stops at `spot_of`, which gives a grain's strand and row.
+- **Proved:** A noodle starts as one strand, and each fold moves its grains just as folding in half does, until the pair has 1,024 strands. After nine folds, every grain lies where the plan has its color. No two grains of a noodle share a spot, and no spot of the plan is left out. This is about the strand and the row that `spot_of` gives each grain, and not about where it's drawn.
 - **Only tested:** After each fold, sampled grains of the drawn line hang where `spot_of` says, exactly at the rail and the sill, and within the strands' slack between them. A pull swings the lower half outward. In rows 32 to 735, the settled flecks match the plan pixel for pixel, before the glow is added. The hems don't match it, since they curl into the turns, but they stay out of those rows, and the designs leave them plain.
 
 ### Every fleck keeps its place
 
-- **Proved:** A noodle's flecks are in order, and cover it with no gap or overlap. No other module can change them. This stops before they're drawn.
+- **Proved:** A noodle's flecks are in order, and cover it with no gap or overlap. Other code can read them, but can't change them.
 - **Only tested:** Each fleck is handed to the drawing once. Twelve marked flecks show only at their own places, on their own noodles, at 26 moments of the folding.
 
 ### Nothing is faded in
 
-- **Proved:** Every color of glass is opaque. Drawing a frame lays the flecks out just once, at that frame's progress and sway, and loads no others. It then makes its light just once, before it draws any glow or patches. This stops at those calls, and doesn't cover which frame is asked for, or what a pen draws.
+- **Proved:** Every color of glass is opaque. Each frame lays the flecks out once, for the moment that it's asked to show, and loads no other flecks. It makes its light afresh, after that and before it draws any glow or patches. That's the order of the steps, and not what each one draws.
 - **Only tested:** Before lighting, each pixel is either clear or exactly a fleck's color. On the canvas, sampled edges between flecks have their full contrast at every half fold, and while the noodles are hoisted. Until just past the fourth fold, that's asked of only 16 edges in 40, since the casing's shine covers some. At ten moments, a row across the canvas shows no second picture over the strands or between them. At every half fold, two dots of paint make no difference to sampled glow and patches, except within the blur of their own flecks. That catches a faint, blurred copy of the finished window, until the flecks are nearly in place at the ninth fold.
 
 ### The noodles never break
@@ -90,22 +96,24 @@ The proofs are about grains, flecks, marks, links, the history, and the order of
 
 ### Undoing a fold restores what was there
 
-- **Proved:** Unfolding returns every grain to the spot that it had, and from one whole fold to the next, a step back aims for exactly where the step forward began.
+- **Proved:** Unfolding returns every grain to the spot that it had. The folding has a stop at each whole fold, and going on one stop and back one ends exactly where it began.
 - **Only tested:** For each of the nine folds, 1,250 pixels from all over the canvas are exactly as they were, once the dough stops swinging.
 
 ### A drawing isn't replaced by itself
 
-- **Proved:** The show swaps noodles only when they're gathered and hoisted away. Given no next design, it doesn't send them off unasked, and a frame gives it one only after finding that the recipe has no drawing. A frame makes a new window only when the show has swapped. Playing and pausing neither start a swap nor call one off, and gliding and gathering do call one off. The claims about a frame rest on Stet's experimental model of a page.
+- **Proved:** While there's a drawing, the show doesn't send the noodles off for a new window unless it's asked to. It swaps them only once they're gathered and hoisted away. Playing and pausing neither start a swap nor call one off, and moving to a chosen fold or folding away does call one off. That nothing else clears or changes a drawing is only tested.
 - **Only tested:** Wipe, a new window and removing the only mark all ask first, and no one press of any button loses a drawing that has just been opened. A broken link leaves a drawing alone. With no drawing, the show does go on. Playing or dragging when the caption says to never loses a drawing. The address has all of a drawing once the brush is up, and after any single press. During a stroke, it has all but the last 400 ms. While a key is held for Undo or Redo, it changes at most every 300 ms, and catches up within 400 ms of the last step. Those times don't count the pauses under Limits.
 
 ### Undo and then Redo gives the same window and link
 
-- **Proved:** Whatever steps a history holds, undoing one and redoing it gives back the same recipe. This stops at the history, and doesn't cover the page's use of it.
+- **Proved:** Undoing any step and then redoing it gives back the same recipe. That Undo goes back to the right one is only tested.
 - **Only tested:** Through 300 random moves, by buttons and keys, the address, the caption and both buttons agree with a plain list of windows. The moves include wipes, new brushes, folding away and other links. Through 150 more with all four tools, the address's marks agree with plain lists. After three steps are undone and redone, 40 pixels of the canvas are as they were.
 
 ### Marks are what was asked for
 
-- **Proved:** A mark goes whole on top of the others if there's room for it, and otherwise nothing changes. A shape has just the points of its outline, and there's none just when those are fewer than three. Unless words are refused, they have every letter that was spelled, no character was left out, they have their 10 points each, and their rectangle is on the glass. They're moved from where they were wanted only if it wouldn't be, and a refusal's reason is true. Spelling what's typed and measuring that rectangle are only tested.
+- **Proved:** Adding a mark puts all of it on top of the others if there's room, and otherwise changes nothing. A shape has just the points of its outline, and any three or more make one. Fewer make none.
+- **Proved of words:** Unless they're refused, they have every letter of their spelling, their rectangle is on the glass, and 10 points are free for each character. A refusal for length or for room gives the true numbers. Fitting words onto the glass moves them only if they'd stick out.
+- **Only tested of words:** Their spelling has all that was typed, or else they're refused. They go where they were put, in the chosen color and size, and use just 10 points a character. Their rectangle is measured rightly.
 - **Only tested:** Twelve tangled shapes are glass just where they wind round, and have lead all along them. An outline is closed by lifting, an interruption, Escape, another tool, folding away or a reload. No two letters look the same, and each stays inside its rectangle at every size. Refused words block all four ways to place them.
 
 ### Removing a mark is as if it had never been made
@@ -115,19 +123,20 @@ The proofs are about grains, flecks, marks, links, the history, and the order of
 
 ### Placed words stay a surprise
 
-- **Proved:** Unless the window is finished, the tab's title and the picture's description are the same for every drawing. This stops at the two functions that word them.
-- **Only tested:** The page shows what those functions give, and placed words are in none of its text or labels before a pull, partway through the folding, or from the first frame of folding away. A link has each letter's position in the alphabet, in base64. That hides them from a glance, but isn't encryption.
+- **Proved:** Unless the window is finished, the tab's title and the picture's description are the same for every drawing.
+- **Only tested:** Placed words are in none of the page's text or labels before a pull, partway through the folding, or from the first frame of folding away. A link has each letter's position in the alphabet, in base64. That hides them from a glance, but isn't encryption.
 
 ### A name has only this drawing's placed words
 
-- **Proved:** A name is made from each placing among the marks, once, and from no others. They're ordered by the highest center, then the leftmost and then the earliest. There's no name just when no words are placed. On a finished window, the title and the description have the name in the forms given above, and with no name they add nothing. Spelling the placings out and joining them is only tested.
-- **Only tested:** The page names the drawing that's on show, without the words in the field, after placing, Remove, Wipe, Undo, Redo, another link, Back and a new window.
+- **Proved:** The list that a name is written from has each of the drawing's placings once, and no others, in the order given under "A greeting's name". A drawing has a name just when it has placed words. On a finished window, the title and the description are worded as that section says, and with no name they add nothing.
+- **Only tested:** The name spells out all of that list, in its order. The page names the drawing that's on show, without the words in the field, after placing, Remove, Wipe, Undo, Redo, another link, Back and a new window.
 
 ### A friend gets the same window
 
-- **Proved:** Every drawing of up to 4,000 points comes back from its link's code, so long as its words are on the glass and have no spare spaces. A link can bring no others. A code that can be read is found whole, with or without closing punctuation. Neither a tool nor a link can put more than 4,000 points in a drawing, and the brush loses none that are there. While there's room, it adds each point that it's given, unless that's within 8 units of its stroke's last. The picture that's remembered under the latest mark is never stale. This stops at the recipe, and doesn't cover the address or the clipboard.
-- **In a type, and checked at run time where it isn't proved:** Every stroke has a point, so the limit holds for strokes too.
-- **Only tested:** Paint lies where the pointer went, to within 9 units, even if it leaves the glass and comes back. A circle that's drawn while the page is busy keeps all its points. Painting the latest mark over the remembered picture gives the same picture as painting them all. A link is refused if it's cut short, or has a stroke with no points or a shape with fewer than three. The page and its address are the same with closing punctuation as without, and no other printable ASCII character is let off. Hashes in link.tests pin each design's picture for two or three seeds, the marks of every brush, a shape, and every letter at each size. The letters are the page's own, and use no font. To change how any of those looks, add a new design or a new version of the link, and leave those hashes alone. A copied link pulls into the same window in another browser profile.
+- **Proved of links:** Every recipe of up to 4,000 points comes back from its link's code, so long as its words are on the glass and have no spare spaces. A link can't bring any other kind. Closing punctuation after a good code makes no difference to it.
+- **Proved of painting:** Adding a mark or extending a stroke never takes a drawing past 4,000 points, and the brush loses none that are there. While there's room, it adds each point that it's given, unless that's within 8 units of its stroke's last. The picture that's remembered under the latest mark is never stale.
+- **In a type, and checked at run time where it isn't proved:** Every stroke has a point, so a drawing can't have more than 4,000 strokes either.
+- **Only tested:** Links that were sent earlier still give the same windows. Paint lies where the pointer went, to within 9 units, even if it leaves the glass and comes back. A circle that's drawn while the page is busy keeps all its points. Painting the latest mark over the remembered picture gives the same picture as painting them all. A link is refused if it's cut short, or has a stroke with no points or a shape with fewer than three. The page and its address are the same with closing punctuation as without, and no other printable ASCII character is let off. Hashes in link.tests pin each design's picture for two or three seeds, the marks of every brush, a shape, and every letter at each size. The letters are the page's own, and use no font. To change how any of those looks, add a new design or a new version of the link, and leave those hashes alone. A copied link pulls into the same window in another browser profile.
 
 ### The rest
 
