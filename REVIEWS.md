@@ -24,3 +24,39 @@ I didn't try another browser, a real phone or a screen reader.
 5. **Should Fold it away ask when the whole drawing has been undone?** Paint a stroke, and press Undo and Fold it away. Nothing asks, the next window comes, and Redo is off.
 
 The address's lag, which the owner has accepted, can lose marks: a reload straight after 110 quick dots lost the last 7.
+
+## 2027-01-08, at 531373b
+
+**Two bugs were found, both in drags that begin on the window's frame.** A point is (column, row) of the picture, whose glass has columns 0 to 1,023 and rows 32 to 735. Each case starts by opening `/#AQEAAAIAAQYCAAACDWFEHQFE`, and pressing Paint, Plain glass and Ruby. I saw each with a mouse at 1000 by 640, and with touch at 390 by 780.
+
+### Bugs
+
+1. **A shape that's begun on the frame fills only part of its outline, or none of it.**
+   - **Input:** Pick Shape. Drag slowly round the top left corner's rectangle, through (300, 20), (-20, 20), (-20, 400) and (300, 400), and back to (300, 20).
+   - **Right answer:** A ruby rectangle. README.md says of an outline that "All that it winds round becomes glass", and gives no limit on where it may begin. The same rectangle does fill when it's begun at (300, 400), and also at (-20, 20), which is on the frame too.
+   - **What it did:** It made a triangle, with lead on a diagonal from (0, 400) to (300, 20) that was never drawn. (100, 120) stayed blue. Nothing said why.
+   - **Also:** A strip of ground, through (-20, 500), (-20, 750), (1044, 750) and (1044, 500), and back to (-20, 500), fills nothing, though it's added as a mark. (512, 620) stayed blue. A loop round the whole glass, through (-20, 20), (1044, 20), (1044, 750) and (-20, 750), makes no mark at all.
+2. **A quick stroke that's begun on the frame leaves a gap at the edge of the glass.** This is the lesser one.
+   - **Input:** With the medium brush, press at (-20, 600), and move to (70, 600) and then (500, 600), with one pointer event for each. On that phone, the first move is 31 pixels.
+   - **Right answer:** Ruby from the glass's left edge. README.md says that "Paint lies where the pointer went, to within 9 units", and the same three points in the other order do paint right to the edge.
+   - **What it did:** The stroke began at (70, 600), with a round end, and (40, 600) stayed blue. The gap grows with the speed, and a slow stroke has none.
+
+### What else I tried
+
+I drove the released site in Chromium, served from a subfolder, and looked where the last review didn't. All of these worked:
+
+- **The folding:** the whole canvas was exactly restored on undoing each of the nine folds of a greeting. Eight minutes at the top pace showed 29 windows in their order, with no error, and the JavaScript heap stayed near 4 MB. A drawing of 2,000 thin stripes pulled in the usual 25 s.
+- **Leaving and coming back:** another page and then Back, with unplaced words; a frozen tab; Back to an entry with no drawing, a wipe there and Forward; and Paint during a melt.
+- **Keys:** Ctrl+Z and Escape under the help and Wipe's question, Escape over a tooltip and in an input method, Undo and Redo on a Russian layout and with Caps Lock, and holding Enter on Wipe.
+- **Pointers:** a pen, two mouse buttons at once, turning a phone during a stroke, and a double click or tap just where "Remove it" appears.
+- **Screens:** pixel ratios from 0.5 to 3, large text, and the longest captions on nine screens from 320 by 568 to 768 by 1024. At 390 by 420 and 500 by 320, some controls are off the screen, and the page scrolls.
+- **Words:** pasted lines, accents against the edges of the glass, and the name in Chromium's accessibility tree.
+
+I didn't try another browser, a real phone or a screen reader.
+
+### For the owner to decide
+
+The last review's five questions are still open. I add two:
+
+6. **Should the paintbox work in a high contrast theme?** With Chromium emulating forced colors, as Windows' contrast themes use, the 13 colors that aren't picked are identical empty circles, and the two other sizes are empty squares. Only their tooltips and labels tell them apart, although the glass keeps its colors.
+7. **Should holding Escape stop once it has dropped the words?** Type `abc` and hold Escape. Its first repeat closes the paintbox too. Nothing that was placed is lost.
