@@ -1,8 +1,9 @@
-import test_tabs { css, wait }
+import test_tabs { BrowserTab, css, wait }
 import ./geometry { jitter }
 import ./glass { hue_of }
 import ./helpers {
-  caption_of, drawing_in_address, is_green_at, move_brush, open_page, start_painting,
+  caption_of, drag_and_lift, drawing_in_address, hue_at, is_green_at, marks_in_address, move_brush,
+  open_blue_glass, open_page, paint_row, picture_in_address, start_painting,
 }
 
 with test_tabs
@@ -103,4 +104,72 @@ test "however a stroke wanders, there's paint where the brush went and nowhere e
 
     tab.press("ctrl+z")
   }
+}
+
+// Whether each of these points of the window is ruby, in the next frame.
+fn are_ruby(tab: BrowserTab, points: [(F64, F64)]) -> List<Bool> {
+  wait(500ms)
+  points.map(((x, y)) => hue_at(tab, x, y) == :ruby)
+}
+
+test "a rectangle that's begun on the frame fills the corner that it goes round, in one step" {
+  set_time_limit(120s)
+  tab = open_blue_glass("Shape")
+  address = tab.address()
+  drag_and_lift(tab, [(300.0, 20.0), (-20.0, 20.0), (-20.0, 400.0), (300.0, 400.0), (300.0, 20.0)])
+  expect are_ruby(tab, [(100.0, 120.0), (250.0, 350.0), (400.0, 120.0)]) == [true, true, false]
+  picture = picture_in_address(tab)
+  for column in 0..290 {
+    for row in 32..390 { expect hue_of(picture.at(column, row)) == :ruby }
+  }
+
+  tab.click("Undo")
+  expect tab.address() == address
+}
+
+test "a strip from the frame fills the ground, and a loop round the glass fills all of it" {
+  set_time_limit(120s)
+  tab = open_blue_glass("Shape")
+  drag_and_lift(tab, [
+    (-20.0, 500.0), (-20.0, 750.0), (1044.0, 750.0), (1044.0, 500.0), (-20.0, 500.0),
+  ])
+  expect are_ruby(tab, [(512.0, 620.0), (512.0, 450.0)]) == [true, false]
+
+  drag_and_lift(tab, [
+    (-20.0, 20.0), (1044.0, 20.0), (1044.0, 750.0), (-20.0, 750.0), (-20.0, 20.0),
+  ])
+  picture = picture_in_address(tab)
+  for column in 0..1024 {
+    for row in 32..736 { expect hue_of(picture.at(column, row)) == :ruby }
+  }
+
+  tab.reload()
+  tab.press("end")
+  wait(3s)
+  expect are_ruby(tab, [(10.0, 42.0), (300.0, 260.0), (1014.0, 726.0)]) == [true, true, true]
+}
+
+test "a shape that begins or ends far out on the wall is closed by a straight line" {
+  set_time_limit(120s)
+  tab = open_blue_glass("Shape")
+  corners: List<(F64, F64)> = [(600.0, 100.0), (600.0, 700.0), (-400.0, 700.0)]
+  drag_and_lift(tab, each(corners, corners.reversed()))
+  expect are_ruby(tab, [(200.0, 400.0), (60.0, 520.0), (100.0, 340.0)]) == [true, true, false]
+  expect hue_of(picture_in_address(tab).at(0, 460)) == :lead
+}
+
+test "a drag that stays on the wall is no step, and leaves Redo alone" {
+  set_time_limit(120s)
+  tab = open_blue_glass("Brush")
+  paint_row(tab, 500.0)
+  tab.click("Undo")
+  address = tab.address()
+  for tool in ["Shape", "Brush"] {
+    tab.click(tool)
+    drag_and_lift(tab, [(-200.0, 200.0), (-100.0, 200.0), (-100.0, 400.0), (-200.0, 400.0)])
+    expect tab.address() == address and tab.is_enabled("Redo")
+  }
+
+  tab.click("Redo")
+  expect marks_in_address(tab) == [2, 2]
 }

@@ -1,6 +1,7 @@
 import test_tabs { BrowserTab, TestColor, css, open_blank_tab, wait }
 import ./glass { Hue }
 import ./link { from_code, to_code }
+import ./picture { Picture }
 import ./recipe { Recipe }
 import ./stroke { Brush, Dab, Stroke }
 
@@ -68,6 +69,19 @@ pub fn drag_through(tab: BrowserTab, points: [(F64, F64)]) {
   }
 }
 
+pub fn drag_and_lift(tab: BrowserTab, points: [(F64, F64)]) {
+  drag_through(tab, points)
+  tab.pointer_up()
+}
+
+// Plain blue glass with the fish's one stroke, ready to be painted in ruby.
+pub fn open_blue_glass(tool: Str) -> BrowserTab {
+  tab = open_page(fish_link)
+  start_painting(tab)
+  for control in ["Plain glass", "Ruby", tool] { tab.click(control) }
+  tab
+}
+
 pub fn draw_square(tab: BrowserTab) {
   for control in ["Shape", "Ruby"] { tab.click(control) }
   drag_through(tab, square)
@@ -95,6 +109,10 @@ pub fn drawing_in_address(tab: BrowserTab) -> Recipe? {
   code = try tab.address().cut('#').1
   if code.is_empty() { return none }
   from_code(code) else panic("the address can't be read")
+}
+
+pub fn picture_in_address(tab: BrowserTab) -> Picture {
+  (drawing_in_address(tab) else panic("nothing was painted")).picture()
 }
 
 // The points that each mark in the address uses, from the bottom up.
