@@ -1,9 +1,11 @@
+import math { pi }
 import test_tabs { BrowserTab, css, wait }
-import ./geometry { jitter }
+import ./geometry { jitter, scatter }
 import ./glass { hue_of }
 import ./helpers {
-  caption_of, drag_and_lift, drawing_in_address, hue_at, is_green_at, marks_in_address, move_brush,
-  open_blue_glass, open_page, paint_row, picture_in_address, start_painting,
+  angle_turned, caption_of, drag_and_lift, drawing_in_address, hue_at, is_green_at,
+  marks_in_address, move_brush, open_blue_glass, open_page, paint_row, picture_in_address,
+  start_painting,
 }
 
 with test_tabs
@@ -172,4 +174,69 @@ test "a drag that stays on the wall is no step, and leaves Redo alone" {
 
   tab.click("Redo")
   expect marks_in_address(tab) == [2, 2]
+}
+
+// Paths of three to six points, up to `spread` from the middle of the glass. A third of them keep
+// to the edge of that, and so may go round the glass or pass it by.
+fn stray_path(seed: Int, spread: Point) -> List<Point> {
+  List.filled_by(3 + seed % 4, i => {
+    angle = 6.3 * scatter(0, seed) + 1.5 * F64(i) * scatter(1, seed).sqrt()
+    (x, y) = if seed % 3 == 0 {
+      ((2.0 * angle.cos()).clamp(-1.0, 1.0), (2.0 * angle.sin()).clamp(-1.0, 1.0))
+    } else {
+      (jitter(i, seed), jitter(i, -seed))
+    }
+
+    Point(512.0 + spread.x * x, 384.0 + spread.y * y)
+  })
+}
+
+fn distance_to_path(point: Point, path: [Point]) -> F64 {
+  List.filled_by(path.size - 1, i => distance_to_line(point, path[i], path[i + 1])).min()
+    else panic("a path has two points")
+}
+
+fn passes_over_glass(path: [Point]) -> Bool {
+  for i in 1..path.size {
+    for step in 0..=4000 {
+      point = path[i - 1].toward(path[i], F64(step) / 4000.0)
+      if 0.0 <= point.x <= 1024.0 and 32.0 <= point.y <= 736.0 { return true }
+    }
+  }
+
+  false
+}
+
+// A press has to be on the canvas, so one screen is wide and the other tall.
+const screens = [((2000, 640), Point(1800.0, 400.0)), ((500, 1600), Point(560.0, 1300.0))]
+
+test "wherever a drag begins and ends, its shape fills just what it wound round" {
+  set_time_limit(240s)
+  tab = open_page()
+  (size, spread) = each(screens)
+  tab.resize(size.0, size.1)
+  start_painting(tab)
+  for tool in ["Plain glass", "Ruby", "Shape"] { tab.click(tool) }
+  for seed in 1..=24 {
+    path = stray_path(seed, spread)
+    drag_and_lift(tab, path.map(point => (point.x, point.y)))
+    outline = path + path[..1]
+    if not passes_over_glass(outline) and angle_turned(path, Point(512.0, 384.0)).abs() < pi {
+      expect (seed, tab.address()) == (seed, "/")
+      continue
+    }
+
+    // The lead has a radius of 3.3. A dab is rounded, and skipped if the last is within 8.
+    picture = picture_in_address(tab)
+    for column in 0..1024 by 8 {
+      for row in 32..736 by 8 {
+        grain = Point(F64(column) + 0.5, F64(row) + 0.5)
+        if distance_to_path(grain, outline) < 12.3 { continue }
+        is_ruby = hue_of(picture.at(column, row)) == :ruby
+        expect (seed, grain, is_ruby) == (seed, grain, angle_turned(path, grain).abs() > pi)
+      }
+    }
+
+    tab.press("ctrl+z")
+  }
 }

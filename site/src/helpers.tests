@@ -1,4 +1,5 @@
 import test_tabs { BrowserTab, TestColor, css, open_blank_tab, wait }
+import ./geometry { Point }
 import ./glass { Hue }
 import ./link { from_code, to_code }
 import ./picture { Picture }
@@ -125,4 +126,16 @@ pub fn link_using(points: Size) -> Text {
   brush = Brush { hue: :jade, breadth: :fine, is_mirrored: false }
   dot = Stroke { brush, dabs: List.filled(points, Dab { x: 900, y: 650 }) }
   "/#{to_code(Recipe { design: :fish, seed: 2, is_plain: true, marks: [:stroke(dot)] })}"
+}
+
+// How far someone at `point` would turn, in following the outline once with their eyes.
+pub fn angle_turned(outline: [Point], point: Point) -> F64 {
+  var angle = 0.0
+  for i, from in outline {
+    to = outline[(i + 1) % outline.size]
+    (a, b) = (Point(from.x - point.x, from.y - point.y), Point(to.x - point.x, to.y - point.y))
+    angle += (a.x * b.y - a.y * b.x).atan2(a.x * b.x + a.y * b.y)
+  }
+
+  angle
 }

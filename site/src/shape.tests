@@ -2,6 +2,7 @@ import math { pi }
 import ./geometry { Point, jitter }
 import ./glass { hue_of }
 import ./glazing { empty_window }
+import ./helpers { angle_turned }
 
 const square: List<(Int, Int)> = [(200, 200), (400, 200), (400, 400), (200, 400)]
 
@@ -25,18 +26,6 @@ test "where a shape overlaps its mirror image, there's no hole and neither loses
   picture = on_amber(ruby_shape(square.map(((x, y)) => (x + 200, y)), is_mirrored: true))
   hues = [400, 412, 424, 512, 600, 612, 624].map(column => hue_of(picture.at(column, 300)))
   expect hues == [Hue.lead, :ruby, :lead, :ruby, :lead, :ruby, :lead]
-}
-
-// How far someone at `point` would turn, in following the outline once with their eyes.
-fn angle_turned(outline: [Point], point: Point) -> F64 {
-  var angle = 0.0
-  for i, from in outline {
-    to = outline[(i + 1) % outline.size]
-    (a, b) = (Point(from.x - point.x, from.y - point.y), Point(to.x - point.x, to.y - point.y))
-    angle += (a.x * b.y - a.y * b.x).atan2(a.x * b.x + a.y * b.y)
-  }
-
-  angle
 }
 
 test "a tangle is glass just where it winds round, and has lead all along it" {
