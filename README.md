@@ -19,7 +19,7 @@ It's written in Stet, whose pages are experimental, and has been tried only in C
 A drawing is made of *marks*, which lie in the order that they were made. A mark is a stroke, a shape or one placing of words. The paintbox always opens with Brush.
 
 - **Brush** paints a stroke.
-- **Shape** shows an outline as it's dragged, and closes it with a straight line however the drag ends. All that it winds round becomes glass, and lead follows the whole outline. A loop that's wound back the other way leaves a hole. Fewer than three points make nothing.
+- **Shape** shows an outline as it's dragged, and closes it with a straight line however the drag ends. The outline is the whole drag, from its press, even on the frame or the wall, and the closing line joins its two ends, however far off they are. All that it winds round becomes glass, and lead follows the whole outline. A loop that's wound back the other way leaves a hole. Fewer than three points make nothing, and nor does an outline that neither touches the glass nor winds round it.
 - **Words** shows what's typed as leaded capitals, 48, 80 or 128 units tall, in centered lines that wrap at spaces. They're never mirrored, and always lie wholly on the glass. Letters in the color Lead are edged with pearl, so that they can be read.
   - Each placing starts in the middle. A press or a drag on the glass moves it, even before anything is typed, and Up and Down in the field move it 16 units.
   - Enter, Place words, another tool or Fold it away places the words. If they can't be placed, the caption says why, and those four do nothing.
@@ -56,7 +56,7 @@ There's one liberty. In a thick noodle a fleck's true length is far less than a 
 | In site/src | What it's for |
 |-|-|
 | folding, picture, noodle | Where each grain lies after each fold, and making noodles from a plan |
-| glass, glazing, design, designs/, mark, stroke, shape, recipe, link | Making a plan, painting on it and sharing it |
+| glass, glazing, design, designs/, mark, stroke, shape, trail, recipe, link | Making a plan, painting on it and sharing it |
 | letters, typeface, lettering, typesetting, words, draft | Turning what's typed into a mark |
 | progress, show, bundle, pose, dough, camera | The motion |
 | confetti, sheet, outline, pair | Drawing the flecks, as Wasm |

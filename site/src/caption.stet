@@ -68,11 +68,12 @@ fn shortened(name: Str) -> Text {
   "{name.first_chars(longest_tab_name - 1)}…"
 }
 
-// There's a tool in hand while the paintbox is open.
-pub fn hint(recipe: Recipe, show: Show, in_hand: Tool?) -> Text {
+// There's a tool in hand while the paintbox is open. A drag that's off the glass can run out of
+// points before the recipe has any of them.
+pub fn hint(recipe: Recipe, show: Show, in_hand: Tool?, has_run_out: Bool = false) -> Text {
   if in_hand is some(tool) {
     if show.progress < finished { return "Lining up the strands…" }
-    if recipe.points_left() < points_needed(tool) {
+    if has_run_out or recipe.points_left() < points_needed(tool) {
       return "The glass can't hold any more paint. Undo, remove or wipe to make room."
     }
 

@@ -3,7 +3,7 @@ import test_tabs { BrowserTab, css, wait }
 import ./glass { hue_of }
 import ./helpers {
   caption_of, drag_through, draw_square, drawing_in_address, fish_link, hue_at, link_using,
-  marks_in_address, on_canvas, open_page, paint_dot, square, start_painting,
+  marks_in_address, move_brush, on_canvas, open_page, paint_dot, square, start_painting,
 }
 
 with test_tabs
@@ -106,6 +106,19 @@ test "a shape stops where the points run out, and needs three of them" {
   draw_square(tab)
   expect marks_in_address(tab).sum() == used + added
   expect tab.has_text(css("figcaption"), "can't hold any more")
+}
+
+test "a drag that runs out of points before it reaches the glass makes nothing, and says why" {
+  set_time_limit(120s)
+  tab = open_page(link_using(3996))
+  start_painting(tab)
+  tab.click("Shape")
+  drag_through(tab, List.filled_by(4, i => (-20.0, 100.0 + 50.0 * F64(i))))
+  expect not tab.has_text(css("figcaption"), "can't hold any more")
+  move_brush(tab, 500.0, 500.0)
+  expect tab.has_text(css("figcaption"), "can't hold any more")
+  tab.pointer_up()
+  expect marks_in_address(tab) == [3996] and tab.is_disabled("Undo")
 }
 
 test "removing the only mark asks, and takes its mirror image too" {

@@ -26,9 +26,14 @@ fn nearest(value: F64) -> Coordinate { value.round().to_int_clamped(-overshoot, 
 
 pub fn Dab.point(self) -> Point { Point(F64(@x), F64(@y)) }
 
-// The dabs that follow a brush from one point to the next. There's one wherever it crosses a limit
-// of `Coordinate`, so that pulling in a far point doesn't turn the part that's on the glass.
+// The dabs that follow a brush from one point to the next.
 pub fn dabs_along(from: Point, to: Point) -> List<Dab> {
+  (limit_crossings(from, to) + [to]).map(Dab.near)
+}
+
+// Where a straight line crosses the limits of `Coordinate`, in order. It needs a dab at each, so
+// that pulling in a far point doesn't turn the part that's on the glass.
+pub fn limit_crossings(from: Point, to: Point) -> List<Point> {
   var shares = List<F64>()
   for (start, end) in [(from.x, to.x), (from.y, to.y)] {
     for limit in [F64(-overshoot), F64(width + overshoot)] {
@@ -36,7 +41,7 @@ pub fn dabs_along(from: Point, to: Point) -> List<Dab> {
     }
   }
 
-  shares.sorted().map(share => Dab.near(from.toward(to, share))) + [Dab.near(to)]
+  shares.sorted().map(share => from.toward(to, share))
 }
 
 // A stroke begins where the brush touches the glass, so the limit on dabs limits strokes too.

@@ -1,15 +1,13 @@
 // The state of painting: the tool, the mark that's under way, and what can be undone or redone.
 import extra/undo { History }
 import widgets/dialog
-import ./bundle { drop, rail }
 import ./draft { Draft }
 import ./geometry { Point }
-import ./picture { width }
 import ./progress { finished }
 import ./recipe { Recipe }
-import ./shape { Shape }
-import ./stroke { Brush, Dab, Stroke, dabs_along }
+import ./stroke { Brush, Dab, dabs_along }
 import ./tool { Tool }
+import ./trail { Trail, is_on_glass }
 import ./typing
 import ./workshop
 
@@ -22,7 +20,7 @@ var history = History<Recipe>.new(max_steps: 100)
 var tip: Point? = none
 
 // A shape shows as a fine stroke until its drag ends.
-var outline: Stroke? = none
+var outline: Trail? = none
 
 // The history is only good for the window that it led up to.
 var last_painted: Recipe? = none
@@ -31,12 +29,13 @@ var last_painted: Recipe? = none
 var is_repeating = false
 
 pub live is_changing_fast = @tip is not none or @is_repeating
+pub live has_run_out = @outline?.has_run_out == true
 pub live can_undo = @history.can_undo()
 pub live can_redo = @history.can_redo()
 pub live draft = Draft(typing.spelling, typing.wanted, @brush, workshop.recipe.points_left())
 
 live is_ready = @is_open and workshop.show.progress == finished
-live shape = if @outline is some(outline) { Shape.inside(outline) } else { none }
+live shape = @outline?.shape()
 
 // The drawing as it would be if the drag ended now.
 pub live drawing = if @shape is some(shape) {
@@ -47,7 +46,7 @@ pub live drawing = if @shape is some(shape) {
 
 // The drawing as it looks now.
 pub live on_show = if @outline is some(outline) {
-  workshop.recipe.plus(:stroke(outline))
+  workshop.recipe.plus(:stroke(outline.line))
 } else if @draft.words is some(words) {
   Recipe { ..workshop.recipe, marks: workshop.recipe.marks + [:words(words)] }
 } else {
@@ -105,26 +104,22 @@ pub fn press_on(point: Point) {
   }
 }
 
-// A drag begins once the pointer is on the finished glass, and may then wander off it.
+// An outline may begin anywhere. Any other drag begins on the glass, and may then wander off it.
 pub fn drag_over(point: Point) {
   if not @is_ready { return }
   if @tip is some(from) {
     extend_drag(from, point)
     @tip = point
-  } else if is_on_glass(point) {
+  } else if @tool == :shape or is_on_glass(point) {
     begin_drag(point)
   }
-}
-
-fn is_on_glass(point: Point) -> Bool {
-  0.0 <= point.x <= F64(width) and rail <= point.y <= rail + drop
 }
 
 fn begin_drag(point: Point) {
   dab = Dab.near(point)
   match @tool {
     :brush => take_step(it => it.begin_stroke(@brush, dab))
-    :shape => @outline = Stroke { brush: Brush { ..@brush, breadth: :fine }, dabs: [dab] }
+    :shape => @outline = Trail(Brush { ..@brush, breadth: :fine }, point, workshop.recipe.points_left())
     :words => typing.move_to(dab)
     :remove => return
   }
@@ -137,20 +132,10 @@ fn extend_drag(from: Point, to: Point) {
     :brush => revise(it => {
       for dab in dabs_along(from, to) { it.extend_stroke(dab) }
     })
-    :shape => extend_outline(dabs_along(from, to))
+    :shape => if edit @outline is some(outline) { outline.extend(to) }
     :words => typing.move_to(Dab.near(to))
     :remove => {}
   }
-}
-
-fn extend_outline(dabs: [Dab]) {
-  var line = @outline else return
-  points_left = workshop.recipe.points_left()
-  for dab in dabs {
-    if line.dabs.size < points_left { line.extend(dab) }
-  }
-
-  @outline = line
 }
 
 pub fn end_drag() {
