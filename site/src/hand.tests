@@ -240,3 +240,17 @@ test "wherever a drag begins and ends, its shape fills just what it wound round"
     tab.press("ctrl+z")
   }
 }
+
+test "a quick stroke from the frame paints from the glass's edge, and so does a flick across it" {
+  set_time_limit(120s)
+  tab = open_blue_glass("Brush")
+  drag_and_lift(tab, [(-20.0, 600.0), (70.0, 600.0), (500.0, 600.0)])
+  expect are_ruby(tab, [(5.0, 600.0), (40.0, 600.0)]) == [true, true]
+
+  drag_and_lift(tab, [(-20.0, 400.0), (1044.0, 400.0)])
+  picture = picture_in_address(tab)
+  for column in 0..1024 { expect hue_of(picture.at(column, 400)) == :ruby }
+  expect marks_in_address(tab) == [2, 3, 2]
+  tab.click("Undo")
+  expect marks_in_address(tab) == [2, 3]
+}
