@@ -7,6 +7,7 @@ import ./helpers {
   marks_in_address, move_brush, open_blue_glass, open_page, paint_row, picture_in_address,
   start_painting,
 }
+import ./picture { Picture }
 
 with test_tabs
 
@@ -66,12 +67,31 @@ fn distance_to_line(point: Point, from: Point, to: Point) -> F64 {
   point.distance_to(from.toward(to, share.clamp(0.0, 1.0)))
 }
 
+fn distance_to_path(point: Point, path: [Point]) -> F64 {
+  List.filled_by(path.size - 1, i => distance_to_line(point, path[i], path[i + 1])).min()
+    else panic("a path has two points")
+}
+
 // Every third point is on the glass, and the rest are up to `spread` from its middle.
 fn wild_path(seed: Int, spread: Point) -> List<Point> {
   List.filled_by(7, i => {
     reach = if i % 3 == 0 { Point(500.0, 340.0) } else { spread }
     Point(512.0 + reach.x * jitter(i, seed), 384.0 + reach.y * jitter(i, -seed))
   })
+}
+
+// The medium brush has a radius of 15. A dab is rounded, and skipped if the last is within 8.
+fn expect_jade_along(path: [Point], picture: Picture) {
+  for column in 0..1024 by 8 {
+    for row in 32..736 by 8 {
+      distance = distance_to_path(Point(F64(column) + 0.5, F64(row) + 0.5), path)
+      if hue_of(picture.at(column, row)) == :jade {
+        expect distance < 24.0
+      } else {
+        expect distance > 6.0
+      }
+    }
+  }
 }
 
 test "however a stroke wanders, there's paint where the brush went and nowhere else" {
@@ -89,21 +109,7 @@ test "however a stroke wanders, there's paint where the brush went and nowhere e
     tab.pointer_down()
     for point in path[1..] { move_brush(tab, point.x, point.y) }
     tab.pointer_up()
-
-    // The medium brush has a radius of 15. A dab is rounded, and skipped if the last is within 8.
-    picture = (drawing_in_address(tab) else panic("nothing was painted")).picture()
-    for column in 0..1024 by 8 {
-      for row in 32..736 by 8 {
-        grain = Point(F64(column) + 0.5, F64(row) + 0.5)
-        distances = List.filled_by(6, i => distance_to_line(grain, path[i], path[i + 1]))
-        if hue_of(picture.at(column, row)) == :jade {
-          expect distances.any(it => it < 24.0)
-        } else {
-          expect distances.all(it => it > 6.0)
-        }
-      }
-    }
-
+    expect_jade_along(path, picture_in_address(tab))
     tab.press("ctrl+z")
   }
 }
@@ -191,11 +197,6 @@ fn stray_path(seed: Int, spread: Point) -> List<Point> {
   })
 }
 
-fn distance_to_path(point: Point, path: [Point]) -> F64 {
-  List.filled_by(path.size - 1, i => distance_to_line(point, path[i], path[i + 1])).min()
-    else panic("a path has two points")
-}
-
 fn passes_over_glass(path: [Point]) -> Bool {
   for i in 1..path.size {
     for step in 0..=4000 {
@@ -253,4 +254,21 @@ test "a quick stroke from the frame paints from the glass's edge, and so does a 
   expect marks_in_address(tab) == [2, 3, 2]
   tab.click("Undo")
   expect marks_in_address(tab) == [2, 3]
+}
+
+test "wherever a drag begins and ends, its stroke is all of it if it touches the glass" {
+  set_time_limit(240s)
+  tab = open_page()
+  (size, spread) = each(screens)
+  tab.resize(size.0, size.1)
+  start_painting(tab)
+  for tool in ["Plain glass", "Jade"] { tab.click(tool) }
+  for seed in 1..=16 {
+    path = stray_path(seed, spread)
+    drag_and_lift(tab, path.map(point => (point.x, point.y)))
+    expect (seed, marks_in_address(tab).size) == (seed, Int(passes_over_glass(path)))
+    if not passes_over_glass(path) { continue }
+    expect_jade_along(path, picture_in_address(tab))
+    tab.press("ctrl+z")
+  }
 }
