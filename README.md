@@ -18,13 +18,15 @@ It's written in Stet, whose pages are experimental, and has been tried only in C
 
 A drawing is made of *marks*, which lie in the order that they were made. A mark is a stroke, a shape or one placing of words. The paintbox always opens with Brush.
 
-- **Brush** paints a stroke.
+- **Brush** paints a stroke. Once its path touches the glass, even between two positions of the pointer, the stroke is the whole drag, from its press. A path that never touches the glass makes nothing.
 - **Shape** shows an outline as it's dragged, and closes it with a straight line however the drag ends. The outline is the whole drag, from its press, even on the frame or the wall, and the closing line joins its two ends, however far off they are. All that it winds round becomes glass, and lead follows the whole outline. A loop that's wound back the other way leaves a hole. Fewer than three points make nothing, and nor does an outline that neither touches the glass nor winds round it.
 - **Words** shows what's typed as leaded capitals, 48, 80 or 128 units tall, in centered lines that wrap at spaces. They're never mirrored, and always lie wholly on the glass. Letters in the color Lead are edged with pearl, so that they can be read.
   - Each placing starts in the middle. A press or a drag on the glass moves it, even before anything is typed, and Up and Down in the field move it 16 units.
   - Enter, Place words, another tool or Fold it away places the words. If they can't be placed, the caption says why, and those four do nothing.
   - Escape, a reload or another drawing's link drops unplaced words. Undo, Redo and Wipe leave them alone. Ctrl+Z in the field affects only its text, unless it's empty, and then it undoes a step of the drawing.
 - **Remove** takes off the topmost mark under a press, with its mirror image, and leaves the window and the link as if it had never been made. A stroke or a shape is hit on its glass or its lead, and words anywhere in the rectangle round them. Removing the only mark asks first.
+
+Nothing is painted before the strands have settled, so a drag that's pressed earlier counts from its first move after that. A drag that makes nothing is no step, and leaves Redo alone. Words and Remove need the pointer on the glass.
 
 ## A greeting's name
 
@@ -40,6 +42,7 @@ A drawing with placed words has a *name*, which is each placing's words as the g
 - **A drawing is kept only in its address.** Closing the tab doesn't ask. Nor does opening another drawing's link in that tab, though Back returns to the first.
 - **A link may end in any run of `. , ; : ! ? ) ]`,** which is ignored and taken out of the address. Other damage is refused, such as one of those inside the link, or a quotation mark after it.
 - **A drawing has at most 4,000 points.** A stroke or a shape uses at most one for every 8 units that it's dragged, which allows at least 30 lines across the window. Words use 10 for each character, spaces too. When they run out, a stroke or an outline stops, and the caption says why.
+- **A drag off the glass costs points too,** at up to that same rate, unless it makes nothing. Past columns -64 and 1,088, or rows -64 and 1,088, going further out or coming back is free, and only moving along that limit costs. A shape with an end out there uses up to 4 more for its closing line, and its outline stops in time to leave room for them. A drag whose points run out before it reaches the glass makes nothing, unless it's an outline whose closing line touches the glass or takes it in.
 - **The longest pause is about 1.7 s.** Opening a link, starting or removing a mark, Undo and Redo each paint the whole drawing again. That takes 0.3 s with a heavy scribble. With links that were built to be slow, it took 1.7 s for strokes, 1.3 s for shapes and 0.6 s for words.
 - **One placing has at most 60 characters,** from A to Z, digits, spaces, `.,!?'-&♥` and `ÀÁÂÃÄÇÈÉÊËÌÍÎÏÑÒÓÔÕÖÙÚÛÜ`. They're counted once small letters have become capitals, `’` has become `'`, `<3` and `❤` have become `♥`, and spare spaces have gone. Any kind of space counts as one, an accent may be typed apart from its letter, and either heart may be in its emoji form. A word is never broken, so it has to fit across the glass: about 21 letters at the fine size, 13 at the medium and 8 at the broad, which has room for four lines.
 - **A browser may keep a finished window's title,** in its history or a bookmark, or send it with its own Share button. Copy link for a friend copies only the link.

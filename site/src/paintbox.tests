@@ -2,7 +2,7 @@ import random
 import test_tabs { BrowserTab, css, wait }
 import ./glass { hue_of }
 import ./helpers {
-  caption_of, drag_through, draw_square, drawing_in_address, fish_link, hue_at, link_using,
+  caption_of, drag_and_lift, drag_through, draw_square, drawing_in_address, fish_link, hue_at, link_using,
   marks_in_address, move_brush, on_canvas, open_page, paint_dot, square, start_painting,
 }
 
@@ -108,11 +108,22 @@ test "a shape stops where the points run out, and needs three of them" {
   expect tab.has_text(css("figcaption"), "can't hold any more")
 }
 
+test "a stroke from the frame pays for its points there, and stops where they run out" {
+  set_time_limit(120s)
+  tab = open_page(link_using(3997))
+  start_painting(tab)
+  tab.click("Ruby")
+  drag_and_lift(tab, [(-20.0, 100.0), (-20.0, 200.0), (500.0, 200.0), (500.0, 600.0)])
+  wait(500ms)
+  expect marks_in_address(tab) == [3997, 3] and tab.has_text(css("figcaption"), "can't hold")
+  expect hue_at(tab, 5.0, 200.0) == :ruby and hue_at(tab, 500.0, 400.0) != :ruby
+}
+
 test "a drag that runs out of points before it reaches the glass makes nothing, and says why" {
   set_time_limit(120s)
   tab = open_page(link_using(3996))
   start_painting(tab)
-  tab.click("Shape")
+  tab.click(each("Brush", "Shape"))
   drag_through(tab, List.filled_by(4, i => (-20.0, 100.0 + 50.0 * F64(i))))
   expect not tab.has_text(css("figcaption"), "can't hold any more")
   move_brush(tab, 500.0, 500.0)

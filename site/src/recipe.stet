@@ -3,7 +3,7 @@ import ./design { Design }
 import ./geometry { Point }
 import ./mark { Mark }
 import ./picture { Picture }
-import ./stroke { Brush, Dab, Stroke }
+import ./stroke { Dab }
 
 // A drawing has to fit in a link.
 pub const max_points = 4000
@@ -57,18 +57,6 @@ pub fn Recipe.plus(self, mark: Mark) -> Recipe {
   var recipe = copy self
   recipe.add(mark)
   recipe
-}
-
-pub fn Recipe.begin_stroke(edit self, brush: Brush, dab: Dab) {
-  claim @point_count() <= max(max_points, old @point_count())
-  claim (old @marks).is_prefix_of(@marks)
-  claim if old @point_count() < 4000 {
-    @marks.size == old @marks.size + 1 and @point_count() == old @point_count() + 1
-  }
-
-  claim if old @point_count() < 4000 { @marks.last() == Mark.stroke(Stroke { brush, dabs: [dab] }) }
-
-  @add(:stroke(Stroke { brush, dabs: [dab] }))
 }
 
 pub fn Recipe.extend_stroke(edit self, dab: Dab) {

@@ -44,7 +44,7 @@ pub fn limit_crossings(from: Point, to: Point) -> List<Point> {
   shares.sorted().map(share => from.toward(to, share))
 }
 
-// A stroke begins where the brush touches the glass, so the limit on dabs limits strokes too.
+// A stroke has a dab where it was pressed, so the limit on dabs limits strokes too.
 pub data Stroke { brush: Brush, dabs: List<Dab> } where dabs.size > 0
 
 const dab_spacing = 8.0

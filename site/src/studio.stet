@@ -19,6 +19,9 @@ var history = History<Recipe>.new(max_steps: 100)
 // Where the pointer last was, while a drag is under way.
 var tip: Point? = none
 
+// A stroke is kept here until it touches the glass, and then all of it goes into the recipe.
+var lead_in: Trail? = none
+
 // A shape shows as a fine stroke until its drag ends.
 var outline: Trail? = none
 
@@ -29,7 +32,7 @@ var last_painted: Recipe? = none
 var is_repeating = false
 
 pub live is_changing_fast = @tip is not none or @is_repeating
-pub live has_run_out = @outline?.has_run_out == true
+pub live has_run_out = @lead_in?.has_run_out == true or @outline?.has_run_out == true
 pub live can_undo = @history.can_undo()
 pub live can_redo = @history.can_redo()
 pub live draft = Draft(typing.spelling, typing.wanted, @brush, workshop.recipe.points_left())
@@ -104,24 +107,24 @@ pub fn press_on(point: Point) {
   }
 }
 
-// An outline may begin anywhere. Any other drag begins on the glass, and may then wander off it.
 pub fn drag_over(point: Point) {
   if not @is_ready { return }
   if @tip is some(from) {
     extend_drag(from, point)
     @tip = point
-  } else if @tool == :shape or is_on_glass(point) {
+  } else {
     begin_drag(point)
   }
 }
 
+// A stroke or an outline may begin anywhere. Words wait for the pointer to be on the glass.
 fn begin_drag(point: Point) {
-  dab = Dab.near(point)
+  room = workshop.recipe.points_left()
   match @tool {
-    :brush => take_step(it => it.begin_stroke(@brush, dab))
-    :shape => @outline = Trail(Brush { ..@brush, breadth: :fine }, point, workshop.recipe.points_left())
-    :words => typing.move_to(dab)
-    :remove => return
+    :brush => lead_in_with(Trail(@brush, point, room))
+    :shape => @outline = Trail(Brush { ..@brush, breadth: :fine }, point, room, is_outline: true)
+    :words if is_on_glass(point) => typing.move_to(Dab.near(point))
+    :words | :remove => return
   }
 
   @tip = point
@@ -129,18 +132,34 @@ fn begin_drag(point: Point) {
 
 fn extend_drag(from: Point, to: Point) {
   match @tool {
-    :brush => revise(it => {
-      for dab in dabs_along(from, to) { it.extend_stroke(dab) }
-    })
+    :brush => extend_stroke(from, to)
     :shape => if edit @outline is some(outline) { outline.extend(to) }
     :words => typing.move_to(Dab.near(to))
     :remove => {}
   }
 }
 
+fn extend_stroke(from: Point, to: Point) {
+  if @lead_in is some(trail) {
+    var longer = copy trail
+    longer.extend(to)
+    lead_in_with(longer)
+  } else {
+    revise(it => {
+      for dab in dabs_along(from, to) { it.extend_stroke(dab) }
+    })
+  }
+}
+
+fn lead_in_with(trail: Trail) {
+  @lead_in = if trail.has_touched_glass { none } else { some(trail) }
+  if trail.has_touched_glass { record(it => it.add(:stroke(trail.line))) }
+}
+
 pub fn end_drag() {
   closed = @shape
   @tip = none
+  @lead_in = none
   @outline = none
   if closed is some(made) { record(it => it.add(:shape(made))) }
 }

@@ -13,18 +13,20 @@ pub type Trail {
   start: Point,
   tip: Point,
   pub readonly line: Stroke,
+  // An outline has a closing line, and a stroke doesn't.
+  is_outline: Bool,
   // The dabs that keep the closing line straight, where it crosses the glass from a far end.
   closing: List<Dab> = [],
   room: Int,
-  has_touched_glass: Bool,
+  pub readonly has_touched_glass: Bool,
   pub readonly has_run_out: Bool = false,
 }
   // However the drag ends, its mark fits in the points that were left.
   claim @line.dabs.size + @closing.size <= max(1, @room)
 
-pub fn Trail.new(brush: Brush, start: Point, room: Int) -> Trail {
+pub fn Trail.new(brush: Brush, start: Point, room: Int, is_outline: Bool = false) -> Trail {
   line = Stroke { brush, dabs: [Dab.near(start)] }
-  Trail { start, tip: start, line, room, has_touched_glass: is_on_glass(start) }
+  Trail { start, tip: start, line, is_outline, room, has_touched_glass: is_on_glass(start) }
 }
 
 // Once its points have run out, a trail stays where it stopped.
@@ -40,7 +42,8 @@ fn Trail.step(edit self, to: Point) {
   var line = copy @line
   line.extend(Dab.near(to))
   ends = [line.dabs[0], line.dabs[line.dabs.size - 1]]
-  closing = limit_crossings(to, @start).map(Dab.near).filter(dab => not ends.has(dab))
+  crossings: List<Point> = if @is_outline { limit_crossings(to, @start) } else { [] }
+  closing = crossings.map(Dab.near).filter(dab => not ends.has(dab))
   if line.dabs.size + closing.size > @room {
     @has_run_out = true
     return
@@ -52,6 +55,7 @@ fn Trail.step(edit self, to: Point) {
 
 // The shape that it makes if the drag ends now.
 pub fn Trail.shape(self) -> Shape? {
+  require @is_outline
   claim if result is some(shape) { shape.dabs.size <= @room }
 
   // An outline that's clear of the glass winds round either all of it or none.

@@ -5,7 +5,7 @@ import ./helpers { angle_turned }
 const brush = Brush { hue: :ruby, breadth: :fine, is_mirrored: false }
 
 fn trail_through(path: [Point], room: Int = 4000) -> Trail {
-  var trail = Trail(brush, path[0], room)
+  var trail = Trail(brush, path[0], room, is_outline: true)
   for point in path[1..] { trail.extend(point) }
   trail
 }

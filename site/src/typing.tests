@@ -1,6 +1,7 @@
 import test_tabs { BrowserTab, css, role, wait }
+import ./geometry { Point }
 import ./helpers {
-  caption_of, drag_through, draw_square, drawing_in_address, fish_link, hue_at, is_green_at,
+  caption_of, drag_and_lift, drag_through, draw_square, drawing_in_address, fish_link, hue_at, is_green_at,
   link_using, marks_in_address, open_page, paint_dot, paint_row, sample, start_painting,
 }
 import ./words { Words }
@@ -138,6 +139,19 @@ test "words move 16 units from where they show, follow a drag, and then start in
   tab.type("Your words", "HI")
   tab.press("enter")
   expect top_words(tab).center == Dab { x: 512, y: 384 }
+}
+
+test "a drag from the frame moves words only once the pointer is on the glass" {
+  set_time_limit(120s)
+  tab = open_and_type("/", "HI")
+  drag_and_lift(tab, [(-20.0, 200.0), (1044.0, 200.0)])
+  tab.press("enter")
+  expect top_words(tab).center == Dab { x: 512, y: 384 }
+
+  tab.type("Your words", "HI")
+  drag_and_lift(tab, [(-20.0, 200.0), (300.0, 200.0)])
+  tab.press("enter")
+  expect top_words(tab).center.point().distance_to(Point(300.0, 200.0)) <= 3.0
 }
 
 test "Undo, Redo and Wipe leave unplaced words alone, and another drawing drops them" {
