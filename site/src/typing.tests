@@ -1,8 +1,9 @@
 import test_tabs { BrowserTab, css, role, wait }
 import ./geometry { Point }
 import ./helpers {
-  caption_of, drag_and_lift, drag_through, draw_square, drawing_in_address, fish_link, hue_at, is_green_at,
-  link_using, marks_in_address, open_page, paint_dot, paint_row, sample, start_painting,
+  caption_of, drag_and_lift, drag_through, draw_square, drawing_in_address, fish_link, hue_at,
+  is_green_at, link_using, marks_in_address, open_blue_glass, open_page, paint_dot, paint_row,
+  sample, start_painting,
 }
 import ./words { Words }
 
@@ -240,4 +241,36 @@ test "words use ten points a character, and removing them frees those" {
   tab.click("Brush")
   paint_row(tab, 200.0)
   expect marks_in_address(tab) == [3980, 2]
+}
+
+fn hold_enter(tab: BrowserTab) {
+  tab.key_down("enter")
+  for _ in 0..3 { tab.key_repeat("enter") }
+  tab.key_up("enter")
+}
+
+test "Enter places words after a click on a color or on Undo, but not from a button reached by Tab" {
+  set_time_limit(120s)
+  tab = open_blue_glass("Words")
+  tab.type("Your words", "hello")
+  tab.click("Sky")
+  paint_dot(tab, 512.0, 200.0)
+  tab.press("enter")
+  expect tab.title() == "HELLO - The Noodle Window" and top_words(tab).hue == :sky
+  expect top_words(tab).center.point().distance_to(Point(512.0, 200.0)) <= 3.0
+
+  tab.click("Brush")
+  for row in [500.0, 600.0] { paint_row(tab, row) }
+  tab.click("Words")
+  tab.type("Your words", "you")
+  tab.click("Undo")
+  hold_enter(tab)
+  expect marks_in_address(tab) == [2, 50, 2, 30]
+
+  tab.type("Your words", "too")
+  for _ in 0..8 { tab.press("tab") }
+  expect tab.is_focused("Jade")
+  tab.press("enter")
+  expect tab.attribute("Jade", "aria-pressed") == "true" and tab.value("Your words") == "too"
+  expect marks_in_address(tab) == [2, 50, 2, 30]
 }
