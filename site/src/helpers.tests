@@ -21,6 +21,12 @@ pub fn open_page(address: Str = "/", browser: Str = "tab") -> BrowserTab {
 
 pub fn caption_of(tab: BrowserTab) -> Text { tab.texts(css("figcaption strong")).join("") }
 
+// The labels of all the buttons that can be pressed. A screen writes one as `[Gold, on]`.
+pub fn buttons_on(tab: BrowserTab) -> List<Text> {
+  labels = tab.screen().split_text("[")[1..].map(it => Text(it.cut(']').0.trim_suffix(", on")))
+  labels.filter(label => not label.ends_with(", disabled"))
+}
+
 // The colors along a slanted line through both noodles, and on across the floor.
 pub fn sample(tab: BrowserTab) -> List<TestColor> {
   List.filled_by(40, i => tab.color_at(css("canvas"), 300.0 + 10.0 * F64(i), 100.0 + 9.0 * F64(i)))

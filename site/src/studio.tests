@@ -1,7 +1,7 @@
 import random
 import test_tabs { BrowserTab, css, wait }
 import ./helpers {
-  caption_of, drawing_in_address, fish_link, is_green_at, move_brush, open_page, paint_dot,
+  buttons_on, caption_of, drawing_in_address, fish_link, is_green_at, move_brush, open_page, paint_dot,
   paint_row, sample, start_painting,
 }
 import ./link { from_code, to_code }
@@ -125,12 +125,6 @@ test "a link that's opened while Wipe is asking takes the question away" {
   expect tab.is_visible("Wipe it")
   tab.visit(fish_link)
   expect not tab.is_visible("Wipe it") and tab.address() == fish_link
-}
-
-// The labels of all the buttons that can be pressed. A screen writes one as `[Gold, on]`.
-fn buttons_on(tab: BrowserTab) -> List<Text> {
-  labels = tab.screen().split_text("[")[1..].map(it => Text(it.cut(']').0.trim_suffix(", on")))
-  labels.filter(label => not label.ends_with(", disabled"))
 }
 
 test "no one press of any button loses a friend's drawing" {

@@ -1,9 +1,10 @@
 import test_tabs { BrowserTab, css, role, wait }
 import ./geometry { Point }
+import ./glass { Hue }
 import ./helpers {
-  caption_of, drag_and_lift, drag_through, draw_square, drawing_in_address, fish_link, hue_at,
-  is_green_at, link_using, marks_in_address, open_blue_glass, open_page, paint_dot, paint_row,
-  sample, start_painting,
+  buttons_on, caption_of, drag_and_lift, drag_through, draw_square, drawing_in_address, fish_link,
+  hue_at, is_green_at, link_using, marks_in_address, open_blue_glass, open_page, paint_dot,
+  paint_row, sample, start_painting,
 }
 import ./words { Words }
 
@@ -269,8 +270,87 @@ test "Enter places words after a click on a color or on Undo, but not from a but
 
   tab.type("Your words", "too")
   for _ in 0..8 { tab.press("tab") }
-  expect tab.is_focused("Jade")
+  expect tab.is_focused(role(:button, "Jade"))
   tab.press("enter")
-  expect tab.attribute("Jade", "aria-pressed") == "true" and tab.value("Your words") == "too"
+  expect tab.attribute(role(:button, "Jade"), "aria-pressed") == "true"
+    and tab.value("Your words") == "too"
   expect marks_in_address(tab) == [2, 50, 2, 30]
+}
+
+test "whichever button was last clicked or tapped, a held Enter places the words and does no more" {
+  set_time_limit(240s)
+  is_tap = each(false, true)
+  tab = open_blue_glass("Words")
+
+  // The other tools and Fold it away place the words themselves, and one color stands for all.
+  left_out = Hue.all[1..].map(hue => Text(hue.label))
+    + ["Brush", "Shape", "Remove", "Place words", "Fold it away"]
+  buttons = buttons_on(tab).filter(button => not left_out.has(button)) + ["Redo"]
+  expect buttons.size > 10
+  for button in buttons {
+    if button == "Redo" { tab.click("Undo") }
+    tab.type("Your words", "I")
+    if is_tap { tab.tap(button) } else { tab.click(button) }
+    if tab.is_visible(css("dialog")) { tab.press("escape") }
+    (before, options) = (drawing_in_address(tab) else panic("the drawing has gone"), pressed(tab))
+    expect tab.value("Your words") == "I"
+
+    hold_enter(tab)
+    expect (button, tab.value("Your words"), pressed(tab)) == (button, "", options)
+    expect drawing_in_address(tab) == before.plus(:words(top_words(tab)))
+    expect not tab.is_visible(css("dialog"))
+  }
+}
+
+fn pressed(tab: BrowserTab) -> List<Text> { tab.texts(css(`[aria-pressed="true"]`)) }
+
+test "Enter places words after a click that disables its own button" {
+  set_time_limit(120s)
+  tab = open_blue_glass("Words")
+  tab.type("Your words", "I")
+  clicks: List<Text> = if each(false, true) { ["Undo"] } else { ["Wipe", "Wipe it"] }
+  for button in clicks { tab.click(button) }
+  expect tab.is_disabled(clicks[0])
+  hold_enter(tab)
+  expect tab.title() == "I - The Noodle Window"
+}
+
+test "refused words keep Enter from a clicked button, and an empty field leaves it to the button" {
+  set_time_limit(120s)
+  tab = open_blue_glass("Words")
+  tab.type("Your words", "你")
+  tab.click("Mirror")
+  tab.press("enter")
+  expect tab.has_text(role(:alert), "你") and pressed(tab).has("Mirror")
+  for key in ["escape", "enter"] { tab.press(key) }
+  expect not pressed(tab).has("Mirror") and marks_in_address(tab) == [2]
+}
+
+test "a dialog takes Enter, and so does a clicked button once keys have come back to it" {
+  set_time_limit(120s)
+  tab = open_blue_glass("Words")
+  tab.type("Your words", "I")
+  tab.click("Wipe")
+  tab.press("enter")
+  expect not tab.is_visible(css("dialog")) and tab.value("Your words") == "I"
+  tab.click("How it works")
+  tab.click(css("dialog h2"))
+  tab.press("enter")
+  expect tab.is_visible(css("dialog")) and tab.value("Your words") == "I"
+  tab.click("Close")
+
+  tab.click("Mirror")
+  for key in ["tab", "shift+tab", "enter"] { tab.press(key) }
+  expect not pressed(tab).has("Mirror") and tab.value("Your words") == "I"
+
+  // Undo is disabled by its one step, and the Enter that's still held wasn't meant for the words.
+  tab.focus("Undo")
+  hold_enter(tab)
+  expect tab.address() == fish_link and tab.value("Your words") == "I"
+
+  // A click on a button that has the focus from keys is still a click.
+  tab.focus(role(:button, "Jade"))
+  tab.click(role(:button, "Jade"))
+  tab.press("enter")
+  expect top_words(tab).hue == :jade
 }
