@@ -23,6 +23,7 @@ A drawing is made of *marks*, which lie in the order that they were made. A mark
 - **Words** shows what's typed as leaded capitals, 48, 80 or 128 units tall, in centered lines that wrap at spaces. They're never mirrored, and always lie wholly on the glass. Letters in the color Lead are edged with pearl, so that they can be read.
   - Each placing starts in the middle. A press or a drag on the glass moves it, even before anything is typed, and Up and Down in the field move it 16 units.
   - Enter, Place words, another tool or Fold it away places the words. If they can't be placed, the caption says why, and those four do nothing.
+  - While the field has anything in it, Enter is for the words, whatever was last clicked or tapped, and holding it does nothing more. But an open dialog takes Enter, and so does a button that was reached by keys. A press on the glass doesn't move the focus, so such a button keeps Enter after one.
   - Escape, a reload or another drawing's link drops unplaced words. Undo, Redo and Wipe leave them alone. Ctrl+Z in the field affects only its text, unless it's empty, and then it undoes a step of the drawing.
 - **Remove** takes off the topmost mark under a press, with its mirror image, and leaves the window and the link as if it had never been made. A stroke or a shape is hit on its glass or its lead, and words anywhere in the rectangle round them. Removing the only mark asks first.
 
@@ -64,7 +65,7 @@ There's one liberty. In a thick noodle a fleck's true length is far less than a 
 | progress, show, bundle, pose, dough, camera | The motion |
 | confetti, sheet, outline, pair | Drawing the flecks, as Wasm |
 | scene, room, casing, light | The rest of the canvas |
-| workshop, studio, tool, typing, hand, keys, sharing | The page's state and input |
+| workshop, studio, tool, typing, hand, keys, focus, sharing | The page's state and input |
 | app, stage, caption, controls, paintbox, help | Its views and words |
 
 ## The rules

@@ -1,5 +1,6 @@
 // The keyboard's shortcuts.
 import widgets/shortcuts { Command, Listener }
+import ./focus
 import ./progress { finished }
 import ./studio
 import ./typing
@@ -35,7 +36,24 @@ fn edits_text(event: KeyEvent) -> Bool {
   event.in_text_field and (not typing.text.is_empty() or (event.shift and not studio.can_redo))
 }
 
+// This is decided as Enter goes down too, so that its repeats don't press a clicked button.
+var is_placing_words = false
+
+pub fn is_for_words(enter: KeyEvent) -> Bool {
+  if enter.repeat { return @is_placing_words }
+  not typing.text.is_empty() and not focus.is_on_button_reached_by_keys(enter)
+}
+
+fn press_enter(event: KeyEvent) {
+  @is_placing_words = is_for_words(event)
+  if not @is_placing_words { return }
+  event.prevent_default()
+  if not event.repeat { _ = studio.place_words() }
+}
+
 pub fn press(event: KeyEvent) {
+  if event.key == "Tab" { focus.forget_click() }
+  if event.key == "Enter" { press_enter(event) }
   if not event.repeat { @is_editing_text = edits_text(event) }
   key = KeyEvent { ..event, in_text_field: @is_editing_text }
   commands = if studio.is_open { paint_commands } else { show_commands }

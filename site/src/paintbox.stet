@@ -1,6 +1,7 @@
 // The controls for painting.
 import icons { Icon }
 import ./glass { Hue }
+import ./keys
 import ./stroke { Breadth, Brush }
 import ./studio
 import ./tool { Tool }
@@ -44,7 +45,7 @@ view StepButton(label: Str, is_on: Bool, on.step: Bool) {
     class="ghost"
     disabled={not is_on}
     on.click={on.step(false)}
-    on.keydown.enter.prevent={on.step(event.repeat)}
+    on.keydown.enter.prevent={if not keys.is_for_words(event) { on.step(event.repeat) }}
   >
     {label}
   </button>

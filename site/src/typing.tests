@@ -354,3 +354,15 @@ test "a dialog takes Enter, and so does a clicked button once keys have come bac
   tab.press("enter")
   expect top_words(tab).hue == :jade
 }
+
+test "a toast gives the focus back to a clicked button, and Enter still places the words" {
+  set_time_limit(120s)
+  tab = open_and_type(fish_link, "I")
+  tab.click("Sky")
+  tab.visit("/#broken")
+  if each(false, true) { tab.click("Dismiss") } else { tab.press_in("Dismiss", "enter") }
+  wait(1s)
+  expect not tab.is_visible("Dismiss") and tab.value("Your words") == "I"
+  tab.press("enter")
+  expect top_words(tab).hue == :sky
+}
