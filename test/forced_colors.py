@@ -25,6 +25,7 @@ COLORS = {
 SIZES = ["Fine brush", "Medium brush", "Broad brush"]
 
 BUTTON = "[...document.querySelectorAll('button')].find(it => (it.ariaLabel ?? it.innerText) == %s)"
+LABELS = "[...document.querySelectorAll('.paintbox %s')].map(it => it.ariaLabel ?? it.innerText)"
 
 # The browser decodes its own screenshot, into four numbers for each pixel.
 PIXELS = """(async () => {
@@ -78,11 +79,30 @@ def check_sizes(tab):
 
 def check_pick_shows(tab, label, other):
     pick(tab, other)
+    check_change_shows(tab, label, "click()")
+
+
+def check_change_shows(tab, label, call, least=100):
     before = sum(look_at(tab, label, margin=4), [])
-    pick(tab, label)
+    tab.evaluate(f"{BUTTON % json.dumps(label)}.{call}")
     after = sum(look_at(tab, label, margin=4), [])
     changed = sum(map(stands_out, before, after))
-    assert changed > 100, f"picking {label} plainly changes only {changed} pixels"
+    assert changed > least, f"{call} on {label} plainly changes only {changed} pixels"
+
+
+def check_every_button(tab):
+    """Whatever buttons there are, none is blank, and each shows if it's picked or has the focus."""
+    for label in tab.evaluate(LABELS % "button"):
+        rows = look_at(tab, label, margin=4)
+        inside = [pixel for row in rows[10:-10] for pixel in row[10:-10]]
+        assert any(math.dist(pixel, rows[0][0]) > 30 for pixel in inside), f"{label} is blank"
+
+    for label in tab.evaluate(LABELS % "[aria-pressed=false]"):
+        check_change_shows(tab, label, "click()")
+        check_change_shows(tab, label, "focus({ focusVisible: true })", least=40)
+
+        # A second click turns Mirror and Plain glass off again, for the next theme.
+        tab.evaluate(f"{BUTTON % json.dumps(label)}.click(), document.activeElement.blur()")
 
 
 with open_page() as tab:
@@ -91,6 +111,7 @@ with open_page() as tab:
         media = {"forced-colors": "active", "prefers-color-scheme": theme}
         features = [dict(name=name, value=value) for name, value in media.items()]
         tab.call("Emulation.setEmulatedMedia", features=features)
+        check_every_button(tab)
         for label in ["Ruby", "Medium brush"]:
             pick(tab, label)
         check_colors(tab)
