@@ -29,6 +29,8 @@ A drawing is made of *marks*, which lie in the order that they were made. A mark
 
 Nothing is painted before the strands have settled, so a drag that's pressed earlier counts from its first move after that. A drag that makes nothing is no step, and leaves Redo alone. Words and Remove need the pointer on the glass.
 
+In a high contrast theme, the colors show as themselves, and the sizes as dots. The picked color is then square, with a ring round it.
+
 ## A greeting's name
 
 A drawing with placed words has a *name*, which is each placing's words as the glass spells them, with ` / ` between placings. The placing with the highest center comes first. In a tie it's the one whose center is leftmost, and then the earliest. Words count even if later paint covers them, and words that are still in the field don't.
@@ -146,7 +148,7 @@ A *grain* is one cell of the plan, and a *unit* is the width of a finished stran
 
 Making a noodle from a plan is proved to end without a panic, unless the stack runs out. The other claims about functions are for calls that return. Indexes, sums and ranges that the compiler can't prove are checked at run time.
 
-Page tests also cover the controls, the captions, interrupted drags and strokes, reloading and a phone's screen. At 390 by 780 and 568 by 320, they check that the glass, the caption and the controls all show without overlapping, with any tool. Scripts check that the window comes back after the browser loses its canvas, that the slowest links open, and that 400 placings are named. The looks of the designs and the letters were judged by eye. Speed was measured only with no GPU, where the busiest folds ran at about 20 frames a second.
+Page tests also cover the controls, the captions, interrupted drags and strokes, reloading and a phone's screen. At 390 by 780 and 568 by 320, they check that the glass, the caption and the controls all show without overlapping, with any tool. Scripts check that the window comes back after the browser loses its canvas, that the slowest links open, that 400 placings are named, and that the paintbox can be read with forced colors, light or dark, as Chromium emulates them. The looks of the designs and the letters were judged by eye. Speed was measured only with no GPU, where the busiest folds ran at about 20 frames a second.
 
 ## Stet's parts
 

@@ -134,6 +134,22 @@ main > footer:has(.paintbox) { padding: 0.25rem 0.75rem }
 :is(.tools, .options) [aria-pressed="true"] { box-shadow: inset 0 0 0 1px var(--primary) }
 .nib { flex: none; aspect-ratio: 1; border-radius: 50%; background: var(--cream) }
 
+/* A high contrast theme would paint over the colors and the dots. There the picked color is square,
+   so that its ring isn't taken for the focus's. */
+@media (forced-colors: active) {
+  .swatches button { forced-color-adjust: none; border-color: ButtonText }
+  .swatches button:focus-visible { outline: 2px dashed CanvasText; outline-offset: 2px }
+
+  .swatches button[aria-pressed="true"] {
+    border-radius: 0.2rem;
+    box-shadow: 0 0 0 1px Canvas, 0 0 0 4px Highlight;
+    outline-color: HighlightText;
+  }
+
+  .nib { background: ButtonText }
+  [aria-pressed="true"] .nib { background: HighlightText }
+}
+
 @media (width > 56rem) and (height > 30rem) {
   .paintbox:not(:has(.words)) .steps { grid-row: 1 / -1; justify-self: center }
 }
