@@ -8,8 +8,15 @@ test "sixty characters are the most, once they've been tidied" {
   expect message_for("A ".repeat(31)) == "That's too long: 61 characters, and 60 is the most."
 }
 
+test "an ellipsis counts as three characters" {
+  letters = "{"A ".repeat(28)}A"
+  expect message_for("{letters}…") is none
+  expect message_for("{letters}!…") == "That's too long: 61 characters, and 60 is the most."
+}
+
 test "a character that isn't allowed is named, even if it's alone or can't be seen" {
   expect message_for("你") == "“你” can't be made in glass. Take it out to go on."
+  expect message_for("“hi”") == "““” can't be made in glass. Take it out to go on."
   expect message_for("HI\u{200b}")?.starts_with("The hidden character U+200B can't") == true
 }
 

@@ -17,6 +17,9 @@ test spelled {
   "I \u{2764} YOU"              => "I ♥ YOU"
   "\u{2764}\u{2764}\u{fe0f}<3♥" => "♥♥♥♥"
   "a\u{2764}\u{fe0f}\u{200d}🔥" => "A without \u{2764}\u{fe0f}\u{200d}🔥"
+  "‘tis 2026–27 — wait…"        => "'TIS 2026-27 - WAIT..."
+  "♥\u{fe0e}\u{2764}\u{fe0e}"   => "♥♥"
+  "“hi”"                        => "HI without “"
   "HI 你好"                     => "HI without 你"
   "a < 3"                       => "A 3 without <"
   "straße"                      => "STRAE without ß"

@@ -2,8 +2,8 @@ import random
 import test_tabs { BrowserTab, css, wait }
 import ./glass { hue_of }
 import ./helpers {
-  caption_of, drag_and_lift, drag_through, draw_square, drawing_in_address, fish_link, hue_at, link_using,
-  marks_in_address, move_brush, on_canvas, open_page, paint_dot, square, start_painting,
+  caption_of, drag_and_lift, drag_through, draw_square, drawing_in_address, fish_link, hue_at,
+  link_using, marks_in_address, move_brush, on_canvas, open_page, paint_dot, square, start_painting,
 }
 
 with test_tabs

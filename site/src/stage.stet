@@ -80,7 +80,9 @@ pub view Stage() {
       if studio.draft.refusal is some(refusal) {
         <span id="hint" role="alert">{refusal.message()}</span>
       } else {
-        <span id="hint">{hint(studio.drawing, workshop.show, @tool, has_run_out: studio.has_run_out)}</span>
+        <span id="hint">
+          {hint(studio.drawing, workshop.show, @tool, has_run_out: studio.has_run_out)}
+        </span>
       }
     </figcaption>
   </figure>

@@ -1,8 +1,8 @@
 import random
 import test_tabs { BrowserTab, css, wait }
 import ./helpers {
-  buttons_on, caption_of, drawing_in_address, fish_link, is_green_at, move_brush, open_page, paint_dot,
-  paint_row, sample, start_painting,
+  buttons_on, caption_of, drawing_in_address, fish_link, is_green_at, move_brush, open_page,
+  paint_dot, paint_row, sample, start_painting,
 }
 import ./link { from_code, to_code }
 

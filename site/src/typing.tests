@@ -75,6 +75,29 @@ test "small letters and <3 give the same link as capitals and a heart, with Mirr
   expect tab.address() == address and not tab.is_visible("Your words")
 }
 
+test "a keyboard's own punctuation gives the same link as the plain kind, for the same points" {
+  set_time_limit(120s)
+  tab = open_and_type(fish_link, "")
+  tab.click("Fine brush")
+  cases: List<(Text, Text, Int)> = [
+    ("‘tis 2026–27 — wait…", "'tis 2026-27 - wait...", 220),
+    ("♥\u{fe0e}", "<3", 10),
+    ("\u{2764}\u{fe0e}", "<3", 10),
+  ]
+  for (fancy, plain, points) in cases {
+    var addresses = List<Text>()
+    for typed in [fancy, plain] {
+      tab.type("Your words", typed)
+      tab.press("enter")
+      expect marks_in_address(tab) == [2, points]
+      addresses.push(tab.address())
+      tab.click("Undo")
+    }
+
+    expect addresses[0] == addresses[1]
+  }
+}
+
 test "refused words say why, and block all four ways to place them until Escape drops them" {
   set_time_limit(120s)
   tab = open_and_type(fish_link, "")
