@@ -26,3 +26,36 @@ test spelled {
   "a\u{30a}sa"                  => "SA without a\u{30a}"
   "ok👍🏽"                        => "OK without 👍🏽"
 }
+
+// What a keyboard may write, and what the person meant by it.
+table Piece         | typed: Str         | meant: Str {
+  opening           | "‘"                | "'"
+  closing           | "’"                | "'"
+  en_dash           | "–"                | "-"
+  em_dash           | "—"                | "-"
+  ellipsis          | "…"                | "..."
+  text_heart        | "♥\u{fe0e}"        | "<3"
+  emoji_heart       | "♥\u{fe0f}"        | "<3"
+  heavy_heart       | "\u{2764}"         | "<3"
+  heavy_text_heart  | "\u{2764}\u{fe0e}" | "<3"
+  heavy_emoji_heart | "\u{2764}\u{fe0f}" | "<3"
+  letter            | "é"                | "É"
+  gap               | " "                | " "
+  quotation         | "”"                | "”"
+}
+
+test "any mix of a keyboard's forms is spelled as what was meant" (pieces: List<Piece>) {
+  expect Spelling(pieces.map(it => it.typed).join(""))
+    == Spelling(pieces.map(it => it.meant).join(""))
+}
+
+test "no other punctuation or symbol near those gets in" {
+  var allowed = ""
+  for number in 0x2000..0x2800 {
+    character = "{Char(number)}"
+    if not Spelling(character).letters.is_empty() { allowed.add(character) }
+  }
+
+  // Unicode counts the kelvin sign, U+212A, as the letter K.
+  expect allowed == "–—‘’…\u{212a}♥\u{2764}"
+}
