@@ -47,7 +47,7 @@ A drawing with placed words has a *name*, which is each placing's words as the g
 - **A drawing has at most 4,000 points.** A stroke or a shape uses at most one for every 8 units that it's dragged, which allows at least 30 lines across the window. Words use 10 for each character, spaces too. When they run out, a stroke or an outline stops, and the caption says why.
 - **A drag off the glass costs points too,** at up to that same rate, unless it makes nothing. Past columns -64 and 1,088, or rows -64 and 1,088, going further out or coming back is free, and only moving along that limit costs. A shape with an end out there uses up to 4 more for its closing line, and its outline stops in time to leave room for them. A drag whose points run out before it reaches the glass makes nothing, unless it's an outline whose closing line touches the glass or takes it in.
 - **The longest pause is about 1.7 s.** Opening a link, starting or removing a mark, Undo and Redo each paint the whole drawing again. That takes 0.3 s with a heavy scribble. With links that were built to be slow, it took 1.7 s for strokes, 1.3 s for shapes and 0.6 s for words.
-- **One placing has at most 60 characters,** from A to Z, digits, spaces, `.,!?'-&♥` and `ÀÁÂÃÄÇÈÉÊËÌÍÎÏÑÒÓÔÕÖÙÚÛÜ`. They're counted once small letters have become capitals, `’` has become `'`, `<3` and `❤` have become `♥`, and spare spaces have gone. Any kind of space counts as one, an accent may be typed apart from its letter, and either heart may be in its emoji form. A word is never broken, so it has to fit across the glass: about 21 letters at the fine size, 13 at the medium and 8 at the broad, which has room for four lines.
+- **One placing has at most 60 characters,** from A to Z, digits, spaces, `.,!?'-&♥` and `ÀÁÂÃÄÇÈÉÊËÌÍÎÏÑÒÓÔÕÖÙÚÛÜ`. They're counted once small letters have become capitals, `‘` and `’` have become `'`, `–` and `—` have become `-`, `…` has become `...`, `<3` and `❤` have become `♥`, and spare spaces have gone. Any kind of space counts as one, an accent may be typed apart from its letter, and either heart may be in its emoji form or its text form. Double quotation marks are refused. A word is never broken, so it has to fit across the glass: about 21 letters at the fine size, 13 at the medium and 8 at the broad, which has room for four lines.
 - **A browser may keep a finished window's title,** in its history or a bookmark, or send it with its own Share button. Copy link for a friend copies only the link.
 - **The address can lag after a flurry of separate steps.** Past about 50 changes in ten seconds, Stet's router held each one back for about 0.6 s, to stay within browsers' limits.
 - **Undo goes back 100 steps,** which last until a reload or another window. A step is making or removing a mark, a wipe or Plain glass. Redo's steps last as long, unless a new step ends them.

@@ -20,29 +20,44 @@ pub fn Spelling.new(typed: Str) -> Spelling {
 
   var letters = List<Letter>(), stranger: Text? = none, is_after_space = false
   for character in unicode.graphemes(typed.replace("<3", "♥")) {
-    letter = letter_for(character) else {
+    meant = letters_for(character) else {
       if stranger is none { stranger = character }
       continue
     }
 
-    if letter != space {
-      if is_after_space and not letters.is_empty() { letters.push(space) }
-      letters.push(letter)
-    }
+    for letter in meant {
+      if letter != space {
+        if is_after_space and not letters.is_empty() { letters.push(space) }
+        letters.push(letter)
+      }
 
-    is_after_space = letter == space
+      is_after_space = letter == space
+    }
   }
 
   Spelling { letters, stranger }
 }
 
-fn letter_for(character: Str) -> Letter? {
-  if unicode.trim(character).is_empty() { return space }
+fn letters_for(character: Str) -> List<Letter>? {
+  if unicode.trim(character).is_empty() { return [space] }
 
-  // A phone's heart may be the heavy one, U+2764, and comes with a code that asks for it in color.
-  plain = unicode.nfc(character).replace("❤", "♥").replace("♥\u{fe0f}", "♥")
-  [single] = plain.chars.list() else return none
-  alphabet.find(if single == '’' { '\'' } else { unicode.upper_char(single) })
+  var letters = List<Letter>()
+  for single in plain_form(unicode.nfc(character)).chars {
+    letters.push(try alphabet.find(unicode.upper_char(single)))
+  }
+
+  letters
+}
+
+// What a keyboard makes by itself. A heart may be the heavy one, U+2764, and may come with a code
+// that asks for it as text or in color.
+table plain_form(character: Str) -> Str {
+  "‘" or "’"                        => "'"
+  "–" or "—"                        => "-"
+  "…"                               => "..."
+  "♥\u{fe0e}" or "♥\u{fe0f}"        => "♥"
+  "❤" or "❤\u{fe0e}" or "❤\u{fe0f}" => "♥"
+  else                              => character
 }
 
 // Whether every space is a single one, between two words.
