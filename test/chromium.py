@@ -67,6 +67,19 @@ class Tab:
         self.evaluate(f"{button}.click()")
         assert self.becomes_true("document.body.innerText.includes('Paint on the glass')")
 
+    def mouse_on_picture(self):
+        """Returns a function that makes a mouse event at a point of the finished window."""
+        # The canvas shows a height of 1,040, centered on column 512 and row 480.
+        box = self.evaluate("document.querySelector('canvas').getBoundingClientRect().toJSON()")
+        scale = box["height"] / 1040
+
+        def mouse(kind, point):
+            x = box["x"] + box["width"] / 2 + (point[0] - 512) * scale
+            y = box["y"] + box["height"] / 2 + (point[1] - 480) * scale
+            return dict(type=kind, x=x, y=y, button="left", clickCount=1)
+
+        return mouse
+
 
 @contextlib.contextmanager
 def open_page():

@@ -24,16 +24,7 @@ circle = [(400 + 200 * math.cos(angle), 350 + 200 * math.sin(angle)) for angle i
 
 with open_page() as tab:
     tab.start_painting()
-
-    # The canvas shows a height of 1,040, centered on column 512 and row 480.
-    box = tab.evaluate("document.querySelector('canvas').getBoundingClientRect().toJSON()")
-    scale = box["height"] / 1040
-
-    def mouse(kind, point):
-        x = box["x"] + box["width"] / 2 + (point[0] - 512) * scale
-        y = box["y"] + box["height"] / 2 + (point[1] - 480) * scale
-        return dict(type=kind, x=x, y=y, button="left", clickCount=1)
-
+    mouse = tab.mouse_on_picture()
     tab.call("Input.dispatchMouseEvent", **mouse("mousePressed", circle[0]))
     tab.send("Runtime.evaluate", expression="for (const end = Date.now() + 500; Date.now() < end;);")
     for point in circle[1:]:
