@@ -45,7 +45,7 @@ A drawing with placed words has a *name*, which is each placing's words as the g
 - **A drawing is kept only in its address.** Closing the tab doesn't ask. Nor does opening another drawing's link in that tab, though Back returns to the first.
 - **A link may end in any run of `. , ; : ! ? ) ]`,** which is ignored and taken out of the address. Other damage is refused, such as one of those inside the link, or a quotation mark after it.
 - **A drawing has at most 4,000 points.** A stroke or a shape uses at most one for every 8 units that it's dragged, which allows at least 30 lines across the window. Words use 10 for each character, spaces too. When they run out, a stroke or an outline stops, and the caption says why.
-- **A drag off the glass costs points too,** at up to that same rate, unless it makes nothing. Past columns -64 and 1,088, or rows -64 and 1,088, going further out or coming back is free, and only moving along that limit costs. A shape with an end out there uses up to 4 more for its closing line, and its outline stops in time to leave room for them. A drag whose points run out before it reaches the glass makes nothing, unless it's an outline whose closing line touches the glass or takes it in.
+- **A drag off the glass costs points too,** at up to one for every 8 units, unless it makes nothing. Beyond column or row -64, or 1,088, going further out or coming back is free, and only moving along that limit costs. A shape with an end out there uses up to 4 more for its closing line, and its outline stops in time to leave room for them. If the points run out on the frame or the wall, only the drag so far counts, so it may make nothing.
 - **The longest pause is about 1.7 s.** Opening a link, starting or removing a mark, Undo and Redo each paint the whole drawing again. That takes 0.3 s with a heavy scribble. With links that were built to be slow, it took 1.7 s for strokes, 1.3 s for shapes and 0.6 s for words.
 - **One placing has at most 60 characters,** from A to Z, digits, spaces, `.,!?'-&♥` and `ÀÁÂÃÄÇÈÉÊËÌÍÎÏÑÒÓÔÕÖÙÚÛÜ`. They're counted once small letters have become capitals, `‘` and `’` have become `'`, `–` and `—` have become `-`, `…` has become `...`, `<3` and `❤` have become `♥`, and spare spaces have gone. Any kind of space counts as one, an accent may be typed apart from its letter, and either heart may be in its emoji form or its text form. Double quotation marks are refused. A word is never broken, so it has to fit across the glass: about 21 letters at the fine size, 13 at the medium and 8 at the broad, which has room for four lines.
 - **A browser may keep a finished window's title,** in its history or a bookmark, or send it with its own Share button. Copy link for a friend copies only the link.
@@ -117,10 +117,11 @@ A *grain* is one cell of the plan, and a *unit* is the width of a finished stran
 
 ### Marks are what was asked for
 
-- **Proved:** Adding a mark puts all of it on top of the others if there's room, and otherwise changes nothing. A shape has just the points of its outline, and any three or more make one. Fewer make none.
+- **Proved:** Adding a mark puts all of it on top of the others if there's room, and otherwise changes nothing. A shape has just the points that it's given, and any three or more can make one. Fewer make none. A drag's shape, with its closing line, never needs more points than the drag was given room for. Finding those points from the pointer's path, and whether it meets the glass, is only tested.
 - **Proved of words:** Unless they're refused, they have every letter of their spelling, their rectangle is on the glass, and 10 points are free for each character. A refusal for length or for room gives the true numbers. Fitting words onto the glass moves them only if they'd stick out.
 - **Only tested of words:** Their spelling has all that was typed, or else they're refused. They go where they were put, in the chosen color and size, and use just 10 points a character. Their rectangle is measured rightly.
-- **Only tested:** Twelve tangled shapes are glass just where they wind round, and have lead all along them. An outline is closed by lifting, an interruption, Escape, another tool, folding away or a reload. No two letters look the same, and each stays inside its rectangle at every size. Refused words block all four ways to place them.
+- **Only tested of drags:** Wherever they begin and end, 48 drags with Shape fill just what they wound round, and 32 with Brush paint just where they went, or else they miss the glass and make nothing. That's to within 9 units. Another 180 outlines reach up to a million units out, and some run out of points on the way.
+- **Only tested:** Twelve tangled shapes are glass just where they wind round, and have lead all along them. An outline is closed by lifting, an interruption, Escape, another tool, folding away or a reload. No two letters look the same, and each stays inside its rectangle at every size. Refused words block all four ways to place them. A held Enter places words, and does no more, after a click or a tap on each kind of button. A keyboard's own punctuation is spelled as the plain kind is.
 
 ### Removing a mark is as if it had never been made
 
@@ -140,7 +141,7 @@ A *grain* is one cell of the plan, and a *unit* is the width of a finished stran
 ### A friend gets the same window
 
 - **Proved of links:** Every recipe of up to 4,000 points comes back from its link's code, so long as its words are on the glass and have no spare spaces. A link can't bring any other kind. Closing punctuation after a good code makes no difference to it.
-- **Proved of painting:** Adding a mark or extending a stroke never takes a drawing past 4,000 points, and the brush loses none that are there. While there's room, it adds each point that it's given, unless that's within 8 units of its stroke's last. The picture that's remembered under the latest mark is never stale.
+- **Proved of painting:** Adding a mark or extending a stroke never takes a drawing past 4,000 points, and the brush loses none that are there. Once a stroke has touched the glass, and while there's room, the brush adds each point that it's given, unless that's within 8 units of its stroke's last. Keeping the points from before it touched is only tested. The picture that's remembered under the latest mark is never stale.
 - **In a type, and checked at run time where it isn't proved:** Every stroke has a point, so a drawing can't have more than 4,000 strokes either.
 - **Only tested:** Links that were sent earlier still give the same windows. Paint lies where the pointer went, to within 9 units, even if it leaves the glass and comes back. A circle that's drawn while the page is busy keeps all its points. Painting the latest mark over the remembered picture gives the same picture as painting them all. A link is refused if it's cut short, or has a stroke with no points or a shape with fewer than three. The page and its address are the same with closing punctuation as without, and no other printable ASCII character is let off. Hashes in link.tests pin each design's picture for two or three seeds, the marks of every brush, a shape, and every letter at each size. The letters are the page's own, and use no font. To change how any of those looks, add a new design or a new version of the link, and leave those hashes alone. A copied link pulls into the same window in another browser profile.
 
@@ -148,7 +149,7 @@ A *grain* is one cell of the plan, and a *unit* is the width of a finished stran
 
 Making a noodle from a plan is proved to end without a panic, unless the stack runs out. The other claims about functions are for calls that return. Indexes, sums and ranges that the compiler can't prove are checked at run time.
 
-Page tests also cover the controls, the captions, interrupted drags and strokes, reloading and a phone's screen. At 390 by 780 and 568 by 320, they check that the glass, the caption and the controls all show without overlapping, with any tool. Scripts check that the window comes back after the browser loses its canvas, that the slowest links open, that 400 placings are named, and that the paintbox can be read with forced colors, light or dark, as Chromium emulates them. The looks of the designs and the letters were judged by eye. Speed was measured only with no GPU, where the busiest folds ran at about 20 frames a second.
+Page tests also cover the controls, the captions, interrupted drags and strokes, reloading and a phone's screen. At 390 by 780 and 568 by 320, they check that the glass, the caption and the controls all show without overlapping, with any tool. Scripts check that the window comes back after the browser loses its canvas, that the slowest links open, that an overlong drag from the wall stops at 4,000 points, that 400 placings are named, and that the paintbox can be read with forced colors, light or dark, as Chromium emulates them. The looks of the designs and the letters were judged by eye. Speed was measured only with no GPU, where the busiest folds ran at about 20 frames a second.
 
 ## Stet's parts
 
