@@ -3,7 +3,7 @@ import test_tabs { BrowserTab, css, wait }
 import ./geometry { jitter, scatter }
 import ./glass { hue_of }
 import ./helpers {
-  angle_turned, caption_of, drag_and_lift, drawing_in_address, hue_at, is_green_at,
+  angle_turned, caption_of, drag_and_lift, drag_through, drawing_in_address, hue_at, is_green_at,
   marks_in_address, move_brush, open_blue_glass, open_page, paint_row, picture_in_address,
   start_painting,
 }
@@ -271,4 +271,44 @@ test "wherever a drag begins and ends, its stroke is all of it if it touches the
     expect_jade_along(path, picture_in_address(tab))
     tab.press("ctrl+z")
   }
+}
+
+test "a drag that's pressed before the strands settle counts from its first move after that" {
+  set_time_limit(120s)
+  tab = open_blue_glass("Brush")
+  tab.reload()
+  tab.click("Paint")
+  drag_through(tab, [(100.0, 500.0), (200.0, 500.0)])
+  expect tab.has_text(css("figcaption"), "Lining up")
+  wait(3s)
+  for x in [400.0, 600.0] { move_brush(tab, x, 500.0) }
+  tab.pointer_up()
+  expect marks_in_address(tab) == [2, 2]
+  some(:stroke(stroke)) = drawing_in_address(tab)?.marks.last() else panic("no stroke is on top")
+  expect stroke.brush.hue == :gold
+  expect stroke.dabs.map(dab => (dab.x, dab.y)) == [(400, 500), (600, 500)]
+}
+
+test "a stroke counts once its path touches the glass, however far its breadth would reach" {
+  set_time_limit(120s)
+  tab = open_blue_glass("Broad brush")
+  drag_and_lift(tab, [(-10.0, 400.0), (-10.0, 600.0)])
+  expect marks_in_address(tab) == [2]
+  drag_and_lift(tab, [(-10.0, 400.0), (-10.0, 600.0), (100.0, 600.0)])
+  expect marks_in_address(tab) == [2, 3] and are_ruby(tab, [(10.0, 450.0)]) == [true]
+}
+
+test "a stroke is a step as soon as it touches the glass, and a shape only once it's let go" {
+  set_time_limit(120s)
+  tool = each("Brush", "Shape")
+  tab = open_blue_glass(tool)
+  tab.click("Undo")
+  drag_through(tab, [(-20.0, 400.0), (-20.0, 600.0)])
+  expect tab.is_disabled("Undo") and tab.is_enabled("Redo")
+  for x in [300.0, 600.0] { move_brush(tab, x, 600.0) }
+  expect (tab.is_enabled("Undo"), tab.is_enabled("Redo")) == (tool == "Brush", tool == "Shape")
+  tab.pointer_up()
+  expect marks_in_address(tab) == [2, 4] and tab.is_disabled("Redo")
+  tab.click("Undo")
+  expect marks_in_address(tab) == [2] and tab.is_disabled("Undo")
 }

@@ -1,6 +1,7 @@
 import test_tabs { css, wait }
 import ./helpers {
-  caption_of, drawing_in_address, is_green_at, move_brush, open_page, paint_row, start_painting,
+  caption_of, drag_through, drawing_in_address, hue_at, is_green_at, move_brush, open_blue_glass,
+  open_page, paint_row, start_painting,
 }
 
 with test_tabs
@@ -69,4 +70,17 @@ test "the help explains the tools and lists the keys" {
   expect tab.texts(css("kbd")).join(" ").contains("Ctrl Shift Z")
   tab.click("Close")
   expect tab.count(css("dialog")) == 0
+}
+
+test "Undo's keys close an outline that's being dragged, and then undo it" {
+  set_time_limit(120s)
+  tab = open_blue_glass("Shape")
+  address = tab.address()
+  drag_through(tab, [(600.0, 400.0), (800.0, 400.0), (800.0, 600.0)])
+  tab.press("ctrl+z")
+  tab.pointer_up()
+  expect tab.address() == address and tab.is_enabled("Redo")
+  tab.click("Redo")
+  wait(500ms)
+  expect hue_at(tab, 750.0, 450.0) == :ruby and hue_at(tab, 650.0, 550.0) == :cobalt
 }

@@ -1,9 +1,10 @@
 import random
 import test_tabs { BrowserTab, css, wait }
-import ./glass { hue_of }
+import ./glass { Hue, hue_of }
 import ./helpers {
   caption_of, drag_and_lift, drag_through, draw_square, drawing_in_address, fish_link, hue_at,
-  link_using, marks_in_address, move_brush, on_canvas, open_page, paint_dot, square, start_painting,
+  link_using, marks_in_address, move_brush, on_canvas, open_blue_glass, open_page, paint_dot,
+  square, start_painting,
 }
 
 with test_tabs
@@ -262,4 +263,18 @@ test "making, removing, undoing and redoing marks agree with plain lists of them
     expect tab.is_enabled("Undo") == (at > 0)
     expect tab.is_enabled("Redo") == (at < drawings.size - 1)
   }
+}
+
+test "Remove takes a mirrored shape from either half, but not from off the glass" {
+  set_time_limit(120s)
+  tab = open_blue_glass("Shape")
+  tab.click("Mirror")
+  drag_and_lift(tab, [(-20.0, 500.0), (200.0, 500.0), (200.0, 750.0), (-20.0, 750.0)])
+  wait(500ms)
+  expect [100.0, 512.0, 924.0].map(x => hue_at(tab, x, 620.0)) == [some(Hue.ruby), :cobalt, :ruby]
+  tab.click("Remove")
+  paint_dot(tab, -10.0, 620.0)
+  expect marks_in_address(tab) == [2, 4]
+  paint_dot(tab, 924.0, 620.0)
+  expect marks_in_address(tab) == [2] and not tab.is_visible(css("dialog"))
 }

@@ -1,8 +1,8 @@
 import random
 import test_tabs { BrowserTab, css, wait }
 import ./helpers {
-  buttons_on, caption_of, drawing_in_address, fish_link, is_green_at, move_brush, open_page,
-  paint_dot, paint_row, sample, start_painting,
+  buttons_on, caption_of, drawing_in_address, fish_link, is_green_at, marks_in_address, move_brush,
+  open_blue_glass, open_page, paint_dot, paint_row, sample, start_painting,
 }
 import ./link { from_code, to_code }
 
@@ -261,4 +261,16 @@ fn click_or_press(tab: BrowserTab, button: Str, keys: Str, turn: Int) {
     1 => tab.press("ctrl+{keys}")
     else => tab.press("meta+{keys}")
   }
+}
+
+test "Undo goes back 100 steps, and no further" {
+  set_time_limit(10m)
+  tab = open_blue_glass("Brush")
+  paint_dot(tab, 10.0, 500.0)
+  address = tab.address()
+  for dot in 2..=101 { paint_dot(tab, 10.0 * F64(dot), 500.0) }
+  expect marks_in_address(tab).size == 102
+  for _ in 0..105 { tab.press("ctrl+z") }
+  wait(1s)
+  expect tab.address() == address and tab.is_disabled("Undo")
 }

@@ -389,3 +389,40 @@ test "a toast gives the focus back to a clicked button, and Enter still places t
   tab.press("enter")
   expect top_words(tab).hue == :sky
 }
+
+test "a button that was reached by Tab keeps Enter after a press on the glass" {
+  set_time_limit(120s)
+  tab = open_blue_glass("Words")
+  tab.type("Your words", "hi")
+  for _ in 0..8 { tab.press("tab") }
+  paint_dot(tab, 512.0, 600.0)
+  tab.press("enter")
+  expect tab.attribute(role(:button, "Jade"), "aria-pressed") == "true"
+  expect marks_in_address(tab) == [2] and tab.value("Your words") == "hi"
+
+  tab.click(css("h1"))
+  tab.press("enter")
+  expect tab.title() == "HI - The Noodle Window" and tab.value("Your words") == ""
+  expect (top_words(tab).hue, top_words(tab).center) == (Hue.jade, Dab { x: 512, y: 600 })
+}
+
+test "Enter in an empty field sends the next words back to the middle" {
+  set_time_limit(120s)
+  tab = open_and_type("/", "")
+  paint_dot(tab, 200.0, 600.0)
+  tab.press(each("enter", "shift+enter"))
+  tab.type("Your words", "HI")
+  tab.click("Place words")
+  expect top_words(tab).center == Dab { x: 512, y: 384 }
+}
+
+test "words that there's no room for show on the glass, and stay out of the address" {
+  set_time_limit(120s)
+  tab = open_and_type(link_using(3990), "hi")
+  tab.click("Ruby")
+  tab.press("enter")
+  wait(500ms)
+  expect hue_at(tab, 550.0, 384.0) == :ruby and tab.address() == link_using(3990)
+  expect tab.texts(role(:alert))
+    .has("There isn't room: these words need 20 points, and the drawing has 10 left.")
+}
