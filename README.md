@@ -65,7 +65,7 @@ There's one liberty. In a thick noodle a fleck's true length is far less than a 
 | glass, glazing, design, designs/, mark, stroke, shape, trail, recipe, link | Making a plan, painting on it and sharing it |
 | letters, typeface, lettering, typesetting, words, draft | Turning what's typed into a mark |
 | progress, show, bundle, pose, dough, camera | The motion |
-| confetti, sheet, outline, pair | Drawing the flecks, as Wasm |
+| confetti, sheet, contour, pair | Drawing the flecks, as Wasm |
 | scene, room, casing, light | The rest of the canvas |
 | workshop, studio, tool, typing, hand, keys, focus, sharing | The page's state and input |
 | app, stage, caption, controls, paintbox, help | Its views and words |

@@ -2,13 +2,13 @@
 // thins with each pull, until the strands are all color.
 import browser
 import ./geometry { ease }
-import ./outline { Outline, Tip }
+import ./contour { Contour, End }
 
 // Behind the flecks, the glass glows most where it's deepest.
-pub fn draw_body(pen: CanvasRenderingContext2D, outline: Outline) {
-  width = outline.casing
+pub fn draw_body(pen: CanvasRenderingContext2D, contour: Contour) {
+  width = contour.casing
   if width == 0.0 { return }
-  line = line_beside(outline, 0.0)
+  line = line_beside(contour, 0.0)
   layers = (width / 12.0).to_int_clamped(1, 9)
   opacity = 1.0 - 0.3.pow(1.0 / F64(layers))
   for layer in 0..layers {
@@ -18,15 +18,15 @@ pub fn draw_body(pen: CanvasRenderingContext2D, outline: Outline) {
 }
 
 // In front of them, it has a bright rim and a streak of reflected light.
-pub fn draw_shine(pen: CanvasRenderingContext2D, outline: Outline, progress: F64) {
-  (width, strength) = (outline.thickness, 1.0 - ease(progress, 2.5, 4.3))
+pub fn draw_shine(pen: CanvasRenderingContext2D, contour: Contour, progress: F64) {
+  (width, strength) = (contour.thickness, 1.0 - ease(progress, 2.5, 4.3))
   if strength == 0.0 { return }
   for side in [-0.5, 0.5] {
-    rim = line_beside(outline, side * width)
+    rim = line_beside(contour, side * width)
     stroke(pen, rim, 1.2 + 0.02 * width, "rgb(255 236 205 / {0.85 * strength})")
   }
 
-  line = line_beside(outline, 0.0)
+  line = line_beside(contour, 0.0)
   pen.save()
   pen.translate(-0.26 * width, -0.14 * width)
   stroke(pen, line, 0.22 * width, "rgb(255 255 255 / {0.2 * strength})")
@@ -35,25 +35,25 @@ pub fn draw_shine(pen: CanvasRenderingContext2D, outline: Outline, progress: F64
 }
 
 // Each end has a brass cap, on a cord from somewhere above. One cord holds, and the other pulls.
-pub fn draw_caps(pen: CanvasRenderingContext2D, outline: Outline, progress: F64) {
-  size = (outline.thickness + 8.0) * (1.0 - ease(progress, 9.0, 9.8))
-  for tip in outline.tips { draw_cap(pen, tip, size) }
+pub fn draw_caps(pen: CanvasRenderingContext2D, contour: Contour, progress: F64) {
+  size = (contour.thickness + 8.0) * (1.0 - ease(progress, 9.0, 9.8))
+  for end in contour.ends { draw_cap(pen, end, size) }
 }
 
-pub fn draw_cords(pen: CanvasRenderingContext2D, outline: Outline) {
+pub fn draw_cords(pen: CanvasRenderingContext2D, contour: Contour) {
   cords = Path2D()
-  for tip in outline.tips {
-    cords.move_to(outline.tips[0].at.x, -1500)
-    cords.line_to(tip.at.x, tip.at.y)
+  for end in contour.ends {
+    cords.move_to(contour.ends[0].at.x, -1500)
+    cords.line_to(end.at.x, end.at.y)
   }
 
   stroke(pen, cords, 2.0, "rgb(214 160 84 / 0.55)")
 }
 
-fn draw_cap(pen: CanvasRenderingContext2D, tip: Tip, size: F64) {
+fn draw_cap(pen: CanvasRenderingContext2D, end: End, size: F64) {
   pen.save()
-  pen.translate(tip.at.x, tip.at.y)
-  pen.rotate(tip.angle)
+  pen.translate(end.at.x, end.at.y)
+  pen.rotate(end.angle)
   brass = pen.create_linear_gradient(0, -size / 2.0, 0, size / 2.0)
   for (at, color) in [(0.0, "#6b4114"), (0.28, "#ffe6a3"), (0.55, "#c48a2e"), (1.0, "#4d2c0e")] {
     brass.add_color_stop(at, color)
@@ -68,8 +68,8 @@ fn draw_cap(pen: CanvasRenderingContext2D, tip: Tip, size: F64) {
 }
 
 // A line that runs along the noodle, `offset` from its middle.
-fn line_beside(outline: Outline, offset: F64) -> Path2D {
-  (line, points) = (Path2D(), outline.middle)
+fn line_beside(contour: Contour, offset: F64) -> Path2D {
+  (line, points) = (Path2D(), contour.middle)
   for index, point in points {
     (from, to) = (points[max(0, index - 1)], points[min(index + 1, points.size - 1)])
     scale = offset / max(from.distance_to(to), 0.000001)

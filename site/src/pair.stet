@@ -4,7 +4,7 @@ import ./confetti { Confetti }
 import ./dough { Sway }
 import ./geometry { Point }
 import ./noodle { Noodle }
-import ./outline { Outline }
+import ./contour { Contour }
 import ./picture { Picture }
 import ./pose { Pose }
 import ./recipe { Easel, Recipe }
@@ -23,16 +23,16 @@ export fn light_kiln() -> Kiln { Kiln { easel: Easel() } }
 
 export fn Kiln.fire(edit self, recipe: Recipe) -> Pair { Pair(@easel.picture_of(recipe)) }
 
-// One frame's flecks, and the outline of each noodle.
-pub data Drawing { sheet: Sheet, outlines: List<Outline> }
+// One frame's flecks, and the contour of each noodle.
+pub data Layout { sheet: Sheet, contours: List<Contour> }
 
-export fn Pair.drawn(self, progress: F64, reach: F64, detail: F64, sways: (Sway, Sway)) -> Drawing {
+export fn Pair.drawn(self, progress: F64, reach: F64, detail: F64, sways: (Sway, Sway)) -> Layout {
   left = Pose(:left, progress, reach, sway: sways.0)
   right = Pose(:right, progress, reach, sway: sways.1)
   var sheet = sheet_around(left, right, detail)
   @left.draw(edit sheet, left, progress, detail)
   @right.draw(edit sheet, right, progress, detail)
-  Drawing { sheet, outlines: [Outline(left, progress), Outline(right, progress)] }
+  Layout { sheet, contours: [Contour(left, progress), Contour(right, progress)] }
 }
 
 fn sheet_around(left: Pose, right: Pose, detail: F64) -> Sheet {

@@ -93,12 +93,12 @@ test "there's glass all along each noodle: its casing at first, and then flecks 
   noodle = Noodle(picture, side)
   for quarter_folds in 0..=40 {
     progress = F64(quarter_folds) / 4.0
-    (pose, drawing) =
+    (pose, layout) =
       (Pose(side, progress, reach, sway: sway), pair.drawn(progress, reach, 1.0, sways))
-    outline = drawing.outlines[Int(side)]
-    if outline.casing >= 1.0 {
-      expect outline.middle == pose.points
-        or outline.middle == pose.points.chunks(2).map(it => it[0])
+    contour = layout.contours[Int(side)]
+    if contour.casing >= 1.0 {
+      expect contour.middle == pose.points
+        or contour.middle == pose.points.chunks(2).map(it => it[0])
       continue
     }
 
@@ -106,7 +106,7 @@ test "there's glass all along each noodle: its casing at first, and then flecks 
     for fleck in noodle.flecks {
       (start, end) = (pose.point_at(F64(fleck.start)), pose.point_at(F64(fleck.end)))
       for share in [0.0, 0.5, 1.0] {
-        expect has_fleck_near(drawing.sheet, start.toward(end, share))
+        expect has_fleck_near(layout.sheet, start.toward(end, share))
       }
     }
   }

@@ -1,6 +1,6 @@
 // The line that a noodle follows at any moment of its folding.
 import math { pi }
-import ./bundle { Leg, Shape, drop, rail, shape_after }
+import ./bundle { Leg, Proportions, drop, rail, proportions_after }
 import ./dough { Sway }
 import ./folding { Folds, last_fold, noodle_length, strand_count }
 import ./geometry { Point, ease, mix }
@@ -19,7 +19,7 @@ pub data Pose { points: List<Point>, thickness: F64 }
 pub fn Pose.new(side: Side, progress: F64, reach: F64, sway: Sway = Sway {}) -> Pose {
   folds = folds_made(progress)
   var pose = if folds == last_fold {
-    hanging(folds, shape_after(folds).settled(settling(progress)), steps_in_leg(folds))
+    hanging(folds, proportions_after(folds).settled(settling(progress)), steps_in_leg(folds))
   } else {
     pulled(folds, progress - F64(folds), reach)
   }
@@ -44,21 +44,23 @@ fn steps_in_leg(folds: Folds) -> Int {
   if folds <= 6 { 96 } else { 48 }
 }
 
-fn hanging(folds: Folds, shape: Shape, steps: Int) -> Pose {
-  var points = List.filled(1, Leg(0, folds).point_at(0.0, shape))
+fn hanging(folds: Folds, proportions: Proportions, steps: Int) -> Pose {
+  var points = List.filled(1, Leg(0, folds).point_at(0.0, proportions))
   for number in 0..strand_count(folds) {
     leg = Leg(number, folds)
-    for step in 1..=steps { points.push(leg.point_at(F64(step) / F64(steps), shape)) }
+    for step in 1..=steps {
+      points.push(leg.point_at(F64(step) / F64(steps), proportions))
+    }
   }
 
-  Pose { points, thickness: shape.thickness }
+  Pose { points, thickness: proportions.thickness }
 }
 
 // A pull swings the bundle's lower end out and up, stretching it into a wide U. Then the two arms
 // of the U close up to make the next bundle.
 fn pulled(folds: Folds, share: F64, reach: F64) -> Pose {
   (lift, closing) = (ease(share, 0.0, 0.68), ease(share, 0.52, 1.0))
-  (before, after) = (shape_after(folds), shape_after(folds + 1))
+  (before, after) = (proportions_after(folds), proportions_after(folds + 1))
   steps = steps_in_leg(folds + 1)
   tension = ease(share, 0.0, 0.4)
   var taut = hanging(folds, before.tightened(tension * 0.72), 2 * steps)

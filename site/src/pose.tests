@@ -23,7 +23,7 @@ fn grain_in(pose: Pose, side: Side, place: Int) -> Point {
 // exactly its own lane.
 test "after each fold, each grain hangs in the strand and the row that the folding rule gives" {
   (side, folds) = (each(Side.left, Side.right), each(0..=last_fold))
-  (pose, shape) = (Pose(side, F64(folds), each(0.45, 1.0)), shape_after(folds))
+  (pose, proportions) = (Pose(side, F64(folds), each(0.45, 1.0)), proportions_after(folds))
   curl = if folds < 4 { 32.0 } else { 0.0 }
   for place in 0..noodle_length by 7 {
     (spot, grain) = (spot_of(place, folds), grain_in(pose, side, place))
@@ -35,9 +35,9 @@ test "after each fold, each grain hangs in the strand and the row that the foldi
     if not (0.0 <= down <= 1.0) { continue }
 
     slack = 4.0 * down * (1.0 - down)
-    x = 256.0 + lane * (shape.neck + (shape.belly - shape.neck) * slack)
-    expect grain.x.is_near(x, 0.05 + (shape.stray + curl) * slack)
-    expect grain.y.is_near(32.0 + 704.0 * down, 0.05 + shape.sag * slack)
+    x = 256.0 + lane * (proportions.neck + (proportions.belly - proportions.neck) * slack)
+    expect grain.x.is_near(x, 0.05 + (proportions.stray + curl) * slack)
+    expect grain.y.is_near(32.0 + 704.0 * down, 0.05 + proportions.sag * slack)
   }
 }
 
@@ -131,20 +131,20 @@ test "no part of the line is torn from the next in the middle of a pull" {
 
 test "a leg has no gap where it curves into a turn" {
   folds = each(0..=last_fold)
-  shape = shape_after(folds).settled(each(0.0, 0.5, 1.0))
+  proportions = proportions_after(folds).settled(each(0.0, 0.5, 1.0))
   for number in 0..strand_count(folds) by 17 {
     leg = Leg(number, folds)
-    points = List.filled_by(10_001, step => leg.point_at(F64(step) / 10_000.0, shape))
+    points = List.filled_by(10_001, step => leg.point_at(F64(step) / 10_000.0, proportions))
     for i in 1..points.size { expect points[i - 1].distance_to(points[i]) < 1.0 }
   }
 }
 
 test "each leg ends where the next begins" {
   folds = each(1..=last_fold)
-  shape = shape_after(folds).settled(each(0.0, 0.5, 1.0))
+  proportions = proportions_after(folds).settled(each(0.0, 0.5, 1.0))
   for leg in 1..strand_count(folds) {
-    end = Leg(leg - 1, folds).point_at(1.0, shape)
-    expect end.distance_to(Leg(leg, folds).point_at(0.0, shape)) < 0.001
+    end = Leg(leg - 1, folds).point_at(1.0, proportions)
+    expect end.distance_to(Leg(leg, folds).point_at(0.0, proportions)) < 0.001
   }
 }
 

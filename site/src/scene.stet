@@ -5,7 +5,7 @@ import ./casing { draw_body, draw_caps, draw_cords, draw_shine }
 import ./dough { Sway }
 import ./geometry { ease, mix }
 import ./light { Light }
-import ./pair { Drawing, Pair }
+import ./pair { Layout, Pair }
 import ./progress { finished, settling }
 import ./room { draw_room, floor_line }
 import ./sheet { Sheet }
@@ -58,12 +58,12 @@ pub fn Scene.draw(self, pair: Pair, frame: Frame) {
   progress = frame.progress
   camera = Camera(frame.width, frame.height, progress)
   detail = detail_for(progress, camera.scale * frame.pixel_ratio)
-  drawing = pair.drawn(progress, camera.reach, detail, frame.sways)
+  layout = pair.drawn(progress, camera.reach, detail, frame.sways)
   rise = frame.hoist.powi(3) * (camera.origin.y / camera.scale + floor_line)
-  @load(drawing.sheet)
+  @load(layout.sheet)
   @light.shine_through(pen => {
     pen.transform(1.0 / detail, 0, 0, 1.0 / detail, 0, -rise)
-    pen.transform(0, 1, 1, 0, drawing.sheet.left, drawing.sheet.top)
+    pen.transform(0, 1, 1, 0, layout.sheet.left, layout.sheet.top)
     pen.draw_image(@flecks.canvas, 0, 0)
   })
 
@@ -73,7 +73,7 @@ pub fn Scene.draw(self, pair: Pair, frame: Frame) {
   // Thick noodles catch little of the light, so their patches need the most help.
   @light.draw_patches(@pen, mix(1.9, 0.55, progress / finished))
   @pen.translate(0, -rise)
-  @draw_noodles(drawing, progress, detail)
+  @draw_noodles(layout, progress, detail)
   @pen.translate(0, rise)
   @light.draw_glow(@pen, mix(0.45, 0.15, settling(progress)))
 }
@@ -85,16 +85,16 @@ fn detail_for(progress: F64, screen_detail: F64) -> F64 {
   mix(1.0, min(1.0, screen_detail), busyness)
 }
 
-fn Scene.draw_noodles(self, drawing: Drawing, progress: F64, detail: F64) {
-  for outline in drawing.outlines {
-    draw_cords(@pen, outline)
-    draw_body(@pen, outline)
+fn Scene.draw_noodles(self, layout: Layout, progress: F64, detail: F64) {
+  for contour in layout.contours {
+    draw_cords(@pen, contour)
+    draw_body(@pen, contour)
   }
 
-  @draw_flecks(drawing.sheet, detail)
-  for outline in drawing.outlines {
-    draw_shine(@pen, outline, progress)
-    draw_caps(@pen, outline, progress)
+  @draw_flecks(layout.sheet, detail)
+  for contour in layout.contours {
+    draw_shine(@pen, contour, progress)
+    draw_caps(@pen, contour, progress)
   }
 }
 

@@ -16,7 +16,7 @@ const koi = Recipe { design: :fish, seed: 2 }
 const tolerance = 5.0
 
 // What the canvas should be showing.
-data Expected { drawing: Drawing, camera: Camera, detail: F64 }
+data Expected { layout: Layout, camera: Camera, detail: F64 }
 
 fn hold_at(tab: BrowserTab, progress: F64, recipe: Recipe = koi) -> Expected {
   tab.type("Folds", progress.to_fixed(2))
@@ -26,8 +26,8 @@ fn hold_at(tab: BrowserTab, progress: F64, recipe: Recipe = koi) -> Expected {
   camera = Camera(box.width.round(), box.height.round(), progress)
   detail = detail_for(progress, camera.scale)
   var kiln = light_kiln()
-  drawing = kiln.fire(recipe).drawn(progress, camera.reach, detail, (Sway {}, Sway {}))
-  Expected { drawing, camera, detail }
+  layout = kiln.fire(recipe).drawn(progress, camera.reach, detail, (Sway {}, Sway {}))
+  Expected { layout, camera, detail }
 }
 
 // The flecks' red, green, blue or opacity at a pixel of the canvas, blended from the sheet's four
@@ -37,8 +37,8 @@ fn Expected.level_at(self, pixel: Point, channel: Int) -> F64 {
   (x, y) = (point.x - 0.5, point.y - 0.5)
   (column, row) = (x.floor().to_int_clamped(), y.floor().to_int_clamped())
   levels = [row, row + 1].map(it => {
-    left = level_in(@drawing.sheet, column, it, channel)
-    mix(left, level_in(@drawing.sheet, column + 1, it, channel), x - x.floor())
+    left = level_in(@layout.sheet, column, it, channel)
+    mix(left, level_in(@layout.sheet, column + 1, it, channel), x - x.floor())
   })
 
   mix(levels[0], levels[1], y - y.floor())
@@ -68,8 +68,8 @@ fn Expected.has_opacity(self, pixels: Neighbors, opacity: F64) -> Bool {
 // Whether there's neither a fleck nor any casing here.
 fn Expected.is_bare(self, pixels: Neighbors) -> Bool {
   point = @camera.to_room(pixels.left)
-  @has_opacity(pixels, 0.0) and @drawing.outlines.all(outline => {
-    outline.middle.all(it => it.distance_to(point) > outline.thickness / 2.0 + 20.0)
+  @has_opacity(pixels, 0.0) and @layout.contours.all(contour => {
+    contour.middle.all(it => it.distance_to(point) > contour.thickness / 2.0 + 20.0)
   })
 }
 
@@ -172,11 +172,11 @@ const lowest_in_view = 1000.0
 
 // The places in the room where two frames have different flecks, to within 10 units.
 fn Expected.changes_from(self, other: Expected) -> List<Point> {
-  sheet = @drawing.sheet
+  sheet = @layout.sheet
   var cells = Set<(Int, Int)>()
   for x in sheet.left..sheet.left + sheet.width {
     for y in sheet.top..sheet.top + sheet.height {
-      if sheet.at(x, y) == other.drawing.sheet.at(x, y) { continue }
+      if sheet.at(x, y) == other.layout.sheet.at(x, y) { continue }
       cell = Point(F64(x), F64(y)).scaled(0.1 / @detail)
       cells.add((cell.x.round().to_int_clamped(), cell.y.round().to_int_clamped()))
     }

@@ -8,12 +8,12 @@ const gathering_speed = 1.0
 const slowest_glide = 1.3
 
 const hoisting_seconds = 0.8
-const greeting_seconds = 2.0
+const waiting_seconds = 2.0
 const admiring_seconds = 7.0
 
 type Phase =
   // The two noodles hang for a moment before the first pull.
-  | greeting(seconds_left: F64)
+  | waiting(seconds_left: F64)
   | pulling
   | admiring(seconds_left: F64)
   | gathering
@@ -26,7 +26,7 @@ pub type Show {
   // This is 0 while the noodles hang in the window, and 1 when they're hoisted out of sight.
   pub readonly hoist: F64 = 0.0,
   pub readonly is_playing: Bool,
-  phase: Phase = :greeting(greeting_seconds),
+  phase: Phase = :waiting(waiting_seconds),
 }
 
 pub fn Show.new(is_playing: Bool) -> Show { Show { is_playing } }
@@ -110,7 +110,7 @@ pub fn Show.advance(edit self, seconds: F64, pace: F64, successor: Design?) -> D
 
 fn Show.perform(edit self, seconds: F64, successor: Design?) {
   match @phase {
-    :greeting(left) => @phase = if left > seconds { :greeting(left - seconds) } else { :pulling }
+    :waiting(left) => @phase = if left > seconds { :waiting(left - seconds) } else { :pulling }
     :admiring(left) => @phase = if left > seconds { :admiring(left - seconds) } else { :gathering }
     :pulling => {
       @progress = min(finished, @progress + pulling_speed * seconds)
@@ -132,7 +132,7 @@ fn Show.leave(edit self, seconds: F64) -> Bool {
   if @progress != 0.0 { return false }
   @hoist = min(1.0, @hoist + seconds / hoisting_seconds)
   if @hoist != 1.0 { return false }
-  @phase = :greeting(greeting_seconds)
+  @phase = :waiting(waiting_seconds)
   true
 }
 

@@ -1,4 +1,4 @@
-// Shapes and backgrounds that several designs use.
+// Figures and backgrounds that several designs use.
 import math { pi, tau }
 import random { Rng }
 import ../geometry { Point, jitter, mix }
