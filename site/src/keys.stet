@@ -1,6 +1,7 @@
 // The keyboard's shortcuts.
 import widgets/shortcuts { Command, Listener }
 import ./focus
+import ./history
 import ./progress { finished }
 import ./studio
 import ./typing
@@ -33,7 +34,7 @@ var is_editing_text = false
 
 // An empty field leaves Undo's keys to the drawing, and Redo's too if it has any use for them.
 fn edits_text(event: KeyEvent) -> Bool {
-  event.in_text_field and (not typing.text.is_empty() or (event.shift and not studio.can_redo))
+  event.in_text_field and (not typing.text.is_empty() or (event.shift and not history.can_redo))
 }
 
 // This is decided as Enter goes down too, so that its repeats don't press a clicked button.
@@ -64,8 +65,8 @@ pub fn press(event: KeyEvent) {
     :unfold => workshop.step_back()
     :noodles => workshop.glide_to(0.0)
     :window => workshop.glide_to(finished)
-    :undo => studio.take_back(event.repeat)
-    :redo => studio.put_back(event.repeat)
+    :undo => studio.undo(event.repeat)
+    :redo => studio.redo(event.repeat)
     :put_brush_down => if typing.text.is_empty() { studio.close() } else { typing.start_over() }
   }
 }

@@ -1,6 +1,7 @@
 // The controls for painting.
 import icons { Icon }
 import ./glass { Hue }
+import ./history
 import ./keys
 import ./stroke { Breadth, Brush }
 import ./studio
@@ -26,8 +27,8 @@ pub view Paintbox() {
       </button>
     </div>
     <div class="steps">
-      <StepButton label="Undo" is_on={studio.can_undo} on.step={studio.take_back(value)}/>
-      <StepButton label="Redo" is_on={studio.can_redo} on.step={studio.put_back(value)}/>
+      <StepButton label="Undo" is_on={history.can_undo} on.step={studio.undo(value)}/>
+      <StepButton label="Redo" is_on={history.can_redo} on.step={studio.redo(value)}/>
       <button class="ghost" disabled={not workshop.recipe.is_painted()} on.click={studio.wipe()}>
         "Wipe"
       </button>

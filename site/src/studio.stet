@@ -1,8 +1,8 @@
-// The state of painting: the tool, the mark that's under way, and what can be undone or redone.
-import extra/undo { History }
+// The state of painting: the tool, and the mark that's under way.
 import widgets/dialog
 import ./draft { Draft }
 import ./geometry { Point }
+import ./history
 import ./progress { finished }
 import ./recipe { Recipe }
 import ./stroke { Brush, Dab, dabs_along }
@@ -14,7 +14,6 @@ import ./workshop
 pub var is_open = false
 pub var tool = Tool.brush
 pub var brush = Brush { hue: :gold, breadth: :medium, is_mirrored: false }
-var history = History<Recipe>.new(max_steps: 100)
 
 // Where the pointer last was, while a drag is under way.
 var tip: Point? = none
@@ -25,16 +24,8 @@ var lead_in: Trail? = none
 // A shape shows as a fine stroke until its drag ends.
 var outline: Trail? = none
 
-// The history is only good for the window that it led up to.
-var last_painted: Recipe? = none
-
-// Whether the latest change came from a key that was being held down.
-var is_repeating = false
-
-pub live is_changing_fast = @tip is not none or @is_repeating
+pub live is_changing_fast = @tip is not none or history.is_repeating
 pub live has_run_out = @lead_in?.has_run_out == true or @outline?.has_run_out == true
-pub live can_undo = @history.can_undo()
-pub live can_redo = @history.can_redo()
 pub live draft = Draft(typing.spelling, typing.wanted, @brush, workshop.recipe.points_left())
 
 live is_ready = @is_open and workshop.show.progress == finished
@@ -57,7 +48,7 @@ pub live on_show = if @outline is some(outline) {
 }
 
 pub fn open() {
-  if @last_painted != workshop.recipe { @history.clear() }
+  history.forget_other_windows()
   @is_open = true
   @tool = :brush
   workshop.glide_to(finished)
@@ -66,7 +57,7 @@ pub fn open() {
 pub fn close() {
   end_drag()
   typing.start_over()
-  @is_repeating = false
+  history.stop_repeating()
   @is_open = false
 }
 
@@ -87,7 +78,7 @@ pub fn take_up(chosen: Tool) {
 // Returns false, and does nothing, if the words in the field are refused.
 pub fn place_words() -> Bool {
   if @draft.refusal is not none { return false }
-  if @draft.words is some(words) { take_step(it => it.add(:words(words))) }
+  if @draft.words is some(words) { end_drag_and_add_step(it => it.add(:words(words))) }
   typing.start_over()
   true
 }
@@ -145,7 +136,7 @@ fn extend_stroke(from: Point, to: Point) {
     longer.extend(to)
     lead_in_with(longer)
   } else {
-    revise(it => {
+    history.amend_step(it => {
       for dab in dabs_along(from, to) { it.extend_stroke(dab) }
     })
   }
@@ -153,7 +144,7 @@ fn extend_stroke(from: Point, to: Point) {
 
 fn lead_in_with(trail: Trail) {
   @lead_in = if trail.has_touched_glass { none } else { some(trail) }
-  if trail.has_touched_glass { record(it => it.add(:stroke(trail.line))) }
+  if trail.has_touched_glass { history.add_step(it => it.add(:stroke(trail.line))) }
 }
 
 pub fn end_drag() {
@@ -161,14 +152,16 @@ pub fn end_drag() {
   @tip = none
   @lead_in = none
   @outline = none
-  if closed is some(made) { record(it => it.add(:shape(made))) }
+  if closed is some(made) { history.add_step(it => it.add(:shape(made))) }
 }
 
 action remove_at(point: Point) {
   skip if running
 
   is_only_mark = workshop.recipe.marks is [only] and only.covers(point)
-  if not is_only_mark or await may_remove_only_mark() { take_step(it => it.remove_at(point)) }
+  if not is_only_mark or await may_remove_only_mark() {
+    end_drag_and_add_step(it => it.remove_at(point))
+  }
 }
 
 fn may_remove_only_mark() -> Bool {
@@ -180,12 +173,12 @@ fn may_remove_only_mark() -> Bool {
   )
 }
 
-pub fn toggle_plain() { take_step(it => it.is_plain = not it.is_plain) }
+pub fn toggle_plain() { end_drag_and_add_step(it => it.is_plain = not it.is_plain) }
 
 pub action wipe() {
   skip if running
 
-  if await may_wipe_drawing() { take_step(it => it.marks.clear()) }
+  if await may_wipe_drawing() { end_drag_and_add_step(it => it.marks.clear()) }
 }
 
 fn may_wipe_drawing() -> Bool {
@@ -197,46 +190,19 @@ fn may_wipe_drawing() -> Bool {
   )
 }
 
-pub fn take_back(is_repeat: Bool) {
+pub fn undo(is_repeat: Bool) {
   end_drag()
-  revise(it => _ = @history.undo(edit it), is_repeat: is_repeat)
+  history.undo(is_repeat)
 }
 
-pub fn put_back(is_repeat: Bool) {
-  if not @can_redo { return }
+pub fn redo(is_repeat: Bool) {
+  if not history.can_redo { return }
   end_drag()
-  revise(it => _ = @history.redo(edit it), is_repeat: is_repeat)
+  history.redo(is_repeat)
 }
 
-fn take_step(change: fn(edit Recipe)) {
+// A drag that's under way began earlier, so its mark has to come first.
+fn end_drag_and_add_step(change: fn(edit Recipe)) {
   end_drag()
-  record(change)
-}
-
-// Makes a change that can be undone, and ends what could be redone.
-fn record(change: fn(edit Recipe)) {
-  before = workshop.recipe
-  revise(change)
-  if workshop.recipe != before { @history.record(before) }
-}
-
-fn revise(change: fn(edit Recipe), is_repeat: Bool = false) {
-  var recipe = workshop.recipe
-  change(edit recipe)
-  workshop.repaint(recipe)
-  @last_painted = recipe
-  @is_repeating = is_repeat
-}
-
-// Whatever steps a history holds, redoing the one that was just undone gives back the same recipe.
-pub proof fn redo_restores(history: History<Recipe>, recipe: Recipe) {
-  require history.can_undo()
-  claim undone_and_redone(history, recipe) == recipe
-}
-
-fn undone_and_redone(history: History<Recipe>, recipe: Recipe) -> Recipe {
-  var steps = copy history, shown = copy recipe
-  steps.undo(edit shown)
-  steps.redo(edit shown)
-  shown
+  history.add_step(change)
 }
