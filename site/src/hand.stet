@@ -1,6 +1,7 @@
 // What a mouse, a pen or a finger does on the canvas. Only the first one down counts.
 import browser
 import ./camera { Camera }
+import ./dragging
 import ./geometry { Point }
 import ./picture { width }
 import ./progress { finished }
@@ -34,7 +35,7 @@ pub fn drag(event: PointerEvent) {
 pub fn release(event: PointerEvent) {
   if @grip?.pointer != event.id { return }
   @grip = none
-  studio.end_drag()
+  dragging.end()
 }
 
 fn pull(held: Grip, event: PointerEvent) {

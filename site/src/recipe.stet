@@ -3,7 +3,6 @@ import ./design { Design }
 import ./geometry { Point }
 import ./mark { Mark }
 import ./picture { Picture }
-import ./stroke { Dab }
 
 // A drawing has to fit in a link.
 pub const max_points = 4000
@@ -34,8 +33,6 @@ pub fn Recipe.point_count(self) -> Int { @marks.sum(mark => mark.point_count()) 
 
 pub fn Recipe.points_left(self) -> Int { max_points - @point_count() }
 
-pub fn Recipe.is_full(self) -> Bool { @point_count() >= max_points }
-
 // Whether the paintbox could have made it.
 pub fn Recipe.is_sound(self) -> Bool {
   @point_count() <= max_points and @marks.all(mark => mark.is_sound())
@@ -57,29 +54,6 @@ pub fn Recipe.plus(self, mark: Mark) -> Recipe {
   var recipe = copy self
   recipe.add(mark)
   recipe
-}
-
-pub fn Recipe.extend_stroke(edit self, dab: Dab) {
-  claim @point_count() <= max(max_points, old @point_count())
-
-  // No paint is lost.
-  claim @marks.size == old @marks.size
-  claim every i, mark in old @marks {
-    if mark is :stroke(before) and @marks[i] is :stroke(after) {
-      after.brush == before.brush and before.dabs.is_prefix_of(after.dabs)
-    } else {
-      @marks[i] == mark
-    }
-  }
-
-  // While there's room, a dab that's far enough from the last one goes on the end of its stroke.
-  claim if (old @marks).last() is some(:stroke(before)) and old @point_count() < 4000 {
-    before.dabs[before.dabs.size - 1].point().distance_to(dab.point()) < 8.0
-      or (@marks[@marks.size - 1] is :stroke(after) and after.dabs == before.dabs + [dab])
-  }
-
-  if @is_full() or @marks.is_empty() { return }
-  if edit @marks[@marks.size - 1] is :stroke(stroke) { stroke.extend(dab) }
 }
 
 // Takes off the topmost mark that covers the point.

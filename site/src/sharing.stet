@@ -4,10 +4,11 @@ import icons { Icon }
 import router
 import widgets/toasts
 import ./link { code_in, from_code, to_code }
+import ./preview
 import ./studio
 import ./workshop
 
-live code = if studio.drawing.is_painted() { to_code(studio.drawing) } else { "" }
+live code = if preview.if_drag_ended.is_painted() { to_code(preview.if_drag_ended) } else { "" }
 
 // The code that was last read from the address or written to it.
 var known_code = ""

@@ -1,8 +1,10 @@
 // The canvas, and the loop that keeps it up to date.
 import browser
 import ./caption { caption, description, hint }
+import ./dragging
 import ./hand
 import ./pair { light_kiln }
+import ./preview
 import ./scene { Frame, Scene }
 import ./studio
 import ./workshop
@@ -21,12 +23,12 @@ fn animate(canvas: HTMLCanvasElement) {
   for layer in scene.offscreen_canvases() { layer.on_contextrestored(_ => @drawn = none) }
 
   var kiln = light_kiln()
-  var recipe = studio.on_show
+  var recipe = preview.on_canvas
   var pair = kiln.fire(recipe)
   var last_time = await Window.next_frame()
   loop {
-    if recipe != studio.on_show {
-      recipe = studio.on_show
+    if recipe != preview.on_canvas {
+      recipe = preview.on_canvas
       pair = kiln.fire(recipe)
       @drawn = none
     }
@@ -81,7 +83,7 @@ pub view Stage() {
         <span id="hint" role="alert">{refusal.message()}</span>
       } else {
         <span id="hint">
-          {hint(studio.drawing, workshop.show, @tool, has_run_out: studio.has_run_out)}
+          {hint(preview.if_drag_ended, workshop.show, @tool, has_run_out: dragging.has_run_out)}
         </span>
       }
     </figcaption>

@@ -26,11 +26,6 @@ fn nearest(value: F64) -> Coordinate { value.round().to_int_clamped(-overshoot, 
 
 pub fn Dab.point(self) -> Point { Point(F64(@x), F64(@y)) }
 
-// The dabs that follow a brush from one point to the next.
-pub fn dabs_along(from: Point, to: Point) -> List<Dab> {
-  (limit_crossings(from, to) + [to]).map(Dab.near)
-}
-
 // Where a straight line crosses the limits of `Coordinate`, in order. It needs a dab at each, so
 // that pulling in a far point doesn't turn the part that's on the glass.
 pub fn limit_crossings(from: Point, to: Point) -> List<Point> {
@@ -50,9 +45,15 @@ pub data Stroke { brush: Brush, dabs: List<Dab> } where dabs.size > 0
 const dab_spacing = 8.0
 const rim = 2.0 * lead_radius
 
+pub fn Stroke.last_dab(self) -> Dab { @dabs[@dabs.size - 1] }
+
+// A dab that's close to the last one is skipped.
+pub fn Stroke.would_add(self, dab: Dab) -> Bool {
+  @last_dab().point().distance_to(dab.point()) >= dab_spacing
+}
+
 pub fn Stroke.extend(edit self, dab: Dab) {
-  if @dabs[@dabs.size - 1].point().distance_to(dab.point()) < dab_spacing { return }
-  @dabs.push(dab)
+  if @would_add(dab) { @dabs.push(dab) }
 }
 
 // The line through some dabs, and its mirror image if it has one.

@@ -4,14 +4,14 @@ import ./helpers { angle_turned }
 
 const brush = Brush { hue: :ruby, breadth: :fine, is_mirrored: false }
 
-fn trail_through(path: [Point], room: Int = 4000) -> Trail {
-  var trail = Trail(brush, path[0], room, is_outline: true)
-  for point in path[1..] { trail.extend(point) }
-  trail
+fn outline_through(path: [Point], room: Int = 4000) -> Outline {
+  var outline = Outline(brush, path[0], room)
+  for point in path[1..] { outline.extend(point) }
+  outline
 }
 
 fn points_in_shape(path: [(Int, Int)], room: Int = 4000) -> Int? {
-  trail_through(path.map(((x, y)) => Point(F64(x), F64(y))), room: room).shape()?.dabs.size
+  outline_through(path.map(((x, y)) => Point(F64(x), F64(y))), room: room).shape()?.dabs.size
 }
 
 test points_in_shape {
@@ -38,17 +38,17 @@ test "however far off its ends are, and wherever its points run out, a shape is 
 
     // The drag counts up to where its trail stopped.
     room = if seed % 2 == 0 { 4000 } else { 3 + seed % 13 }
-    trail = trail_through(path, room: room)
+    outline = outline_through(path, room: room)
     reached = List
-      .filled_by(path.size, i => trail_through(path[..=i], room: room))
-      .count(it => not it.has_run_out)
-    outline = path[..reached] + [trail.tip, path[0]]
-    shape = trail.shape()
+      .filled_by(path.size, i => outline_through(path[..=i], room: room))
+      .count(it => not it.trail.has_run_out)
+    closed = path[..reached] + [outline.trail.tip, path[0]]
+    shape = outline.shape()
     for column in 0..=1024 by 64 {
       for row in 32..=736 by 64 {
         grain = Point(F64(column), F64(row))
-        if grain.is_within(12.3, outline) { continue }
-        is_wound = angle_turned(outline, grain).abs() > pi
+        if grain.is_within(12.3, closed) { continue }
+        is_wound = angle_turned(closed, grain).abs() > pi
         expect (seed, grain, shape?.covers(grain) == true) == (seed, grain, is_wound)
       }
     }
