@@ -4,7 +4,9 @@ import ./brushing { Brushing }
 import ./geometry { Point }
 import ./history
 import ./outline { Outline }
-import ./stroke { Brush, Dab }
+import ./palette
+import ./recipe { Recipe }
+import ./stroke { Dab }
 import ./tool { Tool }
 import ./trail { is_on_glass }
 import ./typing
@@ -31,14 +33,14 @@ pub live has_run_out = match @drag {
 pub live outline = if @drag is some(:shape(outline)) { some(outline) } else { none }
 
 // A stroke or an outline may begin anywhere. Words wait for the pointer to be on the glass.
-pub fn begin(tool: Tool, brush: Brush, point: Point) {
+pub fn begin(tool: Tool, point: Point) {
   match tool {
     :brush => {
-      brushing = Brushing(brush, point, workshop.recipe)
+      brushing = Brushing(palette.brush, point, workshop.recipe)
       paint(brushing)
       @drag = :stroke(brushing)
     }
-    :shape => @drag = :shape(Outline(brush, point, workshop.recipe.points_left()))
+    :shape => @drag = :shape(Outline(palette.brush, point, workshop.recipe.points_left()))
     :words if is_on_glass(point) => {
       typing.move_to(Dab.near(point))
       @drag = :words
@@ -65,6 +67,11 @@ pub fn end() {
   closed = @outline?.shape()
   @drag = none
   if closed is some(shape) { history.add_step(it => it.add(:shape(shape))) }
+}
+
+pub fn end_and_add_step(change: fn(edit Recipe)) {
+  end()
+  history.add_step(change)
 }
 
 // A stroke is one step, however long it grows.

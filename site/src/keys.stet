@@ -2,6 +2,7 @@
 import widgets/shortcuts { Command, Listener }
 import ./focus
 import ./history
+import ./placing
 import ./progress { finished }
 import ./studio
 import ./typing
@@ -49,7 +50,7 @@ fn press_enter(event: KeyEvent) {
   @is_placing_words = is_for_words(event)
   if not @is_placing_words { return }
   event.prevent_default()
-  if not event.repeat { _ = studio.place_words() }
+  if not event.repeat { _ = placing.place_words() }
 }
 
 pub fn press(event: KeyEvent) {

@@ -3,6 +3,8 @@ import icons { Icon }
 import ./glass { Hue }
 import ./history
 import ./keys
+import ./palette
+import ./placing
 import ./stroke { Breadth, Brush }
 import ./studio
 import ./tool { Tool }
@@ -67,18 +69,18 @@ fn choose(tool: Tool) {
 
 // A browser that remembered what's typed here might suggest it to the person it's for.
 view WordsField() {
-  <form class="words" autocomplete="off" on.submit={_ = studio.place_words()}>
+  <form class="words" autocomplete="off" on.submit={_ = placing.place_words()}>
     <input
       id="words"
       aria-label="Your words"
       placeholder="Your words"
       aria-describedby="hint"
-      aria-invalid={studio.draft.refusal is not none}
+      aria-invalid={placing.draft.refusal is not none}
       enterkeyhint="done"
       value={typing.text}
       on.input={typing.set_text(value)}
-      on.keydown.up.prevent={studio.lower_words(-arrow_step)}
-      on.keydown.down.prevent={studio.lower_words(arrow_step)}
+      on.keydown.up.prevent={placing.lower_words(-arrow_step)}
+      on.keydown.down.prevent={placing.lower_words(arrow_step)}
     />
     <button>"Place words"</button>
   </form>
@@ -90,10 +92,10 @@ view Swatches() {
       <button
         class="plain"
         aria-label={hue.label}
-        aria-pressed={hue == studio.brush.hue}
+        aria-pressed={hue == palette.brush.hue}
         data-tip={hue.label}
         style.background-color="rgb({hue.red} {hue.green} {hue.blue})"
-        on.click={studio.pick(Brush { ..studio.brush, hue })}
+        on.click={palette.pick(Brush { ..palette.brush, hue })}
       ></button>
     }
   </div>
@@ -105,17 +107,17 @@ view Brushes() {
       <button
         class="ghost icon"
         aria-label={breadth.label}
-        aria-pressed={breadth == studio.brush.breadth}
+        aria-pressed={breadth == palette.brush.breadth}
         data-tip={breadth.label}
-        on.click={studio.pick(Brush { ..studio.brush, breadth })}
+        on.click={palette.pick(Brush { ..palette.brush, breadth })}
       >
         <span class="nib" style.width="{3.0 + breadth.radius / 2.0}px"></span>
       </button>
     }
     <button
       class="ghost"
-      aria-pressed={studio.brush.is_mirrored}
-      on.click={studio.pick(Brush { ..studio.brush, is_mirrored: not studio.brush.is_mirrored })}
+      aria-pressed={palette.brush.is_mirrored}
+      on.click={palette.pick(Brush { ..palette.brush, is_mirrored: not palette.brush.is_mirrored })}
     >
       "Mirror"
     </button>

@@ -1,7 +1,7 @@
 // The recipe, together with a mark that's being made but isn't in it yet.
 import ./dragging
 import ./recipe { Recipe }
-import ./studio
+import ./placing
 import ./workshop
 
 // What the address and the caption go by, so that a reload doesn't lose an outline.
@@ -14,7 +14,7 @@ pub live if_drag_ended = if dragging.outline?.shape() is some(shape) {
 // What the canvas shows: an outline that's still open, or words that aren't placed.
 pub live on_canvas = if dragging.outline is some(outline) {
   workshop.recipe.plus(:stroke(outline.trail.line))
-} else if studio.draft.words is some(words) {
+} else if placing.draft.words is some(words) {
   // `Recipe.plus` would leave out words that there's no room for, and those have to show too.
   Recipe { ..workshop.recipe, marks: workshop.recipe.marks + [:words(words)] }
 } else {

@@ -4,6 +4,7 @@ import ./caption { caption, description, hint }
 import ./dragging
 import ./hand
 import ./pair { light_kiln }
+import ./placing
 import ./preview
 import ./scene { Frame, Scene }
 import ./studio
@@ -79,7 +80,7 @@ pub view Stage() {
     ></canvas>
     <figcaption>
       <strong>{@words}</strong>
-      if studio.draft.refusal is some(refusal) {
+      if placing.draft.refusal is some(refusal) {
         <span id="hint" role="alert">{refusal.message()}</span>
       } else {
         <span id="hint">

@@ -1,12 +1,10 @@
 // The state of painting: the tool, and what the paintbox's controls do.
 import widgets/dialog
-import ./draft { Draft }
 import ./dragging
 import ./geometry { Point }
 import ./history
+import ./placing
 import ./progress { finished }
-import ./recipe { Recipe }
-import ./stroke { Brush, Dab }
 import ./tool { Tool }
 import ./trail { is_on_glass }
 import ./typing
@@ -14,10 +12,8 @@ import ./workshop
 
 pub var is_open = false
 pub var tool = Tool.brush
-pub var brush = Brush { hue: :gold, breadth: :medium, is_mirrored: false }
 
 pub live is_changing_fast = dragging.is_under_way or history.is_repeating
-pub live draft = Draft(typing.spelling, typing.wanted, @brush, workshop.recipe.points_left())
 
 live is_ready = @is_open and workshop.show.progress == finished
 
@@ -36,31 +32,15 @@ pub fn close() {
 }
 
 pub fn fold_away() {
-  if not place_words() { return }
+  if not placing.place_words() { return }
   close()
   workshop.gather()
 }
 
-pub fn pick(chosen: Brush) { @brush = chosen }
-
 pub fn take_up(chosen: Tool) {
-  if chosen == @tool or not place_words() { return }
+  if chosen == @tool or not placing.place_words() { return }
   dragging.end()
   @tool = chosen
-}
-
-// Returns false, and does nothing, if the words in the field are refused.
-pub fn place_words() -> Bool {
-  if @draft.refusal is not none { return false }
-  if @draft.words is some(words) { end_drag_and_add_step(it => it.add(:words(words))) }
-  typing.start_over()
-  true
-}
-
-// This counts from where the words are, which isn't where they were wanted if that's by an edge.
-pub fn lower_words(distance: F64) {
-  from = (@draft.words?.center else typing.wanted).point()
-  typing.move_to(Dab.near(Point(F64(typing.wanted.x), from.y + distance)))
 }
 
 // `point` is measured from the picture's top left corner.
@@ -74,7 +54,7 @@ pub fn press_on(point: Point) {
 
 pub fn drag_over(point: Point) {
   if not @is_ready { return }
-  if dragging.is_under_way { dragging.extend(point) } else { dragging.begin(@tool, @brush, point) }
+  if dragging.is_under_way { dragging.extend(point) } else { dragging.begin(@tool, point) }
 }
 
 action remove_at(point: Point) {
@@ -82,7 +62,7 @@ action remove_at(point: Point) {
 
   is_only_mark = workshop.recipe.marks is [only] and only.covers(point)
   if not is_only_mark or await may_remove_only_mark() {
-    end_drag_and_add_step(it => it.remove_at(point))
+    dragging.end_and_add_step(it => it.remove_at(point))
   }
 }
 
@@ -95,12 +75,14 @@ fn may_remove_only_mark() -> Bool {
   )
 }
 
-pub fn toggle_plain() { end_drag_and_add_step(it => it.is_plain = not it.is_plain) }
+pub fn toggle_plain() {
+  dragging.end_and_add_step(it => it.is_plain = not it.is_plain)
+}
 
 pub action wipe() {
   skip if running
 
-  if await may_wipe_drawing() { end_drag_and_add_step(it => it.marks.clear()) }
+  if await may_wipe_drawing() { dragging.end_and_add_step(it => it.marks.clear()) }
 }
 
 fn may_wipe_drawing() -> Bool {
@@ -121,10 +103,4 @@ pub fn redo(is_repeat: Bool) {
   if not history.can_redo { return }
   dragging.end()
   history.redo(is_repeat)
-}
-
-// A drag that's under way began earlier, so its mark has to come first.
-fn end_drag_and_add_step(change: fn(edit Recipe)) {
-  dragging.end()
-  history.add_step(change)
 }

@@ -5,6 +5,7 @@ import ./helpers {
   open_blue_glass, open_page, paint_dot, paint_row, sample, start_painting,
 }
 import ./link { from_code, to_code }
+import ./recipe { Recipe }
 
 with test_tabs
 
