@@ -18,7 +18,10 @@ view Page() {
   <title>{tab_title(workshop.show.progress, workshop.recipe)}</title>
   <main
     class="dark"
-    on.keydown={keys.press(event)}
+    on.keydown={
+      focus.note_key(event)
+      keys.press(event)
+    }
     on.pointerdown={focus.note_press(event.handle)}
     on.focusin={focus.note_move(event.handle)}
   >

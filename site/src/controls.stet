@@ -2,6 +2,7 @@
 import icons { Icon }
 import ./caption { caption, strands_in_all }
 import ./design { festival }
+import ./focus { Control }
 import ./folding { last_fold }
 import ./progress { finished, folds_made, rest_after }
 import ./sharing { ShareButton }
@@ -34,6 +35,7 @@ pub view ShowControls() {
   <Track/>
   <label class="pace">
     <input
+      id={Control.pace.name}
       type="range"
       aria-label="Pace"
       min="0.25"
@@ -41,7 +43,6 @@ pub view ShowControls() {
       step="0.25"
       value={workshop.pace}
       on.input={workshop.set_pace(value)}
-      on.keydown={if moves_a_slider(event.key) { event.stop_propagation() }}
     />
     <span>"Pace {workshop.pace.to_fixed(2)}×"</span>
   </label>
@@ -50,8 +51,6 @@ pub view ShowControls() {
   </button>
   <ShareButton/>
 }
-
-fn moves_a_slider(key: Str) -> Bool { key.starts_with("Arrow") or key == "Home" or key == "End" }
 
 // A slider through the folds, with a button under it for each place where the noodles rest.
 view Track() {

@@ -1,6 +1,8 @@
-// Tells a button that was reached by keys from one that only has the focus because it was clicked.
-// `:focus-visible` can't, since a browser may turn that on at the first key after a click.
+// What has the focus when a key is pressed, and how it got there.
 import browser
+
+// The controls that have keys of their own. Each has its case's name as its id.
+pub type Control = words | undo | redo | pace
 
 // The control that was last clicked or tapped, until Tab is pressed or another one gets the focus.
 var clicked: Element? = none
@@ -10,11 +12,19 @@ pub fn note_press(handle: EventHandle) {
 }
 
 pub fn note_move(handle: EventHandle) {
-  if control_at(handle) is some(control) and not control.is_same_node(@clicked) { forget_click() }
+  if control_at(handle) is some(control) and not control.is_same_node(@clicked) { @clicked = none }
 }
 
-pub fn forget_click() { @clicked = none }
+pub fn note_key(event: KeyEvent) {
+  if event.key == "Tab" { @clicked = none }
+}
 
+pub fn control_of(event: KeyEvent) -> Control? {
+  Control.from_name(try target_of(event.handle)?.id)
+}
+
+// A button may have the focus only because it was clicked. `:focus-visible` can't tell, since a
+// browser may turn that on at the first key after a click.
 pub fn is_on_button_reached_by_keys(event: KeyEvent) -> Bool {
   target = target_of(event.handle) else return false
   target.matches("button") and not target.is_same_node(@clicked)

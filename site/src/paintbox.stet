@@ -1,8 +1,8 @@
 // The controls for painting.
 import icons { Icon }
+import ./focus { Control }
 import ./glass { Hue }
 import ./history
-import ./keys
 import ./palette
 import ./placing
 import ./stroke { Breadth, Brush }
@@ -10,8 +10,6 @@ import ./studio
 import ./tool { Tool }
 import ./typing
 import ./workshop
-
-const arrow_step = 16.0
 
 pub view Paintbox() {
   <div class="paintbox">
@@ -29,8 +27,22 @@ pub view Paintbox() {
       </button>
     </div>
     <div class="steps">
-      <StepButton label="Undo" is_on={history.can_undo} on.step={studio.undo(value)}/>
-      <StepButton label="Redo" is_on={history.can_redo} on.step={studio.redo(value)}/>
+      <button
+        id={Control.undo.name}
+        class="ghost"
+        disabled={not history.can_undo}
+        on.click={studio.undo()}
+      >
+        "Undo"
+      </button>
+      <button
+        id={Control.redo.name}
+        class="ghost"
+        disabled={not history.can_redo}
+        on.click={studio.redo()}
+      >
+        "Redo"
+      </button>
       <button class="ghost" disabled={not workshop.recipe.is_painted()} on.click={studio.wipe()}>
         "Wipe"
       </button>
@@ -40,18 +52,6 @@ pub view Paintbox() {
       "Fold it away"
     </button>
   </div>
-}
-
-// Holding Enter presses a button again and again, so `on.step` says whether a press is a repeat.
-view StepButton(label: Str, is_on: Bool, on.step: Bool) {
-  <button
-    class="ghost"
-    disabled={not is_on}
-    on.click={on.step(false)}
-    on.keydown.enter.prevent={if not keys.is_for_words(event) { on.step(event.repeat) }}
-  >
-    {label}
-  </button>
 }
 
 view Tools() {
@@ -64,26 +64,25 @@ view Tools() {
 
 fn choose(tool: Tool) {
   studio.take_up(tool)
-  if tool == :words { Window.focus("words") }
+  if tool == :words { Window.focus(Control.words.name) }
 }
 
 // A browser that remembered what's typed here might suggest it to the person it's for.
 view WordsField() {
-  <form class="words" autocomplete="off" on.submit={_ = placing.place_words()}>
+  <div class="words">
     <input
-      id="words"
+      id={Control.words.name}
       aria-label="Your words"
       placeholder="Your words"
       aria-describedby="hint"
       aria-invalid={placing.draft.refusal is not none}
+      autocomplete="off"
       enterkeyhint="done"
       value={typing.text}
       on.input={typing.set_text(value)}
-      on.keydown.up.prevent={placing.lower_words(-arrow_step)}
-      on.keydown.down.prevent={placing.lower_words(arrow_step)}
     />
-    <button>"Place words"</button>
-  </form>
+    <button on.click={_ = placing.place_words()}>"Place words"</button>
+  </div>
 }
 
 view Swatches() {

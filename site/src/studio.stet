@@ -94,12 +94,12 @@ fn may_wipe_drawing() -> Bool {
   )
 }
 
-pub fn undo(is_repeat: Bool) {
+pub fn undo(is_repeat: Bool = false) {
   dragging.end()
   history.undo(is_repeat)
 }
 
-pub fn redo(is_repeat: Bool) {
+pub fn redo(is_repeat: Bool = false) {
   if not history.can_redo { return }
   dragging.end()
   history.redo(is_repeat)
