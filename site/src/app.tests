@@ -1,5 +1,7 @@
 import test_tabs { BoundingBox, BrowserTab, css, open_blank_tab, wait }
-import ./helpers { caption_of, fish_link, on_canvas, open_page, sample, start_painting }
+import ./helpers {
+  caption_of, colors_across_canvas, fish_link, on_canvas, open_page, start_painting,
+}
 
 with test_tabs
 
@@ -11,12 +13,12 @@ test "left alone, it folds a window, gathers it up and folds a different one" {
   expect tab.is_visible("Pace 3.00×")
   wait(10s)
   expect caption_of(tab) == "Lanterns under the moon, in 1,024 strands"
-  lanterns = sample(tab)
+  lanterns = colors_across_canvas(tab)
   wait(7s)
   expect caption_of(tab) == "Two noodles of glass"
   wait(11s)
   expect caption_of(tab) == "Koi round a lotus, in 1,024 strands"
-  expect sample(tab) != lanterns
+  expect colors_across_canvas(tab) != lanterns
 }
 
 test "Pause holds the folding, and Play goes on with it" {
@@ -37,13 +39,13 @@ test "undoing a fold restores exactly what was on the canvas" {
   tab = open_page()
   tab.click("16 strands")
   wait(10s)
-  before = sample(tab)
+  before = colors_across_canvas(tab)
   tab.click("32 strands")
   wait(2s)
-  expect caption_of(tab) == "4 folds, 32 strands" and sample(tab) != before
+  expect caption_of(tab) == "4 folds, 32 strands" and colors_across_canvas(tab) != before
   tab.type("Folds", "3")
   wait(8s)
-  expect sample(tab) == before
+  expect colors_across_canvas(tab) == before
 }
 
 test "the noodles throw light on the floor, which moves with them" {

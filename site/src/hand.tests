@@ -3,9 +3,9 @@ import test_tabs { BrowserTab, css, wait }
 import ./geometry { jitter, scatter }
 import ./glass { hue_of }
 import ./helpers {
-  angle_turned, caption_of, drag_and_lift, drag_through, drawing_in_address, hue_at, is_green_at,
-  marks_in_address, move_brush, open_blue_glass, open_page, paint_row, picture_in_address,
-  start_painting,
+  angle_turned, caption_of, drag_and_lift, drag_through, drawing_in_address, fish_link, hue_at,
+  is_green_at, move_pointer, open_page, open_plain_glass, paint_row, picture_in_address,
+  points_per_mark,
 }
 import ./picture { Picture }
 
@@ -51,13 +51,8 @@ test "a second finger is ignored, and an interrupted drag doesn't stick" {
 
 test "a stroke that's flicked far off the glass keeps its direction" {
   set_time_limit(120s)
-  tab = open_page()
-  start_painting(tab)
-  for tool in ["Plain glass", "Jade"] { tab.click(tool) }
-  move_brush(tab, 800.0, 100.0)
-  tab.pointer_down()
-  move_brush(tab, 1400.0, 700.0)
-  tab.pointer_up()
+  tab = open_plain_glass("/", ["Jade"])
+  drag_and_lift(tab, [(800.0, 100.0), (1400.0, 700.0)])
   expect is_green_at(tab, 950.0, 250.0) and not is_green_at(tab, 950.0, 412.0)
 }
 
@@ -96,19 +91,14 @@ fn expect_jade_along(path: [Point], picture: Picture) {
 
 test "however a stroke wanders, there's paint where the brush went and nowhere else" {
   set_time_limit(240s)
-  tab = open_page()
+  tab = open_plain_glass("/", ["Jade"])
 
   // The pointer has to stay on the screen, so one is wide and the other tall.
   (size, spread) = each(((2000, 640), Point(1800.0, 500.0)), ((500, 1600), Point(560.0, 1300.0)))
   tab.resize(size.0, size.1)
-  start_painting(tab)
-  for tool in ["Plain glass", "Jade"] { tab.click(tool) }
   for seed in 1..=16 {
     path = wild_path(seed, spread)
-    move_brush(tab, path[0].x, path[0].y)
-    tab.pointer_down()
-    for point in path[1..] { move_brush(tab, point.x, point.y) }
-    tab.pointer_up()
+    drag_and_lift(tab, path.map(point => (point.x, point.y)))
     expect_jade_along(path, picture_in_address(tab))
     tab.press("ctrl+z")
   }
@@ -122,7 +112,7 @@ fn are_ruby(tab: BrowserTab, points: [(F64, F64)]) -> List<Bool> {
 
 test "a rectangle that's begun on the frame fills the corner that it goes round, in one step" {
   set_time_limit(120s)
-  tab = open_blue_glass("Shape")
+  tab = open_plain_glass(fish_link, ["Ruby", "Shape"])
   address = tab.address()
   drag_and_lift(tab, [(300.0, 20.0), (-20.0, 20.0), (-20.0, 400.0), (300.0, 400.0), (300.0, 20.0)])
   expect are_ruby(tab, [(100.0, 120.0), (250.0, 350.0), (400.0, 120.0)]) == [true, true, false]
@@ -137,7 +127,7 @@ test "a rectangle that's begun on the frame fills the corner that it goes round,
 
 test "a strip from the frame fills the ground, and a loop round the glass fills all of it" {
   set_time_limit(120s)
-  tab = open_blue_glass("Shape")
+  tab = open_plain_glass(fish_link, ["Ruby", "Shape"])
   drag_and_lift(tab, [
     (-20.0, 500.0), (-20.0, 750.0), (1044.0, 750.0), (1044.0, 500.0), (-20.0, 500.0),
   ])
@@ -159,7 +149,7 @@ test "a strip from the frame fills the ground, and a loop round the glass fills 
 
 test "a shape that begins or ends far out on the wall is closed by a straight line" {
   set_time_limit(120s)
-  tab = open_blue_glass("Shape")
+  tab = open_plain_glass(fish_link, ["Ruby", "Shape"])
   corners: List<(F64, F64)> = [(600.0, 100.0), (600.0, 700.0), (-400.0, 700.0)]
   drag_and_lift(tab, each(corners, corners.reversed()))
   expect are_ruby(tab, [(200.0, 400.0), (60.0, 520.0), (100.0, 340.0)]) == [true, true, false]
@@ -168,7 +158,7 @@ test "a shape that begins or ends far out on the wall is closed by a straight li
 
 test "a drag that stays on the wall is no step, and leaves Redo alone" {
   set_time_limit(120s)
-  tab = open_blue_glass("Brush")
+  tab = open_plain_glass(fish_link, ["Ruby", "Brush"])
   paint_row(tab, 500.0)
   tab.click("Undo")
   address = tab.address()
@@ -179,7 +169,7 @@ test "a drag that stays on the wall is no step, and leaves Redo alone" {
   }
 
   tab.click("Redo")
-  expect marks_in_address(tab) == [2, 2]
+  expect points_per_mark(tab) == [2, 2]
 }
 
 // Paths of three to six points, up to `spread` from the middle of the glass. A third of them keep
@@ -213,11 +203,9 @@ const screens = [((2000, 640), Point(1800.0, 400.0)), ((500, 1600), Point(560.0,
 
 test "wherever a drag begins and ends, its shape fills just what it wound round" {
   set_time_limit(240s)
-  tab = open_page()
+  tab = open_plain_glass("/", ["Ruby", "Shape"])
   (size, spread) = each(screens)
   tab.resize(size.0, size.1)
-  start_painting(tab)
-  for tool in ["Plain glass", "Ruby", "Shape"] { tab.click(tool) }
   for seed in 1..=24 {
     path = stray_path(seed, spread)
     drag_and_lift(tab, path.map(point => (point.x, point.y)))
@@ -244,29 +232,27 @@ test "wherever a drag begins and ends, its shape fills just what it wound round"
 
 test "a quick stroke from the frame paints from the glass's edge, and so does a flick across it" {
   set_time_limit(120s)
-  tab = open_blue_glass("Brush")
+  tab = open_plain_glass(fish_link, ["Ruby", "Brush"])
   drag_and_lift(tab, [(-20.0, 600.0), (70.0, 600.0), (500.0, 600.0)])
   expect are_ruby(tab, [(5.0, 600.0), (40.0, 600.0)]) == [true, true]
 
   drag_and_lift(tab, [(-20.0, 400.0), (1044.0, 400.0)])
   picture = picture_in_address(tab)
   for column in 0..1024 { expect hue_of(picture.at(column, 400)) == :ruby }
-  expect marks_in_address(tab) == [2, 3, 2]
+  expect points_per_mark(tab) == [2, 3, 2]
   tab.click("Undo")
-  expect marks_in_address(tab) == [2, 3]
+  expect points_per_mark(tab) == [2, 3]
 }
 
 test "wherever a drag begins and ends, its stroke is all of it if it touches the glass" {
   set_time_limit(240s)
-  tab = open_page()
+  tab = open_plain_glass("/", ["Jade"])
   (size, spread) = each(screens)
   tab.resize(size.0, size.1)
-  start_painting(tab)
-  for tool in ["Plain glass", "Jade"] { tab.click(tool) }
   for seed in 1..=16 {
     path = stray_path(seed, spread)
     drag_and_lift(tab, path.map(point => (point.x, point.y)))
-    expect (seed, marks_in_address(tab).size) == (seed, Int(passes_over_glass(path)))
+    expect (seed, points_per_mark(tab).size) == (seed, Int(passes_over_glass(path)))
     if not passes_over_glass(path) { continue }
     expect_jade_along(path, picture_in_address(tab))
     tab.press("ctrl+z")
@@ -275,15 +261,15 @@ test "wherever a drag begins and ends, its stroke is all of it if it touches the
 
 test "a drag that's pressed before the strands settle counts from its first move after that" {
   set_time_limit(120s)
-  tab = open_blue_glass("Brush")
+  tab = open_plain_glass(fish_link, ["Ruby", "Brush"])
   tab.reload()
   tab.click("Paint")
   drag_through(tab, [(100.0, 500.0), (200.0, 500.0)])
   expect tab.has_text(css("figcaption"), "Lining up")
   wait(3s)
-  for x in [400.0, 600.0] { move_brush(tab, x, 500.0) }
+  for x in [400.0, 600.0] { move_pointer(tab, x, 500.0) }
   tab.pointer_up()
-  expect marks_in_address(tab) == [2, 2]
+  expect points_per_mark(tab) == [2, 2]
   some(:stroke(stroke)) = drawing_in_address(tab)?.marks.last() else panic("no stroke is on top")
   expect stroke.brush.hue == :gold
   expect stroke.dabs.map(dab => (dab.x, dab.y)) == [(400, 500), (600, 500)]
@@ -291,24 +277,24 @@ test "a drag that's pressed before the strands settle counts from its first move
 
 test "a stroke counts once its path touches the glass, however far its breadth would reach" {
   set_time_limit(120s)
-  tab = open_blue_glass("Broad brush")
+  tab = open_plain_glass(fish_link, ["Ruby", "Broad brush"])
   drag_and_lift(tab, [(-10.0, 400.0), (-10.0, 600.0)])
-  expect marks_in_address(tab) == [2]
+  expect points_per_mark(tab) == [2]
   drag_and_lift(tab, [(-10.0, 400.0), (-10.0, 600.0), (100.0, 600.0)])
-  expect marks_in_address(tab) == [2, 3] and are_ruby(tab, [(10.0, 450.0)]) == [true]
+  expect points_per_mark(tab) == [2, 3] and are_ruby(tab, [(10.0, 450.0)]) == [true]
 }
 
 test "a stroke is a step as soon as it touches the glass, and a shape only once it's let go" {
   set_time_limit(120s)
   tool = each("Brush", "Shape")
-  tab = open_blue_glass(tool)
+  tab = open_plain_glass(fish_link, ["Ruby", tool])
   tab.click("Undo")
   drag_through(tab, [(-20.0, 400.0), (-20.0, 600.0)])
   expect tab.is_disabled("Undo") and tab.is_enabled("Redo")
-  for x in [300.0, 600.0] { move_brush(tab, x, 600.0) }
+  for x in [300.0, 600.0] { move_pointer(tab, x, 600.0) }
   expect (tab.is_enabled("Undo"), tab.is_enabled("Redo")) == (tool == "Brush", tool == "Shape")
   tab.pointer_up()
-  expect marks_in_address(tab) == [2, 4] and tab.is_disabled("Redo")
+  expect points_per_mark(tab) == [2, 4] and tab.is_disabled("Redo")
   tab.click("Undo")
-  expect marks_in_address(tab) == [2] and tab.is_disabled("Undo")
+  expect points_per_mark(tab) == [2] and tab.is_disabled("Undo")
 }

@@ -28,13 +28,22 @@ pub fn buttons_on(tab: BrowserTab) -> List<Text> {
 }
 
 // The colors along a slanted line through both noodles, and on across the floor.
-pub fn sample(tab: BrowserTab) -> List<TestColor> {
+pub fn colors_across_canvas(tab: BrowserTab) -> List<TestColor> {
   List.filled_by(40, i => tab.color_at(css("canvas"), 300.0 + 10.0 * F64(i), 100.0 + 9.0 * F64(i)))
 }
 
 pub fn start_painting(tab: BrowserTab) {
   tab.click("Paint")
   wait(3s)
+}
+
+// Opens the paintbox on plain blue glass, and then clicks each of `picks`.
+pub fn open_plain_glass(address: Str, picks: [Str]) -> BrowserTab {
+  tab = open_page(address)
+  start_painting(tab)
+  tab.click("Plain glass")
+  for control in picks { tab.click(control) }
+  tab
 }
 
 // Where a point of the picture is on the canvas, once the window is finished. The picture is 1,024
@@ -45,23 +54,9 @@ pub fn on_canvas(tab: BrowserTab, x: F64, y: F64) -> (F64, F64) {
   (box.width / 2.0 + (x - 512.0) * scale, box.height / 2.0 + (y - 480.0) * scale)
 }
 
-pub fn move_brush(tab: BrowserTab, x: F64, y: F64) {
+pub fn move_pointer(tab: BrowserTab, x: F64, y: F64) {
   (left, top) = on_canvas(tab, x, y)
   tab.point_at(css("canvas"), left, top)
-}
-
-// Paints a level stroke from column 150 to column 400.
-pub fn paint_row(tab: BrowserTab, y: F64) {
-  move_brush(tab, 150.0, y)
-  tab.pointer_down()
-  move_brush(tab, 400.0, y)
-  tab.pointer_up()
-}
-
-pub fn paint_dot(tab: BrowserTab, x: F64, y: F64) {
-  move_brush(tab, x, y)
-  tab.pointer_down()
-  tab.pointer_up()
 }
 
 pub const square: List<(F64, F64)> = [
@@ -71,7 +66,7 @@ pub const square: List<(F64, F64)> = [
 // Leaves the pointer down.
 pub fn drag_through(tab: BrowserTab, points: [(F64, F64)]) {
   for index, (x, y) in points {
-    move_brush(tab, x, y)
+    move_pointer(tab, x, y)
     if index == 0 { tab.pointer_down() }
   }
 }
@@ -81,18 +76,14 @@ pub fn drag_and_lift(tab: BrowserTab, points: [(F64, F64)]) {
   tab.pointer_up()
 }
 
-// Plain blue glass with the fish's one stroke, ready to be painted in ruby.
-pub fn open_blue_glass(tool: Str) -> BrowserTab {
-  tab = open_page(fish_link)
-  start_painting(tab)
-  for control in ["Plain glass", "Ruby", tool] { tab.click(control) }
-  tab
-}
+// Paints a level stroke from column 150 to column 400.
+pub fn paint_row(tab: BrowserTab, y: F64) { drag_and_lift(tab, [(150.0, y), (400.0, y)]) }
+
+pub fn click_at(tab: BrowserTab, x: F64, y: F64) { drag_and_lift(tab, [(x, y)]) }
 
 pub fn draw_square(tab: BrowserTab) {
   for control in ["Shape", "Ruby"] { tab.click(control) }
-  drag_through(tab, square)
-  tab.pointer_up()
+  drag_and_lift(tab, square)
 }
 
 // The hue that's nearest to the finished window's color at this point, in the latest frame.
@@ -122,8 +113,8 @@ pub fn picture_in_address(tab: BrowserTab) -> Picture {
   (drawing_in_address(tab) else panic("nothing was painted")).picture()
 }
 
-// The points that each mark in the address uses, from the bottom up.
-pub fn marks_in_address(tab: BrowserTab) -> List<Int> {
+// How many points each mark in the address uses, from the bottom up.
+pub fn points_per_mark(tab: BrowserTab) -> List<Int> {
   drawing_in_address(tab)?.marks.map(mark => mark.point_count()) else []
 }
 

@@ -1,7 +1,7 @@
 import test_tabs { css, wait }
 import ./helpers {
-  caption_of, drag_through, drawing_in_address, hue_at, is_green_at, move_brush, open_blue_glass,
-  open_page, paint_row, start_painting,
+  caption_of, drag_through, fish_link, hue_at, is_green_at, move_pointer, open_page,
+  open_plain_glass, paint_row, points_per_mark, start_painting,
 }
 
 with test_tabs
@@ -26,16 +26,13 @@ test "the arrows make and undo whole folds, except on the pace slider" {
 
 test "keys that interrupt a stroke leave the earlier strokes alone" {
   set_time_limit(120s)
-  tab = open_page()
-  start_painting(tab)
-  for tool in ["Plain glass", "Jade"] { tab.click(tool) }
+  tab = open_plain_glass("/", ["Jade"])
   paint_row(tab, 200.0)
-  move_brush(tab, 700.0, 600.0)
-  tab.pointer_down()
+  drag_through(tab, [(700.0, 600.0)])
   for key in ["ctrl+z", "left"] { tab.press(key) }
-  move_brush(tab, 400.0, 600.0)
+  move_pointer(tab, 400.0, 600.0)
   tab.press("escape")
-  move_brush(tab, 100.0, 600.0)
+  move_pointer(tab, 100.0, 600.0)
   tab.pointer_up()
 
   expect is_green_at(tab, 300.0, 200.0)
@@ -50,12 +47,11 @@ test "with nothing to put back, Redo's keys don't even interrupt a stroke" {
   set_time_limit(120s)
   tab = open_page()
   start_painting(tab)
-  move_brush(tab, 100.0, 300.0)
-  tab.pointer_down()
+  drag_through(tab, [(100.0, 300.0)])
   tab.press("ctrl+shift+z")
-  move_brush(tab, 400.0, 300.0)
+  move_pointer(tab, 400.0, 300.0)
   tab.pointer_up()
-  expect drawing_in_address(tab)?.marks.map(it => it.point_count()) == [2]
+  expect points_per_mark(tab) == [2]
 }
 
 test "the help explains the tools and lists the keys" {
@@ -74,7 +70,7 @@ test "the help explains the tools and lists the keys" {
 
 test "Undo's keys close an outline that's being dragged, and then undo it" {
   set_time_limit(120s)
-  tab = open_blue_glass("Shape")
+  tab = open_plain_glass(fish_link, ["Ruby", "Shape"])
   address = tab.address()
   drag_through(tab, [(600.0, 400.0), (800.0, 400.0), (800.0, 600.0)])
   tab.press("ctrl+z")

@@ -1,6 +1,6 @@
 import test_tabs { BrowserTab, css, wait }
 import ./helpers {
-  caption_of, drag_through, fish_link, marks_in_address, open_page, paint_dot, start_painting,
+  caption_of, click_at, drag_and_lift, fish_link, open_page, points_per_mark, start_painting,
 }
 import ./letters { Spelling }
 import ./stroke { Brush, Dab, Stroke }
@@ -87,7 +87,7 @@ test "a greeting's name keeps up with Remove, Undo, Redo and Wipe" with test_tab
   expect_named(tab, "HAPPY BIRTHDAY / ZOË")
 
   for control in ["Paint", "Remove"] { tab.click(control) }
-  paint_dot(tab, 512.0, 520.0)
+  click_at(tab, 512.0, 520.0)
   expect_named(tab, "HAPPY BIRTHDAY")
   tab.click("Undo")
   expect_named(tab, "HAPPY BIRTHDAY / ZOË")
@@ -127,9 +127,8 @@ test "a name has words that are painted over, and none that are in the field" wi
   expect_named(tab, "HI / AL")
 
   for control in ["Paint", "Shape", "Ruby"] { tab.click(control) }
-  drag_through(tab, [(650.0, 280.0), (950.0, 280.0), (950.0, 490.0), (650.0, 490.0)])
-  tab.pointer_up()
-  expect marks_in_address(tab) == [20, 20, 4]
+  drag_and_lift(tab, [(650.0, 280.0), (950.0, 280.0), (950.0, 490.0), (650.0, 490.0)])
+  expect points_per_mark(tab) == [20, 20, 4]
   expect_named(tab, "HI / AL")
 
   tab.click("Words")
@@ -149,10 +148,10 @@ test "a name of 65 characters is cut in the title alone, and one of 60 isn't" wi
     == "A hand-painted window, in 1,024 strands. It says: {lanterns} / COME OVER AT SEVEN"
 
   for control in ["Paint", "Remove"] { tab.click(control) }
-  paint_dot(tab, 512.0, 500.0)
+  click_at(tab, 512.0, 500.0)
   for control in ["Fine brush", "Words"] { tab.click(control) }
   tab.type("Your words", "COME AT SEVEN")
-  paint_dot(tab, 512.0, 500.0)
+  click_at(tab, 512.0, 500.0)
   tab.press("enter")
   expect_named(tab, "{lanterns} / COME AT SEVEN")
 }

@@ -2,23 +2,16 @@ import random
 import test_tabs { BrowserTab, css, wait }
 import ./glass { Hue, hue_of }
 import ./helpers {
-  caption_of, drag_and_lift, drag_through, draw_square, drawing_in_address, fish_link, hue_at,
-  link_using, marks_in_address, move_brush, on_canvas, open_blue_glass, open_page, paint_dot,
-  square, start_painting,
+  caption_of, click_at, drag_and_lift, drag_through, draw_square, drawing_in_address, fish_link,
+  hue_at, link_using, move_pointer, on_canvas, open_page, open_plain_glass, points_per_mark, square,
+  start_painting,
 }
 
 with test_tabs
 
-fn open_plain_glass() -> BrowserTab {
-  tab = open_page()
-  start_painting(tab)
-  tab.click("Plain glass")
-  tab
-}
-
 test "the caption explains each tool, and the paintbox always opens with Brush" {
   set_time_limit(120s)
-  tab = open_plain_glass()
+  tab = open_plain_glass("/", [])
   for (tool, advice) in [("Shape", "Drag an outline"), ("Words", "Type"), ("Remove", "Press")] {
     tab.click(tool)
     expect tab.has_text(css("figcaption"), advice)
@@ -30,8 +23,7 @@ test "the caption explains each tool, and the paintbox always opens with Brush" 
 
 test "a mirrored square is two solid panes and one step, and a tap with Shape is no step" {
   set_time_limit(120s)
-  tab = open_plain_glass()
-  tab.click("Mirror")
+  tab = open_plain_glass("/", ["Mirror"])
   draw_square(tab)
   wait(500ms)
   expect hue_at(tab, 200.0, 300.0) == :lead and hue_at(tab, 300.0, 300.0) == :ruby
@@ -44,9 +36,8 @@ test "a mirrored square is two solid panes and one step, and a tap with Shape is
 
   address = tab.address()
   tab.click("Undo")
-  paint_dot(tab, 500.0, 500.0)
-  drag_through(tab, square[..2])
-  tab.pointer_up()
+  click_at(tab, 500.0, 500.0)
+  drag_and_lift(tab, square[..2])
   expect tab.address() == "/"
   tab.click("Redo")
   expect tab.address() == address
@@ -54,12 +45,10 @@ test "a mirrored square is two solid panes and one step, and a tap with Shape is
 
 test "a star is gold in its middle too, and the show never moves on from it" {
   set_time_limit(120s)
-  tab = open_plain_glass()
-  tab.click("Shape")
-  drag_through(tab, [
+  tab = open_plain_glass("/", ["Shape"])
+  drag_and_lift(tab, [
     (512.0, 150.0), (641.0, 548.0), (303.0, 302.0), (721.0, 302.0), (383.0, 548.0),
   ])
-  tab.pointer_up()
   tab.click("Fold it away")
   tab.type("Pace", "3")
   wait(30s)
@@ -73,8 +62,7 @@ type Ending = lift | interruption | escape | other_tool | folding | reload
 
 test "an outline shows as it's drawn, and is closed however the drag ends" {
   set_time_limit(120s)
-  tab = open_plain_glass()
-  for control in ["Shape", "Ruby"] { tab.click(control) }
+  tab = open_plain_glass("/", ["Shape", "Ruby"])
   for index, (x, y) in square {
     (left, top) = on_canvas(tab, x, y)
     if index == 0 { tab.finger_down(css("canvas"), left, top) }
@@ -96,7 +84,7 @@ test "an outline shows as it's drawn, and is closed however the drag ends" {
   }
 
   wait(3s)
-  expect hue_at(tab, 220.0, 300.0) == :ruby and marks_in_address(tab).size == 1
+  expect hue_at(tab, 220.0, 300.0) == :ruby and points_per_mark(tab).size == 1
 }
 
 test "a shape stops where the points run out, and needs three of them" {
@@ -105,7 +93,7 @@ test "a shape stops where the points run out, and needs three of them" {
   tab = open_page(link_using(used))
   start_painting(tab)
   draw_square(tab)
-  expect marks_in_address(tab).sum() == used + added
+  expect points_per_mark(tab).sum() == used + added
   expect tab.has_text(css("figcaption"), "can't hold any more")
 }
 
@@ -116,7 +104,7 @@ test "a stroke from the frame pays for its points there, and stops where they ru
   tab.click("Ruby")
   drag_and_lift(tab, [(-20.0, 100.0), (-20.0, 200.0), (500.0, 200.0), (500.0, 600.0)])
   wait(500ms)
-  expect marks_in_address(tab) == [3997, 3] and tab.has_text(css("figcaption"), "can't hold")
+  expect points_per_mark(tab) == [3997, 3] and tab.has_text(css("figcaption"), "can't hold")
   expect hue_at(tab, 5.0, 200.0) == :ruby and hue_at(tab, 500.0, 400.0) != :ruby
 }
 
@@ -127,26 +115,25 @@ test "a drag that runs out of points before it reaches the glass makes nothing, 
   tab.click(each("Brush", "Shape"))
   drag_through(tab, List.filled_by(4, i => (-20.0, 100.0 + 50.0 * F64(i))))
   expect not tab.has_text(css("figcaption"), "can't hold any more")
-  move_brush(tab, 500.0, 500.0)
+  move_pointer(tab, 500.0, 500.0)
   expect tab.has_text(css("figcaption"), "can't hold any more")
   tab.pointer_up()
-  expect marks_in_address(tab) == [3996] and tab.is_disabled("Undo")
+  expect points_per_mark(tab) == [3996] and tab.is_disabled("Undo")
 }
 
 test "removing the only mark asks, and takes its mirror image too" {
   set_time_limit(120s)
-  tab = open_plain_glass()
-  tab.click("Mirror")
+  tab = open_plain_glass("/", ["Mirror"])
   draw_square(tab)
   address = tab.address()
   tab.click("Remove")
-  paint_dot(tab, 724.0, 300.0)
+  click_at(tab, 724.0, 300.0)
   expect tab.is_focused("Keep it")
   tab.click("Keep it")
-  paint_dot(tab, 512.0, 300.0)
+  click_at(tab, 512.0, 300.0)
   expect tab.address() == address and not tab.is_visible("Remove it")
 
-  paint_dot(tab, 724.0, 300.0)
+  click_at(tab, 724.0, 300.0)
   tab.click("Remove it")
   wait(500ms)
   expect tab.address() == "/"
@@ -160,10 +147,9 @@ test "the tap that brings up the question doesn't answer it too" {
   tab = open_page()
   start_painting(tab)
   tab.click("Shape")
-  drag_through(tab, [(5.0, 40.0), (1020.0, 40.0), (1020.0, 730.0), (5.0, 730.0)])
-  tab.pointer_up()
+  drag_and_lift(tab, [(5.0, 40.0), (1020.0, 40.0), (1020.0, 730.0), (5.0, 730.0)])
   tab.click("Remove")
-  paint_dot(tab, 100.0, 100.0)
+  click_at(tab, 100.0, 100.0)
   (canvas, button) = (tab.bounding_box(css("canvas")), tab.bounding_box("Remove it"))
   for _ in 0..2 {
     wait(1s)
@@ -171,7 +157,7 @@ test "the tap that brings up the question doesn't answer it too" {
     wait(1s)
     tab.finger_down(css("canvas"), button.x + 20.0 - canvas.x, button.y + 15.0 - canvas.y)
     tab.finger_up()
-    expect marks_in_address(tab) == [4] and tab.is_visible("Remove it")
+    expect points_per_mark(tab) == [4] and tab.is_visible("Remove it")
   }
 }
 
@@ -182,21 +168,21 @@ test "a press takes off just one mark, however it wobbles, and only from the fin
   for _ in 0..2 { draw_square(tab) }
   tab.reload()
   for control in ["Paint", "Remove"] { tab.click(control) }
-  paint_dot(tab, 300.0, 260.0)
+  click_at(tab, 300.0, 260.0)
   wait(3s)
-  expect marks_in_address(tab) == [2, 4, 4]
+  expect points_per_mark(tab) == [2, 4, 4]
   drag_through(tab, [(300.0, 260.0), (320.0, 270.0), (280.0, 250.0)])
-  expect marks_in_address(tab) == [2, 4]
+  expect points_per_mark(tab) == [2, 4]
   tab.pointer_up()
-  expect marks_in_address(tab) == [2, 4]
+  expect points_per_mark(tab) == [2, 4]
 }
 
 test "a link that's opened while Remove is asking takes the question away" {
   set_time_limit(120s)
-  tab = open_plain_glass()
+  tab = open_plain_glass("/", [])
   draw_square(tab)
   tab.click("Remove")
-  paint_dot(tab, 300.0, 260.0)
+  click_at(tab, 300.0, 260.0)
   expect tab.is_visible("Remove it")
   tab.visit(fish_link)
   expect not tab.is_visible("Remove it") and tab.address() == fish_link
@@ -219,16 +205,15 @@ fn make_move(tab: BrowserTab, move: Move, column: F64) {
   match move {
     :dot | :remove => {
       tab.click(if move == :dot { "Brush" } else { "Remove" })
-      paint_dot(tab, column, 384.0)
+      click_at(tab, column, 384.0)
     }
     :triangle => {
       tab.click("Shape")
-      drag_through(tab, [(column, 300.0), (column + 80.0, 440.0), (column - 80.0, 440.0)])
-      tab.pointer_up()
+      drag_and_lift(tab, [(column, 300.0), (column + 80.0, 440.0), (column - 80.0, 440.0)])
     }
     :letter => {
       tab.click("Words")
-      paint_dot(tab, column, 384.0)
+      click_at(tab, column, 384.0)
       tab.type("Your words", "O")
       tab.press("enter")
     }
@@ -259,7 +244,7 @@ test "making, removing, undoing and redoing marks agree with plain lists of them
     if move == :undo { at = max(0, at - 1) }
     if move == :redo { at = min(at + 1, drawings.size - 1) }
 
-    expect marks_in_address(tab) == drawings[at].map(it => it.points)
+    expect points_per_mark(tab) == drawings[at].map(it => it.points)
     expect tab.is_enabled("Undo") == (at > 0)
     expect tab.is_enabled("Redo") == (at < drawings.size - 1)
   }
@@ -267,14 +252,14 @@ test "making, removing, undoing and redoing marks agree with plain lists of them
 
 test "Remove takes a mirrored shape from either half, but not from off the glass" {
   set_time_limit(120s)
-  tab = open_blue_glass("Shape")
+  tab = open_plain_glass(fish_link, ["Ruby", "Shape"])
   tab.click("Mirror")
   drag_and_lift(tab, [(-20.0, 500.0), (200.0, 500.0), (200.0, 750.0), (-20.0, 750.0)])
   wait(500ms)
   expect [100.0, 512.0, 924.0].map(x => hue_at(tab, x, 620.0)) == [some(Hue.ruby), :cobalt, :ruby]
   tab.click("Remove")
-  paint_dot(tab, -10.0, 620.0)
-  expect marks_in_address(tab) == [2, 4]
-  paint_dot(tab, 924.0, 620.0)
-  expect marks_in_address(tab) == [2] and not tab.is_visible(css("dialog"))
+  click_at(tab, -10.0, 620.0)
+  expect points_per_mark(tab) == [2, 4]
+  click_at(tab, 924.0, 620.0)
+  expect points_per_mark(tab) == [2] and not tab.is_visible(css("dialog"))
 }

@@ -1,7 +1,7 @@
 import test_tabs { BrowserTab, wait }
 import ./helpers {
-  caption_of, drawing_in_address, fish_link, is_green_at, move_brush, open_page, paint_dot,
-  paint_row, sample, start_painting,
+  caption_of, click_at, colors_across_canvas, drag_through, drawing_in_address, fish_link,
+  is_green_at, move_pointer, open_page, paint_row, start_painting,
 }
 
 with test_tabs
@@ -16,7 +16,7 @@ test "a friend gets two noodles, which pull into the very same window" {
   tab.click("Jade")
   paint_row(tab, 260.0)
   wait(1s)
-  painted = sample(tab)
+  painted = colors_across_canvas(tab)
   tab.click("Fold it away")
   tab.click("Copy link for a friend")
   link = tab.copied() else panic("nothing was copied")
@@ -27,7 +27,7 @@ test "a friend gets two noodles, which pull into the very same window" {
   expect caption_of(friend) == "Two noodles of glass"
   friend.click("1,024 strands")
   wait(3s)
-  expect is_green_at(friend, 300.0, 260.0) and sample(friend) == painted
+  expect is_green_at(friend, 300.0, 260.0) and colors_across_canvas(friend) == painted
 }
 
 test "a drawing outlasts a reload, until it's melted down" {
@@ -80,11 +80,10 @@ test "the address has all the paint when the brush is up, and all but 400 ms whe
     count = counts[counts.size - 1]
     match work {
       :stroke(moves) => {
-        move_brush(tab, 100.0, 300.0)
-        tab.pointer_down()
+        drag_through(tab, [(100.0, 300.0)])
         for move in 1..=moves {
           wait(100ms)
-          move_brush(tab, 100.0 + 50.0 * F64(move), 300.0)
+          move_pointer(tab, 100.0 + 50.0 * F64(move), 300.0)
           expect dabs_in_address(tab) >= count + max(0, move - 3)
         }
 
@@ -153,7 +152,7 @@ fn hold_and_watch(tab: BrowserTab, keys: [Str], steps: Int, dabs_a_step: Int, ms
 fn open_with_dots(count: Int) -> BrowserTab {
   tab = open_page()
   start_painting(tab)
-  for dot in 1..=count { paint_dot(tab, 10.0 * F64(dot), 300.0) }
+  for dot in 1..=count { click_at(tab, 10.0 * F64(dot), 300.0) }
   tab
 }
 
@@ -235,7 +234,7 @@ test "a link at the end of a sentence pulls into the same window as the link alo
     tab.click("1,024 strands")
     wait(3s)
     expect is_green_at(tab, 300.0, 260.0)
-    colors = sample(tab)
+    colors = colors_across_canvas(tab)
     tab.close()
     colors
   })

@@ -1,8 +1,8 @@
 import random
 import test_tabs { BrowserTab, css, wait }
 import ./helpers {
-  buttons_on, caption_of, drawing_in_address, fish_link, is_green_at, marks_in_address, move_brush,
-  open_blue_glass, open_page, paint_dot, paint_row, sample, start_painting,
+  buttons_on, caption_of, click_at, colors_across_canvas, drawing_in_address, fish_link,
+  is_green_at, open_page, open_plain_glass, paint_row, points_per_mark, start_painting,
 }
 import ./link { from_code, to_code }
 import ./recipe { Recipe }
@@ -152,20 +152,22 @@ test "Redo puts back the very canvas and address that Undo took away" {
   set_time_limit(120s)
   tab = open_page()
   start_painting(tab)
-  bare = sample(tab)
+  bare = colors_across_canvas(tab)
   tab.click("Ruby")
   paint_row(tab, 300.0)
   for tool in ["Plain glass", "Gold"] { tab.click(tool) }
   paint_row(tab, 400.0)
   wait(500ms)
-  (painted, address) = (sample(tab), tab.address())
+  (painted, address) = (colors_across_canvas(tab), tab.address())
 
   for _ in 0..3 { tab.click("Undo") }
   wait(500ms)
-  expect sample(tab) == bare and tab.address() == "/"
+  expect colors_across_canvas(tab) == bare and tab.address() == "/"
   for _ in 0..3 { tab.click("Redo") }
   wait(500ms)
-  expect sample(tab) == painted and tab.address() == address and tab.is_disabled("Redo")
+  expect colors_across_canvas(tab) == painted
+    and tab.address() == address
+    and tab.is_disabled("Redo")
 }
 
 fn open_with_a_stroke_undone() -> BrowserTab {
@@ -236,7 +238,7 @@ test "Undo and Redo walk along a plain list of the windows that there have been"
 
 fn make_move(tab: BrowserTab, move: Move, turn: Int) {
   match move {
-    :dot => paint_dot(tab, 10.0 + 10.0 * F64(turn), 300.0)
+    :dot => click_at(tab, 10.0 + 10.0 * F64(turn), 300.0)
     :plain => tab.click("Plain glass")
     :wipe | :keep => if tab.is_enabled("Wipe") {
       tab.click("Wipe")
@@ -266,11 +268,11 @@ fn click_or_press(tab: BrowserTab, button: Str, keys: Str, turn: Int) {
 
 test "Undo goes back 100 steps, and no further" {
   set_time_limit(10m)
-  tab = open_blue_glass("Brush")
-  paint_dot(tab, 10.0, 500.0)
+  tab = open_plain_glass(fish_link, ["Ruby", "Brush"])
+  click_at(tab, 10.0, 500.0)
   address = tab.address()
-  for dot in 2..=101 { paint_dot(tab, 10.0 * F64(dot), 500.0) }
-  expect marks_in_address(tab).size == 102
+  for dot in 2..=101 { click_at(tab, 10.0 * F64(dot), 500.0) }
+  expect points_per_mark(tab).size == 102
   for _ in 0..105 { tab.press("ctrl+z") }
   wait(1s)
   expect tab.address() == address and tab.is_disabled("Undo")

@@ -2,9 +2,9 @@ import test_tabs { BrowserTab, css, role, wait }
 import ./geometry { Point }
 import ./glass { Hue }
 import ./helpers {
-  buttons_on, caption_of, drag_and_lift, drag_through, draw_square, drawing_in_address, fish_link,
-  hue_at, is_green_at, link_using, marks_in_address, open_blue_glass, open_page, paint_dot,
-  paint_row, sample, start_painting,
+  buttons_on, caption_of, click_at, colors_across_canvas, drag_and_lift, draw_square,
+  drawing_in_address, fish_link, hue_at, is_green_at, link_using, open_page, open_plain_glass,
+  paint_row, points_per_mark, start_painting,
 }
 import ./words { Words }
 
@@ -36,9 +36,9 @@ test "a greeting that's made with keys alone reaches a friend, and no text gives
   tab.type("Your words", "  happy   birthday ")
   expect not keeps_the_surprise(tab)
   wait(3s)
-  typed = sample(tab)
+  typed = colors_across_canvas(tab)
   for control in ["Fold it away", "Copy link for a friend"] { tab.press_in(control, "enter") }
-  expect marks_in_address(tab) == [140] and top_words(tab).center == Dab { x: 512, y: 384 }
+  expect points_per_mark(tab) == [140] and top_words(tab).center == Dab { x: 512, y: 384 }
 
   // The window is still finished until the next frame.
   expect tab.title() == "HAPPY BIRTHDAY - The Noodle Window"
@@ -58,7 +58,7 @@ test "a greeting that's made with keys alone reaches a friend, and no text gives
   // These are on the stems of HAPPY's H and BIRTHDAY's B.
   wait(3s)
   expect hue_at(friend, 255.0, 290.0) == :gold and hue_at(friend, 103.0, 480.0) == :gold
-  expect sample(friend) == typed
+  expect colors_across_canvas(friend) == typed
 }
 
 test "small letters and <3 give the same link as capitals and a heart, with Mirror on or off" {
@@ -66,7 +66,7 @@ test "small letters and <3 give the same link as capitals and a heart, with Mirr
   tab = open_and_type(fish_link, "zoë’s 9 <3")
   tab.click("Place words")
   address = tab.address()
-  expect marks_in_address(tab) == [2, 90] and tab.value("Your words") == ""
+  expect points_per_mark(tab) == [2, 90] and tab.value("Your words") == ""
   for control in ["Undo", "Mirror"] { tab.click(control) }
   tab.type("Your words", "ZOË'S 9 ♥")
   tab.click("Words")
@@ -89,7 +89,7 @@ test "a keyboard's own punctuation gives the same link as the plain kind, for th
     for typed in [fancy, plain] {
       tab.type("Your words", typed)
       tab.press("enter")
-      expect marks_in_address(tab) == [2, points]
+      expect points_per_mark(tab) == [2, points]
       addresses.push(tab.address())
       tab.click("Undo")
     }
@@ -130,7 +130,7 @@ test "unplaced words follow the keys, the pointer, the color and the size, and a
   expect [304.0, 318.0, 386.0, 400.0].map(y => hue_at(tab, 550.0, y) == :gold)
     == [false, true, true, false]
 
-  paint_dot(tab, 5.0, 40.0)
+  click_at(tab, 5.0, 40.0)
   expect tab.is_focused("Your words")
   wait(500ms)
   expect hue_at(tab, 21.0, 44.0) == :gold and hue_at(tab, 100.0, 112.0) == :gold
@@ -145,7 +145,7 @@ test "unplaced words follow the keys, the pointer, the color and the size, and a
   expect tab.address() == address and tab.is_disabled("Undo")
   tab.press_in("Your words", "enter")
   tab.click("Redo")
-  expect tab.address() == placed and marks_in_address(tab) == [1, 20]
+  expect tab.address() == placed and points_per_mark(tab) == [1, 20]
 }
 
 test "words move 16 units from where they show, follow a drag, and then start in the middle" {
@@ -156,8 +156,7 @@ test "words move 16 units from where they show, follow a drag, and then start in
 
   // At the top of the glass, their middle is 40 units of glass and 6 of lead below row 32.
   tab.type("Your words", "HI")
-  drag_through(tab, [(700.0, 500.0), (300.0, 0.0)])
-  tab.pointer_up()
+  drag_and_lift(tab, [(700.0, 500.0), (300.0, 0.0)])
   for key in ["up", "down", "enter"] { tab.press(key) }
   expect top_words(tab).center.y == 94 and (top_words(tab).center.x - 300).abs() <= 2
 
@@ -202,12 +201,12 @@ test "in the field, Undo's keys reach the drawing only if there was no text when
   for key in ["ctrl", "z"] { tab.key_down(key) }
   for _ in 0..5 { tab.key_repeat("z") }
   for key in ["z", "ctrl"] { tab.key_up(key) }
-  expect marks_in_address(tab) == [2, 20] and tab.value("Your words") == ""
+  expect points_per_mark(tab) == [2, 20] and tab.value("Your words") == ""
 
   tab.press("ctrl+z")
   expect tab.address() == fish_link and tab.value("Your words") == ""
   tab.press("ctrl+shift+z")
-  expect marks_in_address(tab) == [2, 20] and tab.value("Your words") == ""
+  expect points_per_mark(tab) == [2, 20] and tab.value("Your words") == ""
 }
 
 test "text that Undo's keys took out of the field comes back with Redo's" {
@@ -224,7 +223,7 @@ test "after a reload, removing a mark leaves the window and link of never having
   other = open_and_type(fish_link, "HI")
   other.press("enter")
   wait(500ms)
-  (window, address) = (sample(other), other.address())
+  (window, address) = (colors_across_canvas(other), other.address())
   other.close()
 
   tab = open_page(fish_link)
@@ -237,34 +236,36 @@ test "after a reload, removing a mark leaves the window and link of never having
   tab.reload()
   start_painting(tab)
   tab.click("Remove")
-  paint_dot(tab, 900.0, 650.0)
-  expect tab.address() == before and tab.is_disabled("Undo") and sample(tab) != window
+  click_at(tab, 900.0, 650.0)
+  expect tab.address() == before and tab.is_disabled("Undo") and colors_across_canvas(tab) != window
 
-  paint_dot(tab, 300.0, 260.0)
-  expect is_green_at(tab, 300.0, 260.0) and sample(tab) == window and tab.address() == address
+  click_at(tab, 300.0, 260.0)
+  expect is_green_at(tab, 300.0, 260.0)
+    and colors_across_canvas(tab) == window
+    and tab.address() == address
   tab.click("Undo")
-  paint_dot(tab, 900.0, 650.0)
+  click_at(tab, 900.0, 650.0)
   expect tab.address() == before and tab.is_enabled("Redo")
-  paint_dot(tab, 512.0, 384.0)
-  expect marks_in_address(tab) == [2, 4]
+  click_at(tab, 512.0, 384.0)
+  expect points_per_mark(tab) == [2, 4]
 }
 
 test "words use ten points a character, and removing them frees those" {
   set_time_limit(120s)
   tab = open_and_type(link_using(3980), "HI!")
   tab.press("enter")
-  expect marks_in_address(tab) == [3980] and tab.has_text(role(:alert), "isn't room")
+  expect points_per_mark(tab) == [3980] and tab.has_text(role(:alert), "isn't room")
   tab.type("Your words", "HI")
   tab.click("Brush")
   paint_row(tab, 200.0)
   draw_square(tab)
-  expect marks_in_address(tab) == [3980, 20]
+  expect points_per_mark(tab) == [3980, 20]
 
   tab.click("Remove")
-  paint_dot(tab, 512.0, 384.0)
+  click_at(tab, 512.0, 384.0)
   tab.click("Brush")
   paint_row(tab, 200.0)
-  expect marks_in_address(tab) == [3980, 2]
+  expect points_per_mark(tab) == [3980, 2]
 }
 
 fn hold_enter(tab: BrowserTab) {
@@ -275,10 +276,10 @@ fn hold_enter(tab: BrowserTab) {
 
 test "Enter places words after a click on a color or on Undo, but not from a button reached by Tab" {
   set_time_limit(120s)
-  tab = open_blue_glass("Words")
+  tab = open_plain_glass(fish_link, ["Ruby", "Words"])
   tab.type("Your words", "hello")
   tab.click("Sky")
-  paint_dot(tab, 512.0, 200.0)
+  click_at(tab, 512.0, 200.0)
   tab.press("enter")
   expect tab.title() == "HELLO - The Noodle Window" and top_words(tab).hue == :sky
   expect top_words(tab).center.point().distance_to(Point(512.0, 200.0)) <= 3.0
@@ -289,7 +290,7 @@ test "Enter places words after a click on a color or on Undo, but not from a but
   tab.type("Your words", "you")
   tab.click("Undo")
   hold_enter(tab)
-  expect marks_in_address(tab) == [2, 50, 2, 30]
+  expect points_per_mark(tab) == [2, 50, 2, 30]
 
   tab.type("Your words", "too")
   for _ in 0..8 { tab.press("tab") }
@@ -297,13 +298,13 @@ test "Enter places words after a click on a color or on Undo, but not from a but
   tab.press("enter")
   expect tab.attribute(role(:button, "Jade"), "aria-pressed") == "true"
     and tab.value("Your words") == "too"
-  expect marks_in_address(tab) == [2, 50, 2, 30]
+  expect points_per_mark(tab) == [2, 50, 2, 30]
 }
 
 test "whichever button was last clicked or tapped, a held Enter places the words and does no more" {
   set_time_limit(240s)
   is_tap = each(false, true)
-  tab = open_blue_glass("Words")
+  tab = open_plain_glass(fish_link, ["Ruby", "Words"])
 
   // The other tools and Fold it away place the words themselves, and one color stands for all.
   left_out = Hue.all[1..].map(hue => Text(hue.label))
@@ -329,7 +330,7 @@ fn pressed(tab: BrowserTab) -> List<Text> { tab.texts(css(`[aria-pressed="true"]
 
 test "Enter places words after a click that disables its own button" {
   set_time_limit(120s)
-  tab = open_blue_glass("Words")
+  tab = open_plain_glass(fish_link, ["Ruby", "Words"])
   tab.type("Your words", "I")
   clicks: List<Text> = if each(false, true) { ["Undo"] } else { ["Wipe", "Wipe it"] }
   for button in clicks { tab.click(button) }
@@ -340,18 +341,18 @@ test "Enter places words after a click that disables its own button" {
 
 test "refused words keep Enter from a clicked button, and an empty field leaves it to the button" {
   set_time_limit(120s)
-  tab = open_blue_glass("Words")
+  tab = open_plain_glass(fish_link, ["Ruby", "Words"])
   tab.type("Your words", "你")
   tab.click("Mirror")
   tab.press("enter")
   expect tab.has_text(role(:alert), "你") and pressed(tab).has("Mirror")
   for key in ["escape", "enter"] { tab.press(key) }
-  expect not pressed(tab).has("Mirror") and marks_in_address(tab) == [2]
+  expect not pressed(tab).has("Mirror") and points_per_mark(tab) == [2]
 }
 
 test "a dialog takes Enter, and so does a clicked button once keys have come back to it" {
   set_time_limit(120s)
-  tab = open_blue_glass("Words")
+  tab = open_plain_glass(fish_link, ["Ruby", "Words"])
   tab.type("Your words", "I")
   tab.click("Wipe")
   tab.press("enter")
@@ -392,13 +393,13 @@ test "a toast gives the focus back to a clicked button, and Enter still places t
 
 test "a button that was reached by Tab keeps Enter after a press on the glass" {
   set_time_limit(120s)
-  tab = open_blue_glass("Words")
+  tab = open_plain_glass(fish_link, ["Ruby", "Words"])
   tab.type("Your words", "hi")
   for _ in 0..8 { tab.press("tab") }
-  paint_dot(tab, 512.0, 600.0)
+  click_at(tab, 512.0, 600.0)
   tab.press("enter")
   expect tab.attribute(role(:button, "Jade"), "aria-pressed") == "true"
-  expect marks_in_address(tab) == [2] and tab.value("Your words") == "hi"
+  expect points_per_mark(tab) == [2] and tab.value("Your words") == "hi"
 
   tab.click(css("h1"))
   tab.press("enter")
@@ -409,7 +410,7 @@ test "a button that was reached by Tab keeps Enter after a press on the glass" {
 test "Enter in an empty field sends the next words back to the middle" {
   set_time_limit(120s)
   tab = open_and_type("/", "")
-  paint_dot(tab, 200.0, 600.0)
+  click_at(tab, 200.0, 600.0)
   tab.press(each("enter", "shift+enter"))
   tab.type("Your words", "HI")
   tab.click("Place words")
