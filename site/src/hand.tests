@@ -4,8 +4,7 @@ import ./geometry { jitter, scatter }
 import ./glass { hue_of }
 import ./helpers {
   angle_turned, caption_of, drag_and_lift, drag_through, drawing_in_address, fish_link, hue_at,
-  is_green_at, move_pointer, open_page, open_plain_glass, paint_row, picture_in_address,
-  points_per_mark,
+  move_pointer, open_page, open_plain_glass, paint_row, picture_in_address, points_per_mark,
 }
 import ./picture { Picture }
 
@@ -53,7 +52,7 @@ test "a stroke that's flicked far off the glass keeps its direction" {
   set_time_limit(120s)
   tab = open_plain_glass("/", ["Jade"])
   drag_and_lift(tab, [(800.0, 100.0), (1400.0, 700.0)])
-  expect is_green_at(tab, 950.0, 250.0) and not is_green_at(tab, 950.0, 412.0)
+  expect hue_at(tab, 950.0, 250.0) == :jade and hue_at(tab, 950.0, 412.0) != :jade
 }
 
 fn distance_to_line(point: Point, from: Point, to: Point) -> F64 {
@@ -104,18 +103,13 @@ test "however a stroke wanders, there's paint where the brush went and nowhere e
   }
 }
 
-// Whether each of these points of the window is ruby, in the next frame.
-fn are_ruby(tab: BrowserTab, points: [(F64, F64)]) -> List<Bool> {
-  wait(500ms)
-  points.map(((x, y)) => hue_at(tab, x, y) == :ruby)
-}
-
 test "a rectangle that's begun on the frame fills the corner that it goes round, in one step" {
   set_time_limit(120s)
   tab = open_plain_glass(fish_link, ["Ruby", "Shape"])
   address = tab.address()
   drag_and_lift(tab, [(300.0, 20.0), (-20.0, 20.0), (-20.0, 400.0), (300.0, 400.0), (300.0, 20.0)])
-  expect are_ruby(tab, [(100.0, 120.0), (250.0, 350.0), (400.0, 120.0)]) == [true, true, false]
+  expect hue_at(tab, 100.0, 120.0) == :ruby and hue_at(tab, 250.0, 350.0) == :ruby
+  expect hue_at(tab, 400.0, 120.0) != :ruby
   picture = picture_in_address(tab)
   for column in 0..290 {
     for row in 32..390 { expect hue_of(picture.at(column, row)) == :ruby }
@@ -131,7 +125,7 @@ test "a strip from the frame fills the ground, and a loop round the glass fills 
   drag_and_lift(tab, [
     (-20.0, 500.0), (-20.0, 750.0), (1044.0, 750.0), (1044.0, 500.0), (-20.0, 500.0),
   ])
-  expect are_ruby(tab, [(512.0, 620.0), (512.0, 450.0)]) == [true, false]
+  expect hue_at(tab, 512.0, 620.0) == :ruby and hue_at(tab, 512.0, 450.0) != :ruby
 
   drag_and_lift(tab, [
     (-20.0, 20.0), (1044.0, 20.0), (1044.0, 750.0), (-20.0, 750.0), (-20.0, 20.0),
@@ -144,7 +138,8 @@ test "a strip from the frame fills the ground, and a loop round the glass fills 
   tab.reload()
   tab.press("end")
   wait(3s)
-  expect are_ruby(tab, [(10.0, 42.0), (300.0, 260.0), (1014.0, 726.0)]) == [true, true, true]
+  expect hue_at(tab, 10.0, 42.0) == :ruby and hue_at(tab, 300.0, 260.0) == :ruby
+  expect hue_at(tab, 1014.0, 726.0) == :ruby
 }
 
 test "a shape that begins or ends far out on the wall is closed by a straight line" {
@@ -152,7 +147,8 @@ test "a shape that begins or ends far out on the wall is closed by a straight li
   tab = open_plain_glass(fish_link, ["Ruby", "Shape"])
   corners: List<(F64, F64)> = [(600.0, 100.0), (600.0, 700.0), (-400.0, 700.0)]
   drag_and_lift(tab, each(corners, corners.reversed()))
-  expect are_ruby(tab, [(200.0, 400.0), (60.0, 520.0), (100.0, 340.0)]) == [true, true, false]
+  expect hue_at(tab, 200.0, 400.0) == :ruby and hue_at(tab, 60.0, 520.0) == :ruby
+  expect hue_at(tab, 100.0, 340.0) != :ruby
   expect hue_of(picture_in_address(tab).at(0, 460)) == :lead
 }
 
@@ -234,7 +230,7 @@ test "a quick stroke from the frame paints from the glass's edge, and so does a 
   set_time_limit(120s)
   tab = open_plain_glass(fish_link, ["Ruby", "Brush"])
   drag_and_lift(tab, [(-20.0, 600.0), (70.0, 600.0), (500.0, 600.0)])
-  expect are_ruby(tab, [(5.0, 600.0), (40.0, 600.0)]) == [true, true]
+  expect hue_at(tab, 5.0, 600.0) == :ruby and hue_at(tab, 40.0, 600.0) == :ruby
 
   drag_and_lift(tab, [(-20.0, 400.0), (1044.0, 400.0)])
   picture = picture_in_address(tab)
@@ -281,7 +277,7 @@ test "a stroke counts once its path touches the glass, however far its breadth w
   drag_and_lift(tab, [(-10.0, 400.0), (-10.0, 600.0)])
   expect points_per_mark(tab) == [2]
   drag_and_lift(tab, [(-10.0, 400.0), (-10.0, 600.0), (100.0, 600.0)])
-  expect points_per_mark(tab) == [2, 3] and are_ruby(tab, [(10.0, 450.0)]) == [true]
+  expect points_per_mark(tab) == [2, 3] and hue_at(tab, 10.0, 450.0) == :ruby
 }
 
 test "a stroke is a step as soon as it touches the glass, and a shape only once it's let go" {

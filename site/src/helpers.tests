@@ -86,21 +86,14 @@ pub fn draw_square(tab: BrowserTab) {
   drag_and_lift(tab, square)
 }
 
-// The hue that's nearest to the finished window's color at this point, in the latest frame.
+// The hue that's nearest to the finished window's color at this point, in the next frame.
 pub fn hue_at(tab: BrowserTab, x: F64, y: F64) -> Hue? {
+  wait(500ms)
   (left, top) = on_canvas(tab, x, y)
   color = tab.color_at(css("canvas"), left, top)
   Hue.all.min_by(hue => {
     (hue.red - color.r).pow(2) + (hue.green - color.g).pow(2) + (hue.blue - color.b).pow(2)
   })
-}
-
-// Whether the finished window is jade at this point, in the next frame.
-pub fn is_green_at(tab: BrowserTab, x: F64, y: F64) -> Bool {
-  wait(500ms)
-  (left, top) = on_canvas(tab, x, y)
-  color = tab.color_at(css("canvas"), left, top)
-  color.g > 140 and color.g > color.r + 60 and color.g > color.b + 25
 }
 
 pub fn drawing_in_address(tab: BrowserTab) -> Recipe? {

@@ -1,7 +1,7 @@
 import test_tabs { css, wait }
 import ./helpers {
-  caption_of, drag_through, fish_link, hue_at, is_green_at, move_pointer, open_page,
-  open_plain_glass, paint_row, points_per_mark, start_painting,
+  caption_of, drag_through, fish_link, hue_at, move_pointer, open_page, open_plain_glass, paint_row,
+  points_per_mark, start_painting,
 }
 
 with test_tabs
@@ -35,9 +35,9 @@ test "keys that interrupt a stroke leave the earlier strokes alone" {
   move_pointer(tab, 100.0, 600.0)
   tab.pointer_up()
 
-  expect is_green_at(tab, 300.0, 200.0)
+  expect hue_at(tab, 300.0, 200.0) == :jade
   for (x, y) in [(700.0, 600.0), (400.0, 400.0), (200.0, 600.0)] {
-    expect not is_green_at(tab, x, y)
+    expect hue_at(tab, x, y) != :jade
   }
 
   expect caption_of(tab) == "A hand-painted window, in 1,024 strands" and tab.is_visible("Paint")
@@ -77,6 +77,5 @@ test "Undo's keys close an outline that's being dragged, and then undo it" {
   tab.pointer_up()
   expect tab.address() == address and tab.is_enabled("Redo")
   tab.click("Redo")
-  wait(500ms)
   expect hue_at(tab, 750.0, 450.0) == :ruby and hue_at(tab, 650.0, 550.0) == :cobalt
 }

@@ -25,7 +25,6 @@ test "a mirrored square is two solid panes and one step, and a tap with Shape is
   set_time_limit(120s)
   tab = open_plain_glass("/", ["Mirror"])
   draw_square(tab)
-  wait(500ms)
   expect hue_at(tab, 200.0, 300.0) == :lead and hue_at(tab, 300.0, 300.0) == :ruby
   expect hue_at(tab, 724.0, 300.0) == :ruby and hue_at(tab, 512.0, 300.0) != :ruby
 
@@ -69,7 +68,6 @@ test "an outline shows as it's drawn, and is closed however the drag ends" {
     tab.finger_move(css("canvas"), left, top)
   }
 
-  wait(500ms)
   expect hue_at(tab, 300.0, 200.0) == :ruby and hue_at(tab, 220.0, 300.0) != :ruby
   match each(Ending.all) {
     :lift => tab.finger_up()
@@ -103,7 +101,6 @@ test "a stroke from the frame pays for its points there, and stops where they ru
   start_painting(tab)
   tab.click("Ruby")
   drag_and_lift(tab, [(-20.0, 100.0), (-20.0, 200.0), (500.0, 200.0), (500.0, 600.0)])
-  wait(500ms)
   expect points_per_mark(tab) == [3997, 3] and tab.has_text(css("figcaption"), "can't hold")
   expect hue_at(tab, 5.0, 200.0) == :ruby and hue_at(tab, 500.0, 400.0) != :ruby
 }
@@ -135,7 +132,6 @@ test "removing the only mark asks, and takes its mirror image too" {
 
   click_at(tab, 724.0, 300.0)
   tab.click("Remove it")
-  wait(500ms)
   expect tab.address() == "/"
   expect hue_at(tab, 300.0, 300.0) != :ruby and hue_at(tab, 724.0, 300.0) != :ruby
   tab.click("Undo")
@@ -255,7 +251,6 @@ test "Remove takes a mirrored shape from either half, but not from off the glass
   tab = open_plain_glass(fish_link, ["Ruby", "Shape"])
   tab.click("Mirror")
   drag_and_lift(tab, [(-20.0, 500.0), (200.0, 500.0), (200.0, 750.0), (-20.0, 750.0)])
-  wait(500ms)
   expect [100.0, 512.0, 924.0].map(x => hue_at(tab, x, 620.0)) == [some(Hue.ruby), :cobalt, :ruby]
   tab.click("Remove")
   click_at(tab, -10.0, 620.0)

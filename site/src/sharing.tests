@@ -1,7 +1,7 @@
 import test_tabs { BrowserTab, wait }
 import ./helpers {
-  caption_of, click_at, colors_across_canvas, drag_through, drawing_in_address, fish_link,
-  is_green_at, move_pointer, open_page, paint_row, start_painting,
+  caption_of, click_at, colors_across_canvas, drag_through, drawing_in_address, fish_link, hue_at,
+  move_pointer, open_page, paint_row, start_painting,
 }
 
 with test_tabs
@@ -27,7 +27,7 @@ test "a friend gets two noodles, which pull into the very same window" {
   expect caption_of(friend) == "Two noodles of glass"
   friend.click("1,024 strands")
   wait(3s)
-  expect is_green_at(friend, 300.0, 260.0) and colors_across_canvas(friend) == painted
+  expect hue_at(friend, 300.0, 260.0) == :jade and colors_across_canvas(friend) == painted
 }
 
 test "a drawing outlasts a reload, until it's melted down" {
@@ -57,7 +57,7 @@ test "a drawing of quick strokes outlasts a reload that comes straight after the
   tab.reload()
   expect tab.is_visible("Copy link for a friend")
   start_painting(tab)
-  expect is_green_at(tab, 300.0, 100.0) and is_green_at(tab, 300.0, 550.0)
+  expect hue_at(tab, 300.0, 100.0) == :jade and hue_at(tab, 300.0, 550.0) == :jade
 }
 
 fn dabs_in_address(tab: BrowserTab) -> Int { drawing_in_address(tab)?.point_count() else 0 }
@@ -233,7 +233,7 @@ test "a link at the end of a sentence pulls into the same window as the link alo
     expect caption_of(tab) == "Two noodles of glass" and tab.is_visible("Play")
     tab.click("1,024 strands")
     wait(3s)
-    expect is_green_at(tab, 300.0, 260.0)
+    expect hue_at(tab, 300.0, 260.0) == :jade
     colors = colors_across_canvas(tab)
     tab.close()
     colors

@@ -1,8 +1,8 @@
 import random
 import test_tabs { BrowserTab, css, wait }
 import ./helpers {
-  buttons_on, caption_of, click_at, colors_across_canvas, drawing_in_address, fish_link,
-  is_green_at, open_page, open_plain_glass, paint_row, points_per_mark, start_painting,
+  buttons_on, caption_of, click_at, colors_across_canvas, drawing_in_address, fish_link, hue_at,
+  open_page, open_plain_glass, paint_row, points_per_mark, start_painting,
 }
 import ./link { from_code, to_code }
 import ./recipe { Recipe }
@@ -14,10 +14,10 @@ test "a drawing folds away into two noodles, waits there, and comes back when th
   tab = open_page()
   tab.type("Pace", "3")
   start_painting(tab)
-  expect not is_green_at(tab, 300.0, 260.0)
+  expect hue_at(tab, 300.0, 260.0) != :jade
   tab.click("Jade")
   paint_row(tab, 260.0)
-  expect is_green_at(tab, 300.0, 260.0) and not is_green_at(tab, 724.0, 260.0)
+  expect hue_at(tab, 300.0, 260.0) == :jade and hue_at(tab, 724.0, 260.0) != :jade
 
   tab.click("Fold it away")
   wait(60s)
@@ -25,7 +25,7 @@ test "a drawing folds away into two noodles, waits there, and comes back when th
   tab.click("Play")
   wait(60s)
   expect caption_of(tab) == "A hand-painted window, in 1,024 strands"
-  expect is_green_at(tab, 300.0, 260.0)
+  expect hue_at(tab, 300.0, 260.0) == :jade
 }
 
 test "Mirror and the broad brush do what they say, and Undo takes back a step at a time" {
@@ -38,14 +38,14 @@ test "Mirror and the broad brush do what they say, and Undo takes back a step at
   paint_row(tab, 200.0)
   for tool in ["Mirror", "Broad brush"] { tab.click(tool) }
   paint_row(tab, 500.0)
-  expect is_green_at(tab, 724.0, 526.0) and not is_green_at(tab, 300.0, 226.0)
+  expect hue_at(tab, 724.0, 526.0) == :jade and hue_at(tab, 300.0, 226.0) != :jade
 
   for control in ["Wipe", "Wipe it"] { tab.click(control) }
-  expect not is_green_at(tab, 300.0, 200.0)
+  expect hue_at(tab, 300.0, 200.0) != :jade
   tab.click("Undo")
-  expect is_green_at(tab, 300.0, 500.0)
+  expect hue_at(tab, 300.0, 500.0) == :jade
   tab.click("Undo")
-  expect is_green_at(tab, 300.0, 200.0) and not is_green_at(tab, 300.0, 500.0)
+  expect hue_at(tab, 300.0, 200.0) == :jade and hue_at(tab, 300.0, 500.0) != :jade
 }
 
 test "nothing is painted before the strands have settled, or on the wall" {
@@ -105,16 +105,16 @@ test "Wipe asks first, declining changes nothing, and a wipe can be undone and r
     tab.click("Wipe")
     expect tab.address() == fish_link and tab.is_visible("Wipe this drawing?")
     if is_by_key { tab.press("escape") } else { tab.click("Keep it") }
-    expect is_green_at(tab, 300.0, 260.0) and tab.is_disabled("Undo") and tab.screen() == before
+    expect hue_at(tab, 300.0, 260.0) == :jade and tab.is_disabled("Undo") and tab.screen() == before
   }
 
   for control in ["Wipe", "Wipe it"] { tab.click(control) }
-  expect tab.address() == "/" and not is_green_at(tab, 300.0, 260.0)
+  expect tab.address() == "/" and hue_at(tab, 300.0, 260.0) != :jade
   tab.click("Undo")
-  expect tab.address() == fish_link and is_green_at(tab, 300.0, 260.0)
+  expect tab.address() == fish_link and hue_at(tab, 300.0, 260.0) == :jade
   tab.click("Redo")
   expect not tab.is_visible("Wipe it")
-  expect tab.address() == "/" and not is_green_at(tab, 300.0, 260.0)
+  expect tab.address() == "/" and hue_at(tab, 300.0, 260.0) != :jade
 }
 
 test "a link that's opened while Wipe is asking takes the question away" {

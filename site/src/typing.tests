@@ -3,8 +3,8 @@ import ./geometry { Point }
 import ./glass { Hue }
 import ./helpers {
   buttons_on, caption_of, click_at, colors_across_canvas, drag_and_lift, draw_square,
-  drawing_in_address, fish_link, hue_at, is_green_at, link_using, open_page, open_plain_glass,
-  paint_row, points_per_mark, start_painting,
+  drawing_in_address, fish_link, hue_at, link_using, open_page, open_plain_glass, paint_row,
+  points_per_mark, start_painting,
 }
 import ./words { Words }
 
@@ -126,16 +126,13 @@ test "unplaced words follow the keys, the pointer, the color and the size, and a
   address = link_using(1)
   tab = open_and_type(address, "HI")
   for _ in 0..2 { tab.press("up") }
-  wait(500ms)
   expect [304.0, 318.0, 386.0, 400.0].map(y => hue_at(tab, 550.0, y) == :gold)
     == [false, true, true, false]
 
   click_at(tab, 5.0, 40.0)
   expect tab.is_focused("Your words")
-  wait(500ms)
   expect hue_at(tab, 21.0, 44.0) == :gold and hue_at(tab, 100.0, 112.0) == :gold
   for control in ["Sky", "Broad brush"] { tab.click(control) }
-  wait(500ms)
   expect hue_at(tab, 30.0, 46.0) == :sky and hue_at(tab, 152.0, 158.0) == :sky
   expect tab.address() == address and tab.is_disabled("Undo")
 
@@ -182,7 +179,6 @@ test "Undo, Redo and Wipe leave unplaced words alone, and another drawing drops 
   set_time_limit(120s)
   tab = open_and_type(fish_link, "HI")
   for control in ["Wipe", "Wipe it", "Undo", "Redo"] { tab.click(control) }
-  wait(500ms)
   expect tab.address() == "/" and tab.value("Your words") == "HI"
   expect hue_at(tab, 550.0, 384.0) == :gold
 
@@ -240,7 +236,7 @@ test "after a reload, removing a mark leaves the window and link of never having
   expect tab.address() == before and tab.is_disabled("Undo") and colors_across_canvas(tab) != window
 
   click_at(tab, 300.0, 260.0)
-  expect is_green_at(tab, 300.0, 260.0)
+  expect hue_at(tab, 300.0, 260.0) == :jade
     and colors_across_canvas(tab) == window
     and tab.address() == address
   tab.click("Undo")
@@ -422,7 +418,6 @@ test "words that there's no room for show on the glass, and stay out of the addr
   tab = open_and_type(link_using(3990), "hi")
   tab.click("Ruby")
   tab.press("enter")
-  wait(500ms)
   expect hue_at(tab, 550.0, 384.0) == :ruby and tab.address() == link_using(3990)
   expect tab.texts(role(:alert))
     .has("There isn't room: these words need 20 points, and the drawing has 10 left.")
