@@ -5,6 +5,7 @@ import ./link { from_code, to_code }
 import ./picture { Picture }
 import ./recipe { Recipe }
 import ./stroke { Brush, Dab, Stroke }
+import ./words { Words }
 
 // The fish, with one broad jade stroke from column 150 to column 400 of row 260.
 pub const fish_link = "/#AQEAAAIAAQYCAAACDWFEHQFE"
@@ -43,6 +44,15 @@ pub fn open_plain_glass(address: Str, picks: [Str]) -> BrowserTab {
   start_painting(tab)
   tab.click("Plain glass")
   for control in picks { tab.click(control) }
+  tab
+}
+
+pub fn open_and_type(address: Str, typed: Str) -> BrowserTab {
+  tab = open_page(address)
+  start_painting(tab)
+  tab.click("Words")
+  expect tab.is_focused("Your words")
+  tab.type("Your words", typed)
   tab
 }
 
@@ -104,6 +114,11 @@ pub fn drawing_in_address(tab: BrowserTab) -> Recipe? {
 
 pub fn picture_in_address(tab: BrowserTab) -> Picture {
   (drawing_in_address(tab) else panic("nothing was painted")).picture()
+}
+
+pub fn top_words(tab: BrowserTab) -> Words {
+  some(:words(words)) = drawing_in_address(tab)?.marks.last() else panic("no words are on top")
+  words
 }
 
 // How many points each mark in the address uses, from the bottom up.
