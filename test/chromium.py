@@ -15,6 +15,21 @@ import time
 LAUNCH = 'exec "$@" --headless --no-sandbox --remote-debugging-pipe 3<&0 4>&1 >/dev/null 2>&1'
 
 
+def button(label):
+    """A JavaScript expression for the button that has this label."""
+    buttons = "[...document.querySelectorAll('button')]"
+    return f"{buttons}.find(it => (it.ariaLabel ?? it.innerText) == {json.dumps(label)})"
+
+
+def eventually(is_true, seconds=40):
+    deadline = time.monotonic() + seconds
+    while not is_true():
+        if time.monotonic() > deadline:
+            return False
+        time.sleep(0.2)
+    return True
+
+
 class QuietHandler(http.server.SimpleHTTPRequestHandler):
     def log_message(self, *_):
         pass
@@ -54,17 +69,18 @@ class Tab:
         return answer["result"].get("value")
 
     def becomes_true(self, condition, seconds=40):
-        deadline = time.monotonic() + seconds
-        while not self.evaluate(condition):
-            if time.monotonic() > deadline:
-                return False
-            time.sleep(0.2)
-        return True
+        return eventually(lambda: self.evaluate(condition), seconds)
+
+    def click(self, label):
+        """This leaves the pointer and the focus where they are."""
+        self.evaluate(f"{button(label)}.click()")
+
+    def code(self):
+        return self.evaluate("location.hash.slice(1)")
 
     def start_painting(self):
-        button = "[...document.querySelectorAll('button')].find(it => it.innerText == 'Paint')"
-        assert self.becomes_true(f"!!{button}"), "the page didn't start"
-        self.evaluate(f"{button}.click()")
+        assert self.becomes_true(f"!!{button('Paint')}"), "the page didn't start"
+        self.click("Paint")
         assert self.becomes_true("document.body.innerText.includes('Paint on the glass')")
 
     def mouse_on_picture(self):

@@ -1,10 +1,9 @@
 #!/usr/bin/env python3
 """The paintbox can be read in a high contrast theme, which a page test can't turn on."""
 
-import json
 import math
 
-from chromium import open_page
+from chromium import button, open_page
 
 COLORS = {
     "Lead": (24, 17, 26),
@@ -24,7 +23,6 @@ COLORS = {
 }
 SIZES = ["Fine brush", "Medium brush", "Broad brush"]
 
-BUTTON = "[...document.querySelectorAll('button')].find(it => (it.ariaLabel ?? it.innerText) == %s)"
 LABELS = "[...document.querySelectorAll('.paintbox %s')].map(it => it.ariaLabel ?? it.innerText)"
 
 # The browser decodes its own screenshot, into four numbers for each pixel.
@@ -40,14 +38,14 @@ AT_REST = "Promise.allSettled(document.getAnimations().map(it => it.finished)).t
 
 def pick(tab, label):
     """This leaves the pointer and the focus alone, so neither can be mistaken for the pick."""
-    tab.evaluate(f"{BUTTON % json.dumps(label)}.click()")
-    assert tab.becomes_true(f"{BUTTON % json.dumps(label)}.ariaPressed == 'true'")
+    tab.click(label)
+    assert tab.becomes_true(f"{button(label)}.ariaPressed == 'true'")
 
 
 def look_at(tab, label, margin=0):
     """The rows of pixels that show a button."""
     tab.evaluate(AT_REST)
-    box = tab.evaluate(f"{BUTTON % json.dumps(label)}.getBoundingClientRect().toJSON()")
+    box = tab.evaluate(f"{button(label)}.getBoundingClientRect().toJSON()")
     x, y = (round(box[side]) - margin for side in ["x", "y"])
     width, height = (round(box[side]) + 2 * margin for side in ["width", "height"])
     clip = dict(x=x, y=y, width=width, height=height, scale=1)
@@ -84,7 +82,7 @@ def check_pick_shows(tab, label, other):
 
 def check_change_shows(tab, label, call, least=100):
     before = sum(look_at(tab, label, margin=4), [])
-    tab.evaluate(f"{BUTTON % json.dumps(label)}.{call}")
+    tab.evaluate(f"{button(label)}.{call}")
     after = sum(look_at(tab, label, margin=4), [])
     changed = sum(map(stands_out, before, after))
     assert changed > least, f"{call} on {label} plainly changes only {changed} pixels"
@@ -102,7 +100,7 @@ def check_every_button(tab):
         check_change_shows(tab, label, "focus({ focusVisible: true })", least=40)
 
         # A second click turns Mirror and Plain glass off again, for the next theme.
-        tab.evaluate(f"{BUTTON % json.dumps(label)}.click(), document.activeElement.blur()")
+        tab.evaluate(f"{button(label)}.click(), document.activeElement.blur()")
 
 
 with open_page() as tab:

@@ -3,9 +3,8 @@
 
 import time
 
-from chromium import open_page
-
-BUTTON = "[...document.querySelectorAll('button')].find(it => it.innerText == '%s')"
+import link
+from chromium import eventually, open_page
 
 # It scribbles on the frame, crosses the glass, and runs out on the far wall.
 PATH = (
@@ -14,10 +13,15 @@ PATH = (
     + [(1400, 600 + 20 * (step % 2)) for step in range(200)]
 )
 
+
+def points_used(tab):
+    return len(link.points_of_only_mark(tab.code()))
+
+
 for tool in ["Brush", "Shape"]:
     with open_page() as tab:
         tab.start_painting()
-        tab.evaluate(f"{BUTTON % tool}.click()")
+        tab.click(tool)
         mouse = tab.mouse_on_picture()
 
         start = time.monotonic()
@@ -29,8 +33,5 @@ for tool in ["Brush", "Shape"]:
         tab.call("Input.dispatchMouseEvent", **mouse("mouseReleased", PATH[-1]))
         assert tab.becomes_true("location.hash && !document.querySelector('.gripped')")
         assert tab.becomes_true('document.body.innerText.includes("hold any more")')
-
-        # The link's head and the one mark's take 12 bytes, and a point takes 3.
-        size = "(atob(location.hash.slice(1).replaceAll('-', '+').replaceAll('_', '/')).length - 12)"
-        assert tab.becomes_true(f"{size} == 3 * 4000"), f"{tool} used {tab.evaluate(size) / 3} points"
+        assert eventually(lambda: points_used(tab) == 4000), f"{tool} used {points_used(tab)}"
         print(f"{tool}: {time.monotonic() - start:.1f} s")

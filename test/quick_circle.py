@@ -5,19 +5,12 @@ A browser merges the moves that come while a page is busy. A page test waits aft
 it never sees that.
 """
 
-import base64
 import math
 
+import link
 from chromium import open_page
 
 STEPS = 36
-
-
-def dabs_of_only_stroke(code):
-    packed = base64.urlsafe_b64decode(code + "==")[12:]
-    numbers = [int.from_bytes(packed[at : at + 3], "big") for at in range(0, len(packed), 3)]
-    return [(number // 4096 - 64, number % 4096 - 64) for number in numbers]
-
 
 angles = [math.tau * step / STEPS for step in range(STEPS + 1)]
 circle = [(400 + 200 * math.cos(angle), 350 + 200 * math.sin(angle)) for angle in angles]
@@ -31,7 +24,7 @@ with open_page() as tab:
         tab.send("Input.dispatchMouseEvent", **mouse("mouseMoved", point))
     tab.call("Input.dispatchMouseEvent", **mouse("mouseReleased", circle[-1]))
     assert tab.becomes_true("location.hash && !document.querySelector('.gripped')")
-    dabs = dabs_of_only_stroke(tab.evaluate("location.hash.slice(1)"))
+    dabs = link.points_of_only_mark(tab.code())
 
 assert len(dabs) == len(circle), f"the circle has {len(dabs)} of its {len(circle)} points"
 for dab, point in zip(dabs, circle):
