@@ -1,7 +1,7 @@
 // A drag with Brush: its trail, and the recipe that it's painting on.
+import ./brush { Brush }
 import ./geometry { Point }
 import ./recipe { Recipe }
-import ./stroke { Brush }
 import ./trail { Trail }
 
 pub type Brushing { pub readonly under: Recipe, pub readonly trail: Trail }

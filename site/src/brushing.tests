@@ -1,9 +1,9 @@
-const brush = Brush { hue: :rose, breadth: :medium, is_mirrored: false }
+const rose_brush = Brush { hue: :rose, breadth: :medium, is_mirrored: false }
 const blank = Recipe { design: :fish, seed: 3, is_plain: true }
 
 // Goes to and fro along a row, by 50 units a move.
 fn scribbled_on(under: Recipe, row: F64, moves: Int) -> Recipe? {
-  var brushing = Brushing(brush, Point(0.0, row), under)
+  var brushing = Brushing(rose_brush, Point(0.0, row), under)
   for i in 1..=moves { brushing.extend(Point(F64(i % 2 * 50), row)) }
   brushing.painted()
 }

@@ -1,7 +1,9 @@
-import ./stroke { Brush, Dab, Stroke }
+import ./brush { Brush }
+import ./dab { Dab }
+import ./stroke { Stroke }
 
-const brush = Brush { hue: :jade, breadth: :fine, is_mirrored: false }
-const dot = Stroke { brush, dabs: [Dab { x: 100, y: 100 }] }
+const jade_brush = Brush { hue: :jade, breadth: :fine, is_mirrored: false }
+const dot = Stroke { brush: jade_brush, dabs: [Dab { x: 100, y: 100 }] }
 const painted = Recipe { design: :fish, seed: 3, marks: [:stroke(dot)] }
 
 // Lets time pass with a drawing on show. Returns false if it's swapped for a new window.

@@ -1,8 +1,8 @@
 // Draws the clear glass that the flecks are set in, and the brass caps on its ends. The clear glass
 // thins with each pull, until the strands are all color.
 import browser
-import ./geometry { ease }
 import ./contour { Contour, End }
+import ./geometry { ease }
 
 // Behind the flecks, the glass glows most where it's deepest.
 pub fn draw_body(pen: CanvasRenderingContext2D, contour: Contour) {

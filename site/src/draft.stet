@@ -1,7 +1,8 @@
 // Words that have been typed but not yet placed, and whether they can be.
 import unicode
+import ./brush { Brush }
+import ./dab { Dab }
 import ./letters { Letter, Spelling, max_letters }
-import ./stroke { Brush, Dab }
 import ./words { Words, points_per_letter }
 
 pub type Refusal =

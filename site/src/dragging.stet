@@ -1,12 +1,12 @@
 // The drag that's under way in the paintbox. Its points are measured from the picture's top left
 // corner.
 import ./brushing { Brushing }
+import ./dab { Dab }
 import ./geometry { Point }
 import ./history
 import ./outline { Outline }
 import ./palette
 import ./recipe { Recipe }
-import ./stroke { Dab }
 import ./tool { Tool }
 import ./trail { is_on_glass }
 import ./typing

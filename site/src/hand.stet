@@ -14,7 +14,7 @@ const folds_per_width = 5.0
 // A click that wobbles by fewer pixels than this doesn't stop the show.
 const slop = 4.0
 
-data Grip { pointer: Int, x: F64, has_brush: Bool, has_moved: Bool = false }
+data Grip { pointer: Int, x: F64, is_in_paintbox: Bool, has_moved: Bool = false }
 
 var grip: Grip? = none
 
@@ -22,14 +22,14 @@ pub live is_gripping = @grip is not none
 
 pub fn press(event: PointerEvent) {
   if @is_gripping or event.button != 0 { return }
-  @grip = Grip { pointer: event.id, x: event.x, has_brush: studio.is_open }
+  @grip = Grip { pointer: event.id, x: event.x, is_in_paintbox: studio.is_open }
   studio.press_on(in_picture(Point(event.x, event.y), event))
 }
 
 pub fn drag(event: PointerEvent) {
   held = @grip else return
   if held.pointer != event.id { return }
-  if held.has_brush { paint(event) } else { pull(held, event) }
+  if held.is_in_paintbox { use_tool(event) } else { pull(held, event) }
 }
 
 pub fn release(event: PointerEvent) {
@@ -45,7 +45,7 @@ fn pull(held: Grip, event: PointerEvent) {
   @grip = Grip { ..held, x: event.x, has_moved: true }
 }
 
-fn paint(event: PointerEvent) {
+fn use_tool(event: PointerEvent) {
   for on_canvas in merged_moves(event) + [Point(event.x, event.y)] {
     studio.drag_over(in_picture(on_canvas, event))
   }

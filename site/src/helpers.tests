@@ -1,10 +1,12 @@
 import test_tabs { BrowserTab, TestColor, css, open_blank_tab, wait }
+import ./brush { Brush }
+import ./dab { Dab }
 import ./geometry { Point }
 import ./glass { Hue }
 import ./link { from_code, to_code }
 import ./picture { Picture }
 import ./recipe { Recipe }
-import ./stroke { Brush, Dab, Stroke }
+import ./stroke { Stroke }
 import ./words { Words }
 
 // The fish, with one broad jade stroke from column 150 to column 400 of row 260.

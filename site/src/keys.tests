@@ -1,4 +1,5 @@
 import test_tabs { BrowserTab, css, role, wait }
+import ./dab { Dab }
 import ./geometry { Point }
 import ./glass { Hue }
 import ./helpers {
@@ -6,7 +7,6 @@ import ./helpers {
   move_pointer, open_and_type, open_page, open_plain_glass, paint_row, points_per_mark,
   start_painting, top_words,
 }
-import ./stroke { Dab }
 
 with test_tabs
 

@@ -8,13 +8,16 @@
 // For the proof, a spec function gives each part's bytes. The part's writer adds just those, and a
 // reader that finds them next gives back what was sent.
 import codec
+import ./breadth { Breadth }
+import ./brush { Brush }
+import ./dab { Coordinate, Dab, overshoot }
 import ./design { Design }
 import ./glass { Hue }
 import ./letters { Letter, Phrase }
 import ./mark { Mark }
 import ./recipe { Recipe }
 import ./shape { Corners, Shape }
-import ./stroke { Breadth, Brush, Coordinate, Dab, Stroke, overshoot }
+import ./stroke { Stroke }
 import ./words { Words }
 
 const version = 1

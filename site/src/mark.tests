@@ -1,7 +1,9 @@
+import ./breadth { Breadth }
+import ./brush { Brush }
+import ./dab { Dab }
 import ./geometry { jitter }
 import ./glass { hue_of }
 import ./glazing { empty_window }
-import ./stroke { Breadth, Brush, Dab }
 
 test "a stroke or a shape is hit just where it has glass or lead" {
   seed = each(0..12)

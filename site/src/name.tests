@@ -1,12 +1,14 @@
 import test_tabs { BrowserTab, css, wait }
+import ./brush { Brush }
+import ./dab { Dab }
 import ./helpers {
   caption_of, click_at, drag_and_lift, fish_link, open_page, points_per_mark, start_painting,
 }
 import ./letters { Spelling }
-import ./stroke { Brush, Dab, Stroke }
+import ./stroke { Stroke }
 
-const brush = Brush { hue: :jade, breadth: :broad, is_mirrored: true }
-const dot = Mark.stroke(Stroke { brush, dabs: [Dab { x: 500, y: 300 }] })
+const jade_brush = Brush { hue: :jade, breadth: :broad, is_mirrored: true }
+const dot = Mark.stroke(Stroke { brush: jade_brush, dabs: [Dab { x: 500, y: 300 }] })
 
 fn placed(typed: Str, x: Int, y: Int) -> Mark {
   :words(Words {

@@ -1,9 +1,11 @@
 // A drag with Shape: its trail, and the straight line that would close it.
+import ./brush { Brush }
+import ./dab { Dab, limit_crossings }
 import ./geometry { Point }
 import ./glazing { winds_round }
 import ./picture { height, width }
 import ./shape { Shape }
-import ./stroke { Brush, Dab, Stroke, limit_crossings }
+import ./stroke { Stroke }
 import ./trail { Trail, touches_glass }
 
 const middle = Point(F64(width / 2), F64(height / 2))

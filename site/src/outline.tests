@@ -2,10 +2,10 @@ import math { pi }
 import ./geometry { jitter }
 import ./helpers { angle_turned }
 
-const brush = Brush { hue: :ruby, breadth: :fine, is_mirrored: false }
+const ruby_brush = Brush { hue: :ruby, breadth: :fine, is_mirrored: false }
 
 fn outline_through(path: [Point], room: Int = 4000) -> Outline {
-  var outline = Outline(brush, path[0], room)
+  var outline = Outline(ruby_brush, path[0], room)
   for point in path[1..] { outline.extend(point) }
   outline
 }

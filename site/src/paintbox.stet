@@ -1,11 +1,12 @@
 // The controls for painting.
 import icons { Icon }
+import ./breadth { Breadth }
+import ./brush { Brush }
 import ./focus { Control }
 import ./glass { Hue }
 import ./history
 import ./palette
 import ./placing
-import ./stroke { Breadth, Brush }
 import ./studio
 import ./tool { Tool }
 import ./typing

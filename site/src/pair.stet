@@ -1,10 +1,10 @@
 // The two noodles of one window, ready to draw. They hold flecks and nothing else, so whatever
 // picture appears has to come from where the folding puts them. This module runs as Wasm.
 import ./confetti { Confetti }
+import ./contour { Contour }
 import ./dough { Sway }
 import ./geometry { Point }
 import ./noodle { Noodle }
-import ./contour { Contour }
 import ./picture { Picture }
 import ./pose { Pose }
 import ./recipe { Easel, Recipe }

@@ -1,5 +1,5 @@
 // The color, the size and the mirror that are picked, for whichever tool is in hand.
-import ./stroke { Brush }
+import ./brush { Brush }
 
 pub var brush = Brush { hue: :gold, breadth: :medium, is_mirrored: false }
 

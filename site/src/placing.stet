@@ -1,9 +1,9 @@
 // Takes the words that are in the field to the glass, and then into the recipe.
+import ./dab { Dab }
 import ./draft { Draft }
 import ./dragging
 import ./geometry { Point }
 import ./palette
-import ./stroke { Dab }
 import ./typing
 import ./workshop
 

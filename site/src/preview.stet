@@ -1,7 +1,7 @@
 // The recipe, together with a mark that's being made but isn't in it yet.
 import ./dragging
-import ./recipe { Recipe }
 import ./placing
+import ./recipe { Recipe }
 import ./workshop
 
 // What the address and the caption go by, so that a reload doesn't lose an outline.

@@ -79,7 +79,7 @@ pub fn Recipe.picture(self) -> Picture {
 }
 
 // Makes the same pictures as `Recipe.picture`, but remembers what's under the last mark, so that
-// it can keep up with a brush.
+// it can keep up with a drag.
 pub type Easel { underneath: (Recipe, Picture)? = none }
   // What it remembers is never stale.
   claim if @underneath is some((known, kept)) { kept == known.picture() }

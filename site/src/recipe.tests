@@ -1,5 +1,7 @@
+import ./brush { Brush }
+import ./dab { Dab }
 import ./glass { Hue, hue_of }
-import ./stroke { Brush, Dab, Stroke }
+import ./stroke { Stroke }
 
 const rose_brush = Brush { hue: :rose, breadth: :medium, is_mirrored: false }
 const blank = Recipe { design: :fish, seed: 3, is_plain: true }

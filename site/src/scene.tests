@@ -1,12 +1,14 @@
 // Compares the page's canvas with the flecks that the test draws for itself. Light may brighten
 // them, but only smoothly. A fade would soften their edges, and a second picture would add its own.
 import test_tabs { BrowserTab, css, wait }
+import ./brush { Brush }
+import ./dab { Dab }
 import ./geometry { Point }
 import ./helpers { fish_link, open_page }
 import ./link { to_code }
 import ./pair { light_kiln }
 import ./recipe { Recipe }
-import ./stroke { Brush, Dab, Stroke }
+import ./stroke { Stroke }
 
 with test_tabs
 

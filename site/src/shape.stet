@@ -1,9 +1,10 @@
 // An outline that someone has dragged, which becomes one solid pane.
+import ./dab { Dab, lines_through }
 import ./geometry { Point }
 import ./glass { Hue }
 import ./glazing { Tint, fill_wound, lead, lead_radius, winds_round }
 import ./picture { Picture }
-import ./stroke { Dab, Stroke, lines_through }
+import ./stroke { Stroke }
 
 pub const fewest_corners = 3
 const rim_radius = 1.5 * lead_radius

@@ -1,9 +1,11 @@
 // The dabs that follow a pointer from its press, which may be far off the glass. Strokes and
 // outlines both follow it this way.
+import ./brush { Brush }
 import ./bundle { drop, rail }
+import ./dab { Dab, limit_crossings }
 import ./geometry { Point }
 import ./picture { width }
-import ./stroke { Brush, Dab, Stroke, limit_crossings }
+import ./stroke { Stroke }
 
 pub type Trail {
   // Where the pointer really was, since a dab can't be as far out as that.

@@ -1,8 +1,8 @@
 // Sets letters in centered lines, which wrap at spaces. Lengths are in the window's units.
+import ./breadth { Breadth }
 import ./geometry { Point }
 import ./letters { Letter, space }
 import ./picture
-import ./stroke { Breadth }
 import ./typeface { glyph_of }
 
 // The width of the lead round a letter. Neighbors share it.

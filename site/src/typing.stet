@@ -1,7 +1,7 @@
 // The state of the words' field: what's in it, and where on the glass its words are wanted.
+import ./dab { Dab }
 import ./letters { Spelling }
 import ./picture { height, width }
-import ./stroke { Dab }
 
 const middle = Dab { x: width / 2, y: height / 2 }
 

@@ -1,10 +1,12 @@
 // One placing of words on the glass.
+import ./breadth { Breadth }
+import ./brush { Brush }
+import ./dab { Dab }
 import ./geometry { Point }
 import ./glass { Hue }
 import ./lettering { cut_letter }
 import ./letters { Phrase, is_tidy }
 import ./picture { Picture, height, hem, width }
-import ./stroke { Breadth, Brush, Dab }
 import ./typeface { glyph_of }
 import ./typesetting { Block, rim }
 
