@@ -1,13 +1,14 @@
 // The proportions of a bundle that hangs at rest between two folds. Lengths are in the window's
 // units, where a finished strand is 1 wide.
 import math { pi }
+import ./edges { glass_height }
 import ./folding { Folds, runs_down, strand_count, strand_of }
 import ./geometry { Point, hump, jitter, mix }
 import ./picture { height, hem, width }
 
 // Strands hang straight from the rail to the sill, and their turns stick out beyond those.
-pub const rail = F64(hem)
-pub const drop = F64(height - 2 * hem)
+pub const rail = F64(edges.top)
+pub const drop = F64(glass_height)
 
 pub data Proportions {
   thickness: F64,

@@ -2,13 +2,13 @@
 // corner.
 import ./brushing { Brushing }
 import ./dab { Dab }
+import ./edges { is_on_glass }
 import ./geometry { Point }
 import ./history
 import ./outline { Outline }
 import ./palette
 import ./recipe { Recipe }
 import ./tool { Tool }
-import ./trail { is_on_glass }
 import ./typing
 import ./workshop
 

@@ -1,7 +1,8 @@
 // Cuts panes of glass into a picture, and runs lead between them.
+import ./edges
 import ./geometry { Point, jitter }
 import ./glass { Glass, Hue, palest_tone, pure_tone }
-import ./picture { Column, Picture, height, hem, width }
+import ./picture { Column, Picture }
 
 pub const lead_radius = 2.2
 
@@ -71,30 +72,35 @@ fn fill(edit picture: Picture, outline: [Point], tint: Tint) {
   xs = outline.map(point => point.x)
   (some(left), some(right)) = (xs.min(), xs.max()) else return
   for column in column_from(left)..column_from(right) {
-    edges = crossings(outline, F64(column) + 0.5)
-    for i in 1..edges.size by 2 { stain(edit picture, column, edges[i - 1], edges[i], tint) }
+    heights = crossings(outline, F64(column) + 0.5)
+    for i in 1..heights.size by 2 {
+      stain(edit picture, column, heights[i - 1], heights[i], tint)
+    }
   }
 }
 
 // The heights at which an upright line crosses an outline, from the top down.
 fn crossings(outline: [Point], x: F64) -> List<F64> {
   var heights = List<F64>()
-  for index, from in outline {
-    to = outline[(index + 1) % outline.size]
-    if (from.x <= x) != (to.x <= x) { heights.push(height_at(x, from, to)) }
-  }
-
+  visit_crossings(outline, x, (y, _) => heights.push(y))
   heights.sort()
   heights
 }
 
-fn height_at(x: F64, from: Point, to: Point) -> F64 {
-  from.y + (to.y - from.y) * (x - from.x) / (to.x - from.x)
+// Gives the height of each place where an outline crosses an upright line, in the outline's order,
+// with 1 if it's heading right there and -1 if it's heading left.
+fn visit_crossings(outline: [Point], x: F64, visit: fn(F64, Int)) {
+  for index, from in outline {
+    to = outline[(index + 1) % outline.size]
+    if (from.x <= x) == (to.x <= x) { continue }
+    y = from.y + (to.y - from.y) * (x - from.x) / (to.x - from.x)
+    visit(y, if from.x < to.x { 1 } else { -1 })
+  }
 }
 
 // Colors all that an outline winds round. `fill` would leave a hole where it goes round twice.
 pub fn fill_wound(edit picture: Picture, outline: [Point], tint: Tint) {
-  for column in 0..width {
+  for column in edges.left..edges.right {
     for (top, bottom) in wound_spans(outline, F64(column) + 0.5) {
       stain(edit picture, column, top, bottom, tint)
     }
@@ -108,13 +114,7 @@ pub fn winds_round(outline: [Point], point: Point) -> Bool {
 // The top and the bottom of each part of an upright line that an outline winds round.
 fn wound_spans(outline: [Point], x: F64) -> List<(F64, F64)> {
   var passes = List<(F64, Int)>()
-  for index, from in outline {
-    to = outline[(index + 1) % outline.size]
-    if (from.x <= x) != (to.x <= x) {
-      passes.push((height_at(x, from, to), if from.x < to.x { 1 } else { -1 }))
-    }
-  }
-
+  visit_crossings(outline, x, (y, direction) => passes.push((y, direction)))
   passes.sort_by(pass => pass.0)
   var spans = List<(F64, F64)>(), turns = 0, top = 0.0
   for (y, direction) in passes {
@@ -141,6 +141,6 @@ fn stain(edit picture: Picture, column: Column, top: F64, bottom: F64, tint: Tin
   }
 }
 
-fn column_from(x: F64) -> Int { (x + 0.5).to_int_clamped(0, width) }
+fn column_from(x: F64) -> Int { (x + 0.5).to_int_clamped(edges.left, edges.right) }
 
-fn row_from(y: F64) -> Int { (y + 0.5).to_int_clamped(hem, height - hem) }
+fn row_from(y: F64) -> Int { (y + 0.5).to_int_clamped(edges.top, edges.bottom) }

@@ -2,8 +2,8 @@
 import browser
 import ./camera { Camera }
 import ./dragging
+import ./edges { center }
 import ./geometry { Point }
-import ./picture { width }
 import ./progress { finished }
 import ./studio
 import ./workshop
@@ -53,7 +53,7 @@ fn use_tool(event: PointerEvent) {
 
 fn in_picture(on_canvas: Point, event: PointerEvent) -> Point {
   point = Camera(event.width, event.height, finished).to_room(on_canvas)
-  Point(point.x + F64(width / 2), point.y)
+  Point(point.x + center.x, point.y)
 }
 
 // A frame of painting is slow, and the moves that come during it are merged into one event. Not

@@ -1,14 +1,12 @@
 // A drag with Shape: its trail, and the straight line that would close it.
 import ./brush { Brush }
 import ./dab { Dab, limit_crossings }
+import ./edges { center, touches_glass }
 import ./geometry { Point }
 import ./glazing { winds_round }
-import ./picture { height, width }
 import ./shape { Shape }
 import ./stroke { Stroke }
-import ./trail { Trail, touches_glass }
-
-const middle = Point(F64(width / 2), F64(height / 2))
+import ./trail { Trail }
 
 pub type Outline {
   // Where the pointer really was at the press.
@@ -52,6 +50,6 @@ pub fn Outline.shape(self) -> Shape? {
   dabs = @trail.line.dabs + @closing
   meets_glass = @trail.has_touched_glass
     or touches_glass(@trail.tip, @start)
-    or winds_round(dabs.map(dab => dab.point()), middle)
+    or winds_round(dabs.map(dab => dab.point()), center)
   if meets_glass { Shape.inside(Stroke { ..@trail.line, dabs }) } else { none }
 }

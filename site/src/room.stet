@@ -1,11 +1,10 @@
 // Draws the room that the noodles hang in: a dark wall, a plank floor and an empty window frame.
 // The pen has to be set to the room's units.
 import browser
-import ./bundle { drop, rail }
-import ./picture { width }
+import ./edges { glass_height, glass_width }
 
 pub const floor_line = 850.0
-const half_width = F64(width / 2)
+const half_width = F64(glass_width / 2)
 const far_away = 20000.0
 
 pub fn draw_room(pen: CanvasRenderingContext2D) {
@@ -50,13 +49,13 @@ fn draw_frame(pen: CanvasRenderingContext2D) {
     pen.fill_style = color
     pen.fill_rect(
       -half_width - margin,
-      rail - margin,
+      F64(edges.top) - margin,
       2.0 * (half_width + margin),
-      drop + 2.0 * margin,
+      F64(glass_height) + 2.0 * margin,
     )
   }
 
-  for y in [rail - 56.0, rail + drop + 38.0] {
+  for y in [F64(edges.top) - 56.0, F64(edges.bottom) + 38.0] {
     pen.fill_style = "#3c1014"
     pen.fill_rect(-half_width - 64.0, y, 2.0 * (half_width + 64.0), 18)
     pen.fill_style = "#84552a"
@@ -71,5 +70,5 @@ fn draw_opening(pen: CanvasRenderingContext2D) {
   haze.add_color_stop(0.35, "#38212a")
   haze.add_color_stop(1, "#130c18")
   pen.fill_style = haze
-  pen.fill_rect(-half_width, rail, 2.0 * half_width, drop)
+  pen.fill_rect(-half_width, F64(edges.top), 2.0 * half_width, F64(glass_height))
 }

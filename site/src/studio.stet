@@ -1,12 +1,12 @@
 // The state of painting: the tool, and what the paintbox's controls do.
 import widgets/dialog
 import ./dragging
+import ./edges { is_on_glass }
 import ./geometry { Point }
 import ./history
 import ./placing
 import ./progress { finished }
 import ./tool { Tool }
-import ./trail { is_on_glass }
 import ./typing
 import ./workshop
 

@@ -1,10 +1,9 @@
 // The dabs that follow a pointer from its press, which may be far off the glass. Strokes and
 // outlines both follow it this way.
 import ./brush { Brush }
-import ./bundle { drop, rail }
 import ./dab { Dab, limit_crossings }
+import ./edges { is_on_glass, touches_glass }
 import ./geometry { Point }
-import ./picture { width }
 import ./stroke { Stroke }
 
 pub type Trail {
@@ -53,24 +52,4 @@ pub fn Trail.step(edit self, to: Point, reserved: Size = 0) {
   if touches_glass(@tip, to) { @has_touched_glass = true }
   @tip = to
   @line.extend(dab)
-}
-
-pub fn is_on_glass(point: Point) -> Bool { touches_glass(point, point) }
-
-// Whether any part of a straight line is on the glass.
-pub fn touches_glass(from: Point, to: Point) -> Bool {
-  // The part that's between each pair of edges so far, as shares of the way along.
-  var first = 0.0, last = 1.0
-  for (start, end, low, high) in [
-    (from.x, to.x, 0.0, F64(width)),
-    (from.y, to.y, rail, rail + drop),
-  ] {
-    if max(start, end) < low or min(start, end) > high { return false }
-    if start == end { continue }
-    (at_low, at_high) = ((low - start) / (end - start), (high - start) / (end - start))
-    first = max(first, min(at_low, at_high))
-    last = min(last, max(at_low, at_high))
-  }
-
-  first <= last
 }

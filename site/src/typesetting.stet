@@ -1,8 +1,8 @@
 // Sets letters in centered lines, which wrap at spaces. Lengths are in the window's units.
 import ./breadth { Breadth }
+import ./edges { glass_width }
 import ./geometry { Point }
 import ./letters { Letter, space }
-import ./picture
 import ./typeface { glyph_of }
 
 // The width of the lead round a letter. Neighbors share it.
@@ -35,7 +35,7 @@ fn wrapped(letters: [Letter], breadth: Breadth) -> List<List<Letter>> {
   var lines = List<List<Letter>>(), start = 0, latest_space: Int? = none
   for index, letter in letters {
     if letter == space { latest_space = index }
-    if line_width(letters[start..=index], breadth) <= picture.width { continue }
+    if line_width(letters[start..=index], breadth) <= glass_width { continue }
     cut = latest_space.take() else continue
     lines.push(letters[start..cut])
     start = cut + 1

@@ -1,12 +1,10 @@
 // The state of the words' field: what's in it, and where on the glass its words are wanted.
 import ./dab { Dab }
+import ./edges { center }
 import ./letters { Spelling }
-import ./picture { height, width }
-
-const middle = Dab { x: width / 2, y: height / 2 }
 
 pub var text = ""
-pub var wanted = middle
+pub var wanted = Dab.near(center)
 
 pub live spelling = Spelling(@text)
 
@@ -16,5 +14,5 @@ pub fn move_to(dab: Dab) { @wanted = dab }
 
 pub fn start_over() {
   @text = ""
-  @wanted = middle
+  @wanted = Dab.near(center)
 }

@@ -2,11 +2,12 @@
 import ./breadth { Breadth }
 import ./brush { Brush }
 import ./dab { Dab }
+import ./edges { glass_height, glass_width }
 import ./geometry { Point }
 import ./glass { Hue }
 import ./lettering { cut_letter }
 import ./letters { Phrase, is_tidy }
-import ./picture { Picture, height, hem, width }
+import ./picture { Picture }
 import ./typeface { glyph_of }
 import ./typesetting { Block, rim }
 
@@ -29,10 +30,10 @@ pub fn Words.near(wanted: Dab, letters: Phrase, brush: Brush) -> Words? {
   }
 
   block = Block(letters, brush.breadth)
-  if block.width > width or block.height > height - 2 * hem { return none }
+  if block.width > glass_width or block.height > glass_height { return none }
   center = Dab {
-    x: middle_within(wanted.x, block.width, 0, width),
-    y: middle_within(wanted.y, block.height, hem, height - hem),
+    x: middle_within(wanted.x, block.width, edges.left, edges.right),
+    y: middle_within(wanted.y, block.height, edges.top, edges.bottom),
   }
 
   Words { hue: brush.hue, breadth: brush.breadth, center, letters }
@@ -51,22 +52,25 @@ fn Words.rectangle(self) -> Rectangle {
 }
 
 pub fn Words.is_on_glass(self) -> Bool {
-  edges = @rectangle()
-  edges.left >= 0 and edges.right <= width and edges.top >= hem and edges.bottom <= height - hem
+  box = @rectangle()
+  box.left >= edges.left
+    and box.right <= edges.right
+    and box.top >= edges.top
+    and box.bottom <= edges.bottom
 }
 
 // Whether the paintbox could have placed these. A link could say anything.
 pub fn Words.is_sound(self) -> Bool { is_tidy(@letters) and @is_on_glass() }
 
 pub fn Words.paint(self, edit picture: Picture) {
-  (edges, scale) = (@rectangle(), F64(@breadth.letter_height) / 100.0)
+  (box, scale) = (@rectangle(), F64(@breadth.letter_height) / 100.0)
   for (letter, corner) in Block(@letters, @breadth).corners {
-    on_glass = Point(F64(edges.left) + corner.x, F64(edges.top) + corner.y)
+    on_glass = Point(F64(box.left) + corner.x, F64(box.top) + corner.y)
     cut_letter(edit picture, glyph_of(letter), on_glass, scale, F64(rim), @hue)
   }
 }
 
 pub fn Words.covers(self, point: Point) -> Bool {
-  edges = @rectangle()
-  F64(edges.left) <= point.x <= F64(edges.right) and F64(edges.top) <= point.y <= F64(edges.bottom)
+  box = @rectangle()
+  F64(box.left) <= point.x <= F64(box.right) and F64(box.top) <= point.y <= F64(box.bottom)
 }

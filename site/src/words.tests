@@ -65,9 +65,9 @@ test "every letter's lead reaches the sides of its rectangle, and stays inside i
   set_time_limit(120s)
   (character, breadth) = (each(alphabet[1..]), each(Breadth.all))
   words = in_gold("{character}", breadth) else panic("a letter doesn't fit")
-  (edges, lead) = (words.rectangle(), extent_of(words, :lead))
-  expect 0 <= lead.left - edges.left <= 2 and 0 <= edges.right - lead.right <= 2
-  expect edges.top <= lead.top and lead.bottom <= edges.bottom
+  (box, lead) = (words.rectangle(), extent_of(words, :lead))
+  expect 0 <= lead.left - box.left <= 2 and 0 <= box.right - lead.right <= 2
+  expect box.top <= lead.top and lead.bottom <= box.bottom
 }
 
 test "words that are pushed into a corner lose nothing, even an accent or a tail" {

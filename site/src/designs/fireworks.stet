@@ -1,11 +1,12 @@
 // Fireworks over a pagoda by the water.
 import math { pi, tau }
 import random { Rng }
+import ../edges { bottom, center }
 import ../geometry { Point, mix }
 import ../glass { Hue }
 import ../glazing { Tint, bead, glowing, lead, pane, ribbon }
 import ../picture { Picture }
-import ./motifs { between, border, bottom, box, center, curve, ellipse, halo, petal, waves }
+import ./motifs { between, border, box, curve, ellipse, halo, petal, waves }
 
 const sky: List<Hue> = [
   :violet, :violet, :violet, :midnight, :midnight, :midnight, :cobalt, :midnight,
@@ -23,7 +24,7 @@ pub fn draw(edit picture: Picture, edit rng: Rng) {
   ]
   for number, (x, y, radius) in spots {
     middle = Point(center.x + facing * x, y)
-    trail(edit picture, Point(center.x - facing * 170.0, bottom), middle)
+    trail(edit picture, Point(center.x - facing * 170.0, F64(bottom)), middle)
     burst(edit picture, middle, radius, between(edit rng, 0.0, tau), schemes[number])
   }
 

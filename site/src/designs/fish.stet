@@ -1,11 +1,12 @@
 // Two koi that circle a lotus, among lily pads.
 import math { pi, tau }
 import random { Rng }
+import ../edges { center }
 import ../geometry { Point, mix }
 import ../glass { Hue }
 import ../glazing { Tint, bead, glowing, lead, pane }
 import ../picture { Picture }
-import ./motifs { between, blossom, border, center, curve, halo, petal }
+import ./motifs { between, blossom, border, curve, halo, petal }
 
 const pond: List<Hue> = [:sky, :sky, :teal, :teal, :cobalt, :teal, :cobalt, :cobalt, :midnight]
 

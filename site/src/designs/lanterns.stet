@@ -1,11 +1,12 @@
 // Paper lanterns and plum blossom, before a full moon over the water.
 import math { pi }
 import random { Rng }
+import ../edges { center, top }
 import ../geometry { Point, hump }
 import ../glass { Hue }
 import ../glazing { Tint, bead, glowing, lead, pane }
 import ../picture { Picture }
-import ./motifs { between, blossom, border, box, center, curve, ellipse, halo, petal, top, waves }
+import ./motifs { between, blossom, border, box, curve, ellipse, halo, petal, waves }
 
 const sky: List<Hue> = [:gold, :sky, :sky, :cobalt, :cobalt, :cobalt, :midnight, :violet, :midnight]
 
@@ -34,7 +35,7 @@ pub fn draw(edit picture: Picture, edit rng: Rng) {
 
 fn lantern(edit picture: Picture, middle: Point, radius: F64, tallness: F64, hue: Hue) {
   half_height = radius * tallness
-  lead(edit picture, [Point(middle.x, top), middle], radius: 3.0)
+  lead(edit picture, [Point(middle.x, F64(top)), middle], radius: 3.0)
   tassel(edit picture, Point(middle.x, middle.y + half_height + 0.16 * radius), radius)
 
   // Each rib is a narrower ellipse, laid over the last.

@@ -1,16 +1,11 @@
 // Figures and backgrounds that several designs use.
 import math { pi, tau }
 import random { Rng }
+import ../edges { bottom, center, left, right, top }
 import ../geometry { Point, jitter, mix }
 import ../glass { Hue }
 import ../glazing { Tint, bead, glowing, lead, pane }
-import ../picture { Picture, height, hem, width }
-
-// The edges of the glass.
-pub const top = F64(hem)
-pub const bottom = F64(height - hem)
-pub const right = F64(width)
-pub const center = Point(right / 2.0, (top + bottom) / 2.0)
+import ../picture { Picture }
 
 pub fn between(edit rng: Rng, low: F64, high: F64) -> F64 { mix(low, high, rng.float()) }
 
@@ -70,7 +65,7 @@ pub fn ring(
 
 // Covers the window in rings of panes, which pass through `hues` on their way out from `middle`.
 pub fn halo(edit picture: Picture, edit rng: Rng, middle: Point, hues: [Hue]) {
-  farthest = center.distance_to(middle) + center.distance_to(Point(0.0, top))
+  farthest = center.distance_to(middle) + center.distance_to(Point(F64(left), F64(top)))
   var inner = 0.0, number = 0
   while inner < farthest {
     outer = inner + 54.0 + 3.0 * F64(number)
@@ -87,7 +82,8 @@ pub fn halo(edit picture: Picture, edit rng: Rng, middle: Point, hues: [Hue]) {
 // A band of panes round the edge of the window, with a bead at each joint.
 pub fn border(edit picture: Picture, hues: [Hue], bead_hue: Hue) {
   half = 13.0
-  corners = box(Point(half, top + half), Point(right - half, bottom - half))
+  corners =
+    box(Point(F64(left) + half, F64(top) + half), Point(F64(right) - half, F64(bottom) - half))
   var joints = List<Point>()
   for side, from in corners {
     count = if side % 2 == 0 { 12 } else { 8 }
@@ -120,7 +116,7 @@ pub fn blossom(edit picture: Picture, middle: Point, radius: F64, petals: Int, h
 pub fn waves(edit picture: Picture, edit rng: Rng, crest: F64, hues: [Hue]) {
   radius = 64.0
   var y = crest + radius, row = 0
-  while y < bottom + radius {
+  while y < F64(bottom) + radius {
     for column in row % 2..=16 by 2 {
       for band, hue in hues {
         size = radius - 17.0 * F64(band)
