@@ -1,11 +1,11 @@
-// The state of painting: the tool, and what the paintbox's controls do.
-import widgets/dialog
+// Whether the paintbox is open, which tool is in hand, and what its controls do.
 import ./dragging
 import ./edges { is_on_glass }
 import ./geometry { Point }
 import ./history
 import ./placing
 import ./progress { finished }
+import ./question { may }
 import ./tool { Tool }
 import ./typing
 import ./workshop
@@ -61,18 +61,9 @@ action remove_at(point: Point) {
   skip if running
 
   is_only_mark = workshop.recipe.marks is [only] and only.covers(point)
-  if not is_only_mark or await may_remove_only_mark() {
+  if not is_only_mark or await may(:remove_only_mark) {
     dragging.end_and_add_step(it => it.remove_at(point))
   }
-}
-
-fn may_remove_only_mark() -> Bool {
-  await dialog.confirm(
-    "Remove this drawing's only mark?",
-    accept: "Remove it",
-    decline: "Keep it",
-    is_destructive: true,
-  )
 }
 
 pub fn toggle_plain() {
@@ -82,16 +73,7 @@ pub fn toggle_plain() {
 pub action wipe() {
   skip if running
 
-  if await may_wipe_drawing() { dragging.end_and_add_step(it => it.marks.clear()) }
-}
-
-fn may_wipe_drawing() -> Bool {
-  await dialog.confirm(
-    "Wipe this drawing?",
-    accept: "Wipe it",
-    decline: "Keep it",
-    is_destructive: true,
-  )
+  if await may(:wipe) { dragging.end_and_add_step(it => it.marks.clear()) }
 }
 
 pub fn undo(is_repeat: Bool = false) {

@@ -1,7 +1,7 @@
 // The page's state: which window is on show, and how far its folding has got.
-import widgets/dialog
 import ./design { Design, design_after }
 import ./dough { Dough }
+import ./question { may }
 import ./recipe { Recipe }
 import ./show { Show }
 
@@ -55,15 +55,5 @@ pub fn receive(sent: Recipe) {
 pub action order(design: Design) {
   skip if running
 
-  if not @recipe.is_painted() or await may_melt_drawing() { @show.make_way_for(design) }
-}
-
-fn may_melt_drawing() -> Bool {
-  await dialog.confirm(
-    "Melt this drawing down?",
-    detail: "The new window will take its place.",
-    accept: "Melt it down",
-    decline: "Keep it",
-    is_destructive: true,
-  )
+  if not @recipe.is_painted() or await may(:melt) { @show.make_way_for(design) }
 }
