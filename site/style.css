@@ -108,7 +108,7 @@ main > footer:has(.paintbox) { padding: 0.25rem 0.75rem }
 
 .paintbox button { font-size: 0.875rem }
 .paintbox :is(.words, .options, .steps) :is(button, input) { height: var(--row); min-height: 0 }
-.tools { grid-area: tools; display: flex; width: auto; height: var(--row) }
+.tools { grid-area: tools; display: flex; gap: 0.15rem; width: auto; height: var(--row) }
 .tools button { flex: 1; height: auto; min-height: 0; padding: 0 0.4rem }
 .words { grid-area: words; display: flex; gap: 0.4rem }
 .words input { flex: 1; width: 0; min-width: 0 }
@@ -130,7 +130,6 @@ main > footer:has(.paintbox) { padding: 0.25rem 0.75rem }
 }
 
 .swatches [aria-pressed="true"] { box-shadow: 0 0 0 2px var(--night), 0 0 0 4px var(--cream) }
-.tools { display: flex; gap: 0.15rem }
 :is(.tools, .options) [aria-pressed="true"] { box-shadow: inset 0 0 0 1px var(--primary) }
 .nib { flex: none; aspect-ratio: 1; border-radius: 50%; background: var(--cream) }
 
@@ -200,8 +199,15 @@ main > footer:has(.paintbox) { padding: 0.25rem 0.75rem }
 @media (max-height: 30rem) and (min-width: 32rem) {
   main { grid-template: auto minmax(0, 1fr) / minmax(0, 1fr) min(19rem, 50%) }
   main > header { grid-column: 1 / -1; flex-wrap: nowrap; padding: 0.3rem 0.75rem }
-  main > footer { align-content: safe center; gap: 0.5rem; overflow-y: auto; border-top: 0 }
-  main > footer { padding: 0.5rem 0.75rem }
+
+  main > footer {
+    align-content: safe center;
+    gap: 0.5rem;
+    padding: 0.5rem 0.75rem;
+    overflow-y: auto;
+    border-top: 0;
+  }
+
   h1 { font-size: 1.2rem }
   .menu { flex-basis: auto }
   .track { order: -1 }

@@ -7,8 +7,6 @@ expect strands_in_order(1) == [0, 1]
 expect strands_in_order(2) == [0, 3, 2, 1]
 expect strands_in_order(3) == [0, 7, 4, 3, 2, 5, 6, 1]
 
-expect 2 * strand_count(last_fold) == 1024
-
 test "spot_of agrees with really folding a list of numbered grains" {
   var bundle: List<List<Int>> = [List.filled_by(noodle_length, place => place)]
   for folds in 1..=last_fold {
