@@ -1,6 +1,5 @@
 // The drag that's under way in the paintbox. Its points are measured from the picture's top left
 // corner.
-import ./brushing { Brushing }
 import ./dab { Dab }
 import ./edges { is_on_glass }
 import ./geometry { Point }
@@ -9,12 +8,13 @@ import ./outline { Outline }
 import ./palette
 import ./recipe { Recipe }
 import ./tool { Tool }
+import ./trail { Trail }
 import ./typing
 import ./workshop
 
 type Drag =
   // This is in the recipe from the moment that it touches the glass.
-  | stroke(Brushing)
+  | stroke(Trail)
   // This goes into the recipe only when it ends.
   | shape(Outline)
   // This moves the words that are in the field, and leaves the recipe alone.
@@ -25,7 +25,7 @@ var drag: Drag? = none
 pub live is_under_way = @drag is not none
 
 pub live has_run_out = match @drag {
-  some(:stroke(brushing)) => brushing.trail.has_run_out
+  some(:stroke(trail)) => trail.has_run_out
   some(:shape(outline)) => outline.trail.has_run_out
   some(:words) | none => false
 }
@@ -34,13 +34,14 @@ pub live outline = if @drag is some(:shape(outline)) { some(outline) } else { no
 
 // A stroke or an outline may begin anywhere. Words wait for the pointer to be on the glass.
 pub fn begin(tool: Tool, point: Point) {
+  room = workshop.recipe.points_left()
   match tool {
     :brush => {
-      brushing = Brushing(palette.brush, point, workshop.recipe)
-      paint(brushing)
-      @drag = :stroke(brushing)
+      trail = Trail(palette.brush, point, room)
+      add_if_on_glass(trail)
+      @drag = :stroke(trail)
     }
-    :shape => @drag = :shape(Outline(palette.brush, point, workshop.recipe.points_left()))
+    :shape => @drag = :shape(Outline(palette.brush, point, room))
     :words if is_on_glass(point) => {
       typing.move_to(Dab.near(point))
       @drag = :words
@@ -50,36 +51,40 @@ pub fn begin(tool: Tool, point: Point) {
 }
 
 pub fn extend(to: Point) {
-  match edit @drag {
-    some(:stroke(brushing)) => {
-      brushing.extend(to)
-      paint(brushing)
-    }
-    some(:shape(outline)) => outline.extend(to)
+  match @drag {
+    some(:stroke(trail)) => extend_stroke(trail, to)
+    some(:shape(_)) => if edit @drag is some(:shape(outline)) { outline.extend(to) }
     some(:words) => typing.move_to(Dab.near(to))
     none => {}
   }
 }
 
-// A stroke keeps its own copy of the recipe that's under it, so call this before any other change
-// to the recipe.
+fn extend_stroke(trail: Trail, to: Point) {
+  var longer = copy trail
+  if trail.has_touched_glass {
+    // The trail is extended inside the step, since a page copies the recipe more quickly if nothing
+    // has been edited yet.
+    history.amend_step(it => it.extend_stroke(longer.extend(to)))
+  } else {
+    longer.extend(to)
+    add_if_on_glass(longer)
+  }
+
+  @drag = :stroke(longer)
+}
+
+fn add_if_on_glass(trail: Trail) {
+  if trail.has_touched_glass { history.add_step(it => it.add(:stroke(trail.line))) }
+}
+
 pub fn end() {
   closed = @outline?.shape()
   @drag = none
   if closed is some(shape) { history.add_step(it => it.add(:shape(shape))) }
 }
 
+// A drag that's under way began earlier, so its mark has to come first.
 pub fn end_and_add_step(change: fn(edit Recipe)) {
   end()
   history.add_step(change)
-}
-
-// A stroke is one step, however long it grows.
-fn paint(brushing: Brushing) {
-  painted = brushing.painted() else return
-  if workshop.recipe == brushing.under {
-    history.add_step(it => it = painted)
-  } else {
-    history.amend_step(painted)
-  }
 }

@@ -27,8 +27,8 @@ pub fn add_step(change: fn(edit Recipe)) {
   if workshop.recipe != before { @steps.record(before) }
 }
 
-// Changes what the latest step led to, so that one Undo still takes all of it back.
-pub fn amend_step(amended: Recipe) { apply(it => it = amended) }
+// Makes a change that will be undone together with the latest step.
+pub fn amend_step(change: fn(edit Recipe)) { apply(change) }
 
 pub fn undo(is_repeat: Bool) { apply(it => _ = @steps.undo(edit it), is_repeat: is_repeat) }
 

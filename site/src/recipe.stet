@@ -1,4 +1,5 @@
 // All that's needed to make a window again: its design, and whatever has been painted on it.
+import ./dab { Dab }
 import ./design { Design }
 import ./geometry { Point }
 import ./mark { Mark }
@@ -54,6 +55,28 @@ pub fn Recipe.plus(self, mark: Mark) -> Recipe {
   var recipe = copy self
   recipe.add(mark)
   recipe
+}
+
+// Puts dabs on the end of the topmost mark, if that's a stroke and there's room for them all.
+pub fn Recipe.extend_stroke(edit self, dabs: [Dab]) {
+  claim @point_count() <= max(max_points, old @point_count())
+
+  // No paint is lost.
+  claim @marks.size == old @marks.size
+  claim every i, mark in old @marks {
+    if mark is :stroke(before) and @marks[i] is :stroke(after) {
+      after.brush == before.brush and before.dabs.is_prefix_of(after.dabs)
+    } else {
+      @marks[i] == mark
+    }
+  }
+
+  claim if (old @marks).last() is some(:stroke(before)) and old @point_count() + dabs.size <= 4000 {
+    @marks[@marks.size - 1] is :stroke(after) and after.dabs == before.dabs + dabs
+  }
+
+  if dabs.is_empty() or dabs.size > @points_left() or @marks.is_empty() { return }
+  if edit @marks[@marks.size - 1] is :stroke(stroke) { stroke.dabs.extend(dabs) }
 }
 
 // Takes off the topmost mark that covers the point.

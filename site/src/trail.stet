@@ -22,6 +22,17 @@ pub fn Trail.new(brush: Brush, start: Point, room: Int) -> Trail {
   Trail { tip: start, line, room, has_touched_glass: is_on_glass(start) }
 }
 
+// Follows a straight move of the pointer, and returns the dabs that it adds.
+pub fn Trail.extend(edit self, to: Point) -> ignorable List<Dab> {
+  // No paint is lost, and it runs out only when it has used all its room.
+  claim @room == old @room and @line.dabs == old @line.dabs + result
+  claim if @has_run_out { old @has_run_out or @line.dabs.size >= @room }
+
+  known = @line.dabs.size
+  for stop in @stops_toward(to) { @step(stop) }
+  @line.dabs[known..]
+}
+
 // Where it has to step to, in order, to follow a straight move of the pointer.
 pub fn Trail.stops_toward(self, to: Point) -> List<Point> { limit_crossings(@tip, to) + [to] }
 
