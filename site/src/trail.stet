@@ -46,12 +46,13 @@ pub fn Trail.step(edit self, to: Point, reserved: Size = 0) {
 
   // It runs out only for want of room. Until then, a dab that's far enough from the last one goes
   // on the end.
+  spec last = old @line.dabs[@line.dabs.size - 1]
   claim if @has_run_out {
     @line == old @line and (old @has_run_out or @line.dabs.size + reserved >= @room)
   } else {
     not old @has_run_out
       and @line.dabs.size + reserved <= @room
-      and ((old @line).last_dab().point().distance_to(Dab.near(to).point()) < 8.0
+      and (last.point().distance_to(Dab.near(to).point()) < 8.0
         or @line.dabs == old @line.dabs + [Dab.near(to)])
   }
 
