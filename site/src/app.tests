@@ -1,6 +1,7 @@
 import test_tabs { BoundingBox, BrowserTab, css, open_blank_tab, wait }
 import ./helpers {
-  caption_of, colors_across_canvas, fish_link, on_canvas, open_page, start_painting,
+  caption_of, colors_across_canvas, fish_link, on_canvas, open_and_type, open_page, start_painting,
+  top_words,
 }
 
 with test_tabs
@@ -157,4 +158,31 @@ test "on a phone, the glass, the caption and every control show together, with a
 test "random use breaks nothing" {
   set_time_limit(120s)
   open_page().run_random_steps(40)
+}
+
+// ## The examples in README.md
+
+test "the example's link pulls into a birthday greeting in about 25 seconds" {
+  set_time_limit(120s)
+  tab = open_page("/#AQIAAAkAAv4NASQCSAMaDzb-BAIkARwOCAEQEBkAAgkSFAgEARk")
+  expect caption_of(tab) == "Two noodles of glass"
+  tab.click("Play")
+  wait(26s)
+  expect tab.title() == "HAPPY BIRTHDAY / ZOË - The Noodle Window"
+}
+
+test "the example's four steps send a greeting" {
+  set_time_limit(120s)
+  tab = open_and_type("/", "hello <3")
+  tab.press("enter")
+  expect top_words(tab).hue == :gold
+  for control in ["Fold it away", "Copy link for a friend"] { tab.click(control) }
+  link = tab.copied() else panic("nothing was copied")
+  tab.close()
+
+  friend = open_page("/#{link.cut('#').1 else ""}", browser: "friend")
+  expect caption_of(friend) == "Two noodles of glass"
+  friend.press("end")
+  wait(3s)
+  expect friend.title() == "HELLO ♥ - The Noodle Window"
 }
