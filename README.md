@@ -114,7 +114,7 @@ The page uses the starter's look, icons, dialog, toasts, tooltips, shortcuts and
 
 ## How each rule is checked
 
-A test tries only samples: of grains, pixels, moments, drags or moves. Any rule above that isn't called proved here is only tested.
+A test tries only samples: of grains, pixels, moments, drags or moves. No rule above is proved unless this section says so.
 
 ### The picture comes from the folding
 
