@@ -116,3 +116,17 @@ test "a drag that runs out of points before it reaches the glass makes nothing, 
   tab.pointer_up()
   expect points_per_mark(tab) == [3996] and tab.is_disabled("Undo")
 }
+
+test "a scribble stops where the points run out, however long it goes on" {
+  set_time_limit(240s)
+  tab = open_page(link_using(3990))
+  start_painting(tab)
+  drag_and_lift(tab, List.filled_by(250, i => {
+    (F64(112 + (16 * i % 1600 - 800).abs()), 100.0 + 0.32 * F64(i))
+  }))
+
+  expect points_per_mark(tab) == [3990, 10]
+  some(:stroke(stroke)) = drawing_in_address(tab)?.marks.last() else panic("no stroke is on top")
+  expect [stroke.dabs[0], stroke.last_dab()].map(dab => (dab.x, dab.y)) == [(912, 100), (768, 103)]
+  expect tab.is_visible("The glass can't hold any more paint. Undo, remove or wipe to make room.")
+}
