@@ -98,7 +98,7 @@ class Tab:
 
 
 @contextlib.contextmanager
-def open_page():
+def open_page(*flags):
     names = [os.environ.get("CHROME_PATH", ""), "chromium", "chromium-browser", "google-chrome"]
     program = next(filter(shutil.which, names), None)
     assert program, "put Chromium on PATH, or set CHROME_PATH"
@@ -107,7 +107,7 @@ def open_page():
     server = http.server.ThreadingHTTPServer(("127.0.0.1", 0), handler)
     threading.Thread(target=server.serve_forever, daemon=True).start()
     with tempfile.TemporaryDirectory(ignore_cleanup_errors=True) as profile:
-        command = ["sh", "-c", LAUNCH, "sh", program, f"--user-data-dir={profile}"]
+        command = ["sh", "-c", LAUNCH, "sh", program, f"--user-data-dir={profile}", *flags]
         with subprocess.Popen(command, stdin=subprocess.PIPE, stdout=subprocess.PIPE) as browser:
             try:
                 tab = Tab(browser)

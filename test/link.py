@@ -40,3 +40,12 @@ def points_of_only_mark(code):
     assert int.from_bytes(count, "big") == 1, "the link doesn't have just one mark"
     numbers = [int.from_bytes(mark[at : at + 3], "big") for at in range(5, len(mark), 3)]
     return [(number // 4096 - 64, number % 4096 - 64) for number in numbers]
+
+
+def points_per_mark(code):
+    """The marks have to be strokes or shapes."""
+    marks, counts = base64.urlsafe_b64decode(code + "==")[len(HEAD) + 2 :], []
+    while marks:
+        counts.append(int.from_bytes(marks[3:5], "big"))
+        marks = marks[5 + 3 * counts[-1] :]
+    return counts
