@@ -84,6 +84,7 @@ A drawing with placed words has a *name*, which is each placing's words as the g
 - **Closing the tab doesn't ask,** although the drawing goes with its address. Nor does opening another drawing's link in that tab, though Back returns to the first.
 - **A link may end in any run of `. , ; : ! ? ) ]`,** which is ignored and taken out of the address. Other damage is refused, such as one of those inside the link, or a quotation mark after it.
 - **The longest pause is about 1.7 s.** Opening a link, starting or removing a mark, Undo and Redo each paint the whole drawing again. That takes 0.3 s with a heavy scribble. With links that were built to be slow, it took 1.7 s for strokes, 1.3 s for shapes and 0.6 s for words.
+- **A long drag keeps up.** Following a move of the pointer is about as much work late in a drag as early in it. But each frame still paints the whole of the mark that's being made.
 - **The address can lag.** It has all of a drawing once the pointer is up, and after any single press. During a stroke, it has all but the last 400 ms. While a key is held for Undo or Redo, it changes at most every 300 ms, and catches up within 400 ms of the last step. Those times don't count the pauses above. Past about 50 changes in ten seconds, Stet's router held each one back for about 0.6 s, to stay within browsers' limits.
 
 ## How it works
@@ -179,4 +180,4 @@ A test tries only samples: of grains, pixels, moments, drags or moves. No rule a
 
 Making a noodle from a plan is proved to end without a panic, unless the stack runs out. The other claims about functions are for calls that return. Indexes, sums and ranges that the compiler can't prove are checked at run time.
 
-On screens of 390 by 780 and 568 by 320, tests check that the glass, the caption and the controls all show without overlapping, with any tool. Scripts check the largest drawings and drags, that the window comes back after the browser loses its canvas, and forced colors, as Chromium emulates them. The looks of the designs and the letters were judged by eye. Speed was measured only with no GPU, where the busiest folds ran at about 20 frames a second.
+On screens of 390 by 780 and 568 by 320, tests check that the glass, the caption and the controls all show without overlapping, with any tool. Scripts check the largest drawings and drags, that the window comes back after the browser loses its canvas, and forced colors, as Chromium emulates them. One checks that a move's work doesn't grow with its drag, by counting the blocks of JavaScript that run. That leaves out the frames, writing the address, closing an outline, and what the browser does itself, such as copying an array. The looks of the designs and the letters were judged by eye. Speed was measured only with no GPU, where the busiest folds ran at about 20 frames a second.

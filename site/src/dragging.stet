@@ -50,27 +50,25 @@ pub fn begin(tool: Tool, point: Point) {
   }
 }
 
+// This runs for every move of the pointer, so it edits the drag and the recipe in place. To copy
+// either and store it again would take longer as the drag grew.
 pub fn extend(to: Point) {
-  match @drag {
-    some(:stroke(trail)) => extend_stroke(trail, to)
-    some(:shape(_)) => if edit @drag is some(:shape(outline)) { outline.extend(to) }
+  match edit @drag {
+    some(:stroke(trail)) => extend_stroke(edit trail, to)
+    some(:shape(outline)) => outline.extend(to)
     some(:words) => typing.move_to(Dab.near(to))
     none => {}
   }
 }
 
-fn extend_stroke(trail: Trail, to: Point) {
-  var longer = copy trail
-  if trail.has_touched_glass {
-    // The trail is extended inside the step, since a page copies the recipe more quickly if nothing
-    // has been edited yet.
-    history.amend_step(it => it.extend_stroke(longer.extend(to)))
-  } else {
-    longer.extend(to)
-    add_if_on_glass(longer)
+fn extend_stroke(edit trail: Trail, to: Point) {
+  was_in_recipe = trail.has_touched_glass
+  added = trail.extend(to)
+  if not was_in_recipe {
+    add_if_on_glass(trail)
+  } else if not added.is_empty() {
+    history.amend_step(it => it.extend_stroke(added))
   }
-
-  @drag = :stroke(longer)
 }
 
 fn add_if_on_glass(trail: Trail) {

@@ -35,10 +35,8 @@ pub fn undo(is_repeat: Bool) { apply(it => _ = @steps.undo(edit it), is_repeat: 
 pub fn redo(is_repeat: Bool) { apply(it => _ = @steps.redo(edit it), is_repeat: is_repeat) }
 
 fn apply(change: fn(edit Recipe), is_repeat: Bool = false) {
-  var recipe = workshop.recipe
-  change(edit recipe)
-  workshop.repaint(recipe)
-  @last_painted = recipe
+  workshop.repaint(change)
+  @last_painted = workshop.recipe
   @is_repeating = is_repeat
 }
 

@@ -44,7 +44,7 @@ pub fn set_pace(to: F64) { @pace = to }
 
 pub fn gather() { @show.gather() }
 
-pub fn repaint(painted: Recipe) { @recipe = painted }
+pub fn repaint(change: fn(edit Recipe)) { change(edit @recipe) }
 
 // A friend's drawing arrives as two noodles, and waits to be pulled.
 pub fn receive(sent: Recipe) {
