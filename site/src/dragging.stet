@@ -32,8 +32,13 @@ pub live has_run_out = match @drag {
 
 pub live outline = if @drag is some(:shape(outline)) { some(outline) } else { none }
 
+// This asks the var, since `is_under_way` would be worked out again after every move.
+pub fn follow(tool: Tool, point: Point) {
+  if @drag is none { begin(tool, point) } else { extend(point) }
+}
+
 // A stroke or an outline may begin anywhere. Words wait for the pointer to be on the glass.
-pub fn begin(tool: Tool, point: Point) {
+fn begin(tool: Tool, point: Point) {
   room = workshop.recipe.points_left()
   match tool {
     :brush => {
@@ -52,7 +57,7 @@ pub fn begin(tool: Tool, point: Point) {
 
 // This runs for every move of the pointer, so it edits the drag and the recipe in place. To copy
 // either and store it again would take longer as the drag grew.
-pub fn extend(to: Point) {
+fn extend(to: Point) {
   match edit @drag {
     some(:stroke(trail)) => extend_stroke(edit trail, to)
     some(:shape(outline)) => outline.extend(to)

@@ -53,8 +53,7 @@ pub fn press_on(point: Point) {
 }
 
 pub fn drag_over(point: Point) {
-  if not @is_ready { return }
-  if dragging.is_under_way { dragging.extend(point) } else { dragging.begin(@tool, point) }
+  if @is_ready { dragging.follow(@tool, point) }
 }
 
 action remove_at(point: Point) {
